@@ -1,0 +1,102 @@
+// Builds a problem backward: first the step that has the difficulty, and then a dividend around it.
+import json { Json }
+import random { Rng }
+import ./difficulty { Difficulty }
+import ./division { Divisor, Problem, Step, power_of_ten }
+
+pub table Level | step_count: Int | lowest_divisor: Divisor | highest_divisor: Divisor {
+  valley        | 3               | 3                       | 9
+  hillside      | 4               | 3                       | 9
+  highland      | 3               | 12                      | 39
+  summit        | 4               | 23                      | 98
+}
+
+pub Level is Json
+
+// A quotient never begins with a zero, so that difficulty can't be at the first step.
+pub fn first_step_for(difficulty: Difficulty) -> Int {
+  if difficulty == :zero { 1 } else { 0 }
+}
+
+pub data Target is Json { level: Level, difficulty: Difficulty, index: Int }
+  where first_step_for(difficulty) <= index < level.step_count
+
+// Aims at the step nearest to `index` that can hold the difficulty at this level.
+pub fn Target.near(level: Level, difficulty: Difficulty, index: Int) -> Target {
+  Target { level, difficulty, index: index.clamp(first_step_for(difficulty), level.step_count - 1) }
+}
+
+pub fn build(target: Target, seed: Int) -> Problem {
+  // Each targeted problem really contains its intended difficulty, at the chosen step.
+  claim target.difficulty.is_at(result, target.index)
+
+  // No child is handed a problem that's longer or harder than her level.
+  claim result.step_count() == target.level.step_count
+  claim target.level.lowest_divisor <= result.divisor <= target.level.highest_divisor
+
+  var rng = random.new(seed)
+  step = choose_step(target, edit rng)
+  earlier_digits = number_with_digits(target.index, edit rng)
+  steps_after = target.level.step_count - 1 - target.index
+  tail = rng.below(power_of_ten(steps_after))
+
+  head = head_ending_in(step, earlier_digits)
+  problem = extended(head, steps_after, tail)
+  prove problem.step(target.index) == step
+  problem
+}
+
+// The shortest problem whose quotient begins with `earlier_digits` and whose last step is `step`.
+fn head_ending_in(step: Step, earlier_digits: Int) -> Problem {
+  require earlier_digits >= 0
+  claim result.divisor == step.divisor
+  claim result.quotient() == earlier_digits * 10 + step.digit()
+  claim result.dividend / 10 % step.divisor * 10 + result.dividend % 10 == step.partial
+
+  quotient = earlier_digits * 10 + step.digit()
+  Problem { dividend: quotient * step.divisor + step.remainder(), divisor: step.divisor }
+}
+
+// Puts the digits of `tail` after the dividend, which adds steps and leaves the earlier ones alone.
+fn extended(head: Problem, more_steps: Int, tail: Int) -> Problem {
+  require 0 <= more_steps <= 3 and 0 <= tail < power_of_ten(more_steps)
+  claim result.divisor == head.divisor
+  claim result.dividend / power_of_ten(more_steps) == head.dividend
+  claim result.step_count() == head.step_count() + more_steps
+
+  Problem { ..head, dividend: head.dividend * power_of_ten(more_steps) + tail }
+}
+
+fn choose_step(target: Target, edit rng: Rng) -> Step {
+  claim target.difficulty.is_in_step(result)
+  claim target.level.lowest_divisor <= result.divisor <= target.level.highest_divisor
+
+  var divisors = List<Divisor>()
+  for divisor in target.level.lowest_divisor..=target.level.highest_divisor {
+    divisors.push(divisor)
+  }
+
+  rng.shuffle(edit divisors)
+
+  for divisor in divisors {
+    steps = steps_with(target.difficulty, divisor)
+    if not steps.is_empty() { return steps[rng.below(steps.size)] }
+  }
+
+  panic("every level has a divisor for every difficulty")
+}
+
+fn steps_with(difficulty: Difficulty, divisor: Divisor) -> List<Step> {
+  claim every step in result { difficulty.is_in_step(step) and step.divisor == divisor }
+
+  steps = List.filled_by(10 * divisor, partial => Step { partial, divisor })
+  steps.filter(step => difficulty.is_in_step(step))
+}
+
+fn number_with_digits(count: Int, edit rng: Rng) -> Int {
+  if count == 0 {
+    0
+  } else {
+    rng.between(power_of_ten(count - 1), power_of_ten(count) - 1)
+  }
+}
