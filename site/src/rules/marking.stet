@@ -1,0 +1,75 @@
+// Marks one written step. The product and the subtraction are judged against the child's own
+// numbers, so that one slip isn't blamed on the skills that come after it.
+import json { Json }
+import ./difficulty { Difficulty }
+import ./division { Digit, Problem, Step }
+
+pub type Written = Int where 0 <= it <= 999
+
+// What stands in a step's three boxes. A blank box is none.
+pub data Attempt is Json { digit: Digit?, product: Written?, remainder: Written? }
+
+pub type Mark = right | unfinished | slip(Difficulty)
+
+pub fn mark(problem: Problem, index: Int, attempt: Attempt) -> Mark {
+  require problem.has_step(index)
+  spec asked = problem.step(index)
+  claim (result == :right) == is_right(asked, attempt)
+  claim if attempt.is_complete() { result != :unfinished }
+  claim if result is :slip(difficulty) { shows(difficulty, asked, attempt) }
+
+  step = problem.step(index)
+  if attempt.is_blank() and step.digit() == 0 { return :slip(:zero) }
+  (digit, product, remainder) = attempt.in_full(step) else return :unfinished
+
+  if step.digit() == 0 and digit_after_zeros(problem, index) == digit { return :slip(:zero) }
+  if product != digit * step.divisor { return :slip(:product) }
+  if product > step.partial { return :slip(:trial_guess) }
+  if remainder != step.partial - product { return :slip(:subtraction) }
+  if remainder >= step.divisor { return :slip(:large_remainder) }
+  :right
+}
+
+pub spec fn is_right(step: Step, attempt: Attempt) -> Bool {
+  in_full = attempt.product == step.product() and attempt.remainder == step.remainder()
+  attempt.digit == step.digit() and (in_full or attempt.is_lone_zero())
+}
+
+// What has to be on the paper before a child may be blamed for each kind of slip.
+pub spec fn shows(difficulty: Difficulty, step: Step, attempt: Attempt) -> Bool {
+  match (difficulty, attempt.digit, attempt.product, attempt.remainder) {
+    (:zero, digit, _, _) => step.digit() == 0 and digit != 0
+    (:trial_guess, some(digit), _, _) => digit > step.digit()
+    (:large_remainder, some(digit), _, _) => digit < step.digit()
+    (:product, some(digit), some(product), _) => product != digit * step.divisor
+    (:subtraction, _, some(product), some(remainder)) => product + remainder != step.partial
+    else => false
+  }
+}
+
+pub fn Attempt.is_blank(self) -> Bool { @digit is none and @product is none and @remainder is none }
+
+// Many classes write a zero in the quotient and go straight on, without taking 0 away.
+pub fn Attempt.is_lone_zero(self) -> Bool {
+  @digit == 0 and @product is none and @remainder is none
+}
+
+pub fn Attempt.is_complete(self) -> Bool {
+  @is_lone_zero() or (@digit is not none and @product is not none and @remainder is not none)
+}
+
+// The digit, the product and the remainder, if the attempt is complete.
+pub fn Attempt.in_full(self, step: Step) -> (Digit, Written, Written)? {
+  if @is_lone_zero() { return (0, 0, step.partial) }
+  (try @digit, try @product, try @remainder)
+}
+
+// The digit that a child would write here if she left the zeros out of the quotient.
+fn digit_after_zeros(problem: Problem, index: Int) -> Digit? {
+  for later in index + 1..problem.step_count() {
+    digit = problem.step(later).digit()
+    if digit != 0 { return digit }
+  }
+
+  none
+}

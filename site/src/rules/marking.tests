@@ -1,0 +1,39 @@
+// The second step of 7452 ÷ 23 divides 55.
+fn at_55(digit: Digit?, product: Written?, remainder: Written?) -> Mark {
+  mark(Problem { dividend: 7452, divisor: 23 }, 1, Attempt { digit, product, remainder })
+}
+
+expect at_55(2, 46, 9) == :right
+expect at_55(3, 69, 14) == :slip(:trial_guess)
+expect at_55(2, 46, 11) == :slip(:subtraction)
+expect at_55(1, 23, 32) == :slip(:large_remainder)
+expect at_55(0, none, none) == :slip(:large_remainder)
+
+// The subtraction is right for the product that she wrote, so only the product is blamed.
+expect at_55(2, 43, 12) == :slip(:product)
+
+// This remainder is too large only because of the subtraction.
+expect at_55(2, 46, 29) == :slip(:subtraction)
+
+// She may be about to see that 69 is too much.
+expect at_55(3, 69, none) == :unfinished
+expect at_55(2, none, none) == :unfinished
+expect at_55(none, none, none) == :unfinished
+
+// 7028 ÷ 7 is 1004, and its second step divides 0.
+fn at_zero(digit: Digit?, product: Written?, remainder: Written?) -> Mark {
+  mark(Problem { dividend: 7028, divisor: 7 }, 1, Attempt { digit, product, remainder })
+}
+
+expect at_zero(0, 0, 0) == :right
+expect at_zero(0, none, none) == :right
+expect at_zero(0, 0, none) == :unfinished
+expect at_zero(0, 7, 0) == :slip(:product)
+expect at_zero(none, none, none) == :slip(:zero)
+expect at_zero(4, 28, 0) == :slip(:zero)
+expect at_zero(1, 7, 7) == :slip(:trial_guess)
+
+test "a remainder that equals the divisor is too large" {
+  attempt = Attempt { digit: 3, product: 69, remainder: 23 }
+  expect mark(Problem { dividend: 7452, divisor: 23 }, 2, attempt) == :slip(:large_remainder)
+}
