@@ -1,0 +1,103 @@
+// The step that a child is still writing. Nothing here is marked, so she can change her mind
+// freely.
+import json { Json }
+import ./division { Digit }
+import ./marking { Attempt, Written }
+
+pub type Part = digit | product | remainder
+pub Part is Json
+
+// Some classes work a product or a difference out from the units, and so write it right to left.
+pub type Direction = from_left | from_units
+pub Direction is Json
+
+pub type Stroke = write(Digit, Direction) | erase | move_to(Part) | start_over
+
+// The figures are kept as they were written, since a child may write a remainder as 05.
+pub type Figures = List<Digit> where it.size <= 3
+
+pub data Draft is Json {
+  digit: Digit? = none,
+  product: Figures = [],
+  remainder: Figures = [],
+  pencil: Part = :digit,
+  // The first figure that's written after moving to a box replaces what was in it.
+  has_just_moved: Bool = false,
+  rubbed_out: List<Digit> = [],
+}
+
+// `width` is how many figures fit in the boxes for the product and the remainder.
+pub fn Draft.apply(edit self, stroke: Stroke, width: Int) {
+  require 1 <= width <= 3
+
+  // The old digit's product would be marked as a slip if it were left beside a new digit.
+  claim if @digit != old @digit { @product.is_empty() and @remainder.is_empty() }
+
+  was_at = @pencil
+  match stroke {
+    :write(figure, direction) => @write(figure, direction, width)
+    :erase => @erase()
+    // The other boxes depend on the digit, so they wait for it.
+    :move_to(part) => if @digit is not none { @pencil = part }
+    :start_over => @change_digit(none)
+  }
+
+  @has_just_moved = stroke is :move_to(_) or @pencil != was_at
+}
+
+pub fn Draft.figures(self, part: Part) -> List<Digit> {
+  match part {
+    :digit => if @digit is some(digit) { [digit] } else { [] }
+    :product => @product
+    :remainder => @remainder
+  }
+}
+
+pub fn Draft.attempt(self) -> Attempt {
+  Attempt { digit: @digit, product: value_of(@product), remainder: value_of(@remainder) }
+}
+
+pub fn Draft.first_blank(self) -> Part? { Part.all.first_where(part => @figures(part).is_empty()) }
+
+// The trial digits that she gave up for the one that stands now.
+pub fn Draft.abandoned_digits(self) -> List<Digit> { @rubbed_out.filter(tried => @digit != tried) }
+
+fn Draft.write(edit self, figure: Digit, direction: Direction, width: Int) {
+  if @pencil == :digit { return @change_digit(figure) }
+
+  var figures: List<Digit> = if @has_just_moved { [] } else { @figures(@pencil) }
+  if figures.size >= width { return }
+  figures.insert(if direction == :from_left { figures.size } else { 0 }, figure)
+  @fill_box(figures)
+}
+
+// Rubs out the box under the pencil, or the one before it if that's blank already.
+fn Draft.erase(edit self) {
+  if @figures(@pencil).is_empty() {
+    @pencil = if @pencil == :remainder { :product } else { :digit }
+  }
+
+  if @pencil == :digit { @change_digit(none) } else { @fill_box([]) }
+}
+
+fn Draft.fill_box(edit self, take figures: Figures) {
+  if @pencil == :product { @product = figures } else { @remainder = figures }
+}
+
+fn Draft.change_digit(edit self, digit: Digit?) {
+  @pencil = if digit is none { :digit } else { :product }
+  if digit == @digit { return }
+  if @digit is some(tried) and not @rubbed_out.has(tried) { @rubbed_out.push(tried) }
+  @digit = digit
+  @product = []
+  @remainder = []
+}
+
+fn value_of(figures: Figures) -> Written? {
+  match figures {
+    [units] => units
+    [tens, units] => tens * 10 + units
+    [hundreds, tens, units] => hundreds * 100 + tens * 10 + units
+    else => none
+  }
+}

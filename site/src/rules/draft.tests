@@ -1,0 +1,40 @@
+// A figure is written, "<" erases, "!" starts over, and d, p and r move to a box.
+pub fn strokes(keys: Str, direction: Direction = :from_left) -> List<Stroke> {
+  keys.bytes.map(key => match key {
+    '<' => Stroke.erase
+    '!' => :start_over
+    'd' => :move_to(:digit)
+    'p' => :move_to(:product)
+    'r' => :move_to(:remainder)
+    else => :write(Int(key - '0'), direction)
+  })
+}
+
+fn after(keys: Str, direction: Direction = :from_left) -> Draft {
+  var draft = Draft {}
+  for stroke in strokes(keys, direction) { draft.apply(stroke, 3) }
+  draft
+}
+
+fn boxes(keys: Str, direction: Direction = :from_left) -> (Digit?, Written?, Written?) {
+  attempt = after(keys, direction).attempt()
+  (attempt.digit, attempt.product, attempt.remainder)
+}
+
+expect boxes("7161r05") == (7, 161, 5)
+expect boxes("6831r21", :from_units) == (6, 138, 12)
+expect boxes("71619") == (7, 161, none)
+expect boxes("7161r5p14") == (7, 14, 5)
+expect boxes("r5") == (5, none, none)
+
+expect boxes("7161r5<") == (7, 161, none)
+expect boxes("7161r5<<") == (7, none, none)
+expect boxes("7161r5<<<<") == (none, none, none)
+
+expect boxes("7161r5d6") == (6, none, none)
+expect boxes("7161r5d7") == (7, 161, 5)
+expect boxes("716d7161") == (7, 161, none)
+
+expect after("8!7<7!6").abandoned_digits() == [8, 7]
+expect after("6!6").abandoned_digits() == []
+expect after("6r1").first_blank() == :product
