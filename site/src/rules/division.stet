@@ -51,6 +51,17 @@ pub proof fn steps_follow_the_school_method(problem: Problem, index: Int) {
   }
 }
 
+pub spec fn quotient_before(problem: Problem, index: Int) -> Int {
+  if problem.has_step(index - 1) { problem.head(index - 1) / problem.divisor } else { 0 }
+}
+
+pub proof fn each_step_adds_a_digit(problem: Problem, index: Int) {
+  require problem.has_step(index)
+
+  spec before = quotient_before(problem, index)
+  claim quotient_before(problem, index + 1) == before * 10 + problem.step(index).digit()
+}
+
 // No number on the page has more than six digits.
 pub table digit_count(number: Int) -> Int {
   ..=9            => 1

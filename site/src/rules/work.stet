@@ -1,0 +1,170 @@
+// A child's work on one problem: the steps that stand, the one that she's writing, and her slips.
+import json { Json }
+import ./difficulty { Difficulty }
+import ./division { Digit, Problem, Step, digit_count, each_step_adds_a_digit, quotient_before }
+import ./draft { Draft, Stroke }
+import ./marking { Attempt, Mark, Written, is_right, mark, shows }
+
+// A step as she wrote it, once it has been marked right.
+pub data Line is Json {
+  digit: Digit,
+  product: Written,
+  remainder: Written,
+  is_lone_zero: Bool = false,
+  self_corrected: List<Digit> = [],
+}
+
+pub data Slip is Json { problem: Problem, index: Int, difficulty: Difficulty, attempt: Attempt }
+  where problem.has_step(index)
+
+pub fn Slip.step(self) -> Step { @problem.step(@index) }
+
+pub type Work {
+  pub readonly problem: Problem,
+  pub readonly lines: List<Line> = [],
+  pub readonly draft: Draft = Draft {},
+  // Each kind of slip is counted once for a step, however often it's handed in.
+  pub readonly slips: List<Slip> = [],
+  // What was wrong with the current step when it was last handed in.
+  pub readonly flagged: Slip? = none,
+}
+  claim @lines.size <= @problem.step_count()
+  claim every index in 0..@lines.size { solves(@lines[index], @problem.step(index)) }
+
+pub Work is Json
+
+spec fn solves(line: Line, step: Step) -> Bool {
+  line.digit == step.digit()
+    and line.product == step.product()
+    and line.remainder == step.remainder()
+}
+
+pub fn Work.new(problem: Problem) -> Work { Work { problem } }
+
+pub fn Work.is_finished(self) -> Bool { @lines.size == @problem.step_count() }
+
+pub fn Work.current_step(self) -> Step? {
+  if @is_finished() { none } else { @problem.step(@lines.size) }
+}
+
+// Every box has room for the largest product, so its width gives nothing away.
+pub fn Work.box_width(self) -> Int { digit_count(@problem.divisor) + 1 }
+
+pub fn Work.self_corrections(self) -> Int {
+  @lines.count(line => not line.self_corrected.is_empty())
+}
+
+pub fn Work.write(edit self, stroke: Stroke) {
+  // Nothing that she writes or rubs out is counted against her.
+  claim identical(self, Work { ..old self, draft: @draft })
+
+  if not @is_finished() { @draft.apply(stroke, @box_width()) }
+}
+
+// Marks the step as it stands, and goes on to the next if it's right.
+pub fn Work.hand_in(edit self) -> Mark {
+  require not @is_finished()
+  spec asked = old @problem.step(old @lines.size)
+  spec handed_in = old @draft.attempt()
+  claim @problem == old @problem
+  claim (result == :right) == is_right(asked, handed_in)
+  claim @lines.size == old @lines.size + (if result == :right { 1 } else { 0 })
+  claim if result is not :slip(_) { @slips == old @slips }
+
+  // A new slip is about what she handed in, and never about a digit that she tried before it.
+  claim every slip in @slips {
+    old @slips.has(slip) or (slip.attempt == handed_in and shows(slip.difficulty, asked, handed_in))
+  }
+
+  (index, attempt) = (@lines.size, @draft.attempt())
+  verdict = mark(@problem, index, attempt)
+  match verdict {
+    :right => {
+      @lines.push(@drafted_line())
+      @draft = Draft {}
+      @flagged = none
+    }
+    :unfinished => if @draft.first_blank() is some(part) { @write(:move_to(part)) }
+    :slip(difficulty) => @flag(Slip { problem: @problem, index, difficulty, attempt })
+  }
+
+  verdict
+}
+
+fn Work.drafted_line(self) -> Line {
+  (index, attempt) = (@lines.size, @draft.attempt())
+  (digit, product, remainder) =
+    attempt.in_full(@problem.step(index)) else panic("a right step is complete")
+  was_told = @slips.any(slip => slip.index == index and part_to_mend(slip.difficulty) == :digit)
+  self_corrected: List<Digit> = if was_told { [] } else { @draft.abandoned_digits() }
+  Line { digit, product, remainder, is_lone_zero: attempt.is_lone_zero(), self_corrected }
+}
+
+fn Work.flag(edit self, slip: Slip) {
+  if not @has_slipped(slip.index, slip.difficulty) { @slips.push(slip) }
+  @flagged = slip
+  @write(:move_to(part_to_mend(slip.difficulty)))
+}
+
+pub fn Work.has_slipped(self, index: Int, difficulty: Difficulty) -> Bool {
+  @slips.any(slip => slip.index == index and slip.difficulty == difficulty)
+}
+
+pub table part_to_mend(difficulty: Difficulty) -> draft.Part {
+  :trial_guess or :zero or :large_remainder => :digit
+  :product                                  => :product
+  :subtraction                              => :remainder
+}
+
+pub data Answer { quotient: Int, remainder: Int }
+
+// Reads the answer off the digits and the last remainder that the child wrote.
+pub fn Work.answer(self) -> Answer? {
+  claim (result is not none) == @is_finished()
+  claim if result is some(answer) {
+    @problem.divisor * answer.quotient + answer.remainder == @problem.dividend
+  }
+
+  claim if result is some(answer) { 0 <= answer.remainder < @problem.divisor }
+
+  if not @is_finished() { return none }
+  var quotient = 0
+  for index, line in @lines {
+    invariant quotient == quotient_before(@problem, index)
+
+    proof each_step_adds_a_digit(@problem, index)
+    quotient = quotient * 10 + line.digit
+  }
+
+  Answer { quotient, remainder: @lines[@lines.size - 1].remainder }
+}
+
+// A trial digit that the child corrects herself is never counted as an error. Whatever she writes
+// and rubs out first, a step that ends up right adds no slip, and a right digit is never blamed.
+pub proof fn correcting_herself_is_free(before: Work, strokes: [Stroke]) {
+  require not before.is_finished()
+
+  spec asked = before.problem.step(before.lines.size)
+  spec written = after_strokes(before, strokes)
+  spec marked = after_handing_in(written)
+  claim if is_right(asked, written.draft.attempt()) { marked.slips == before.slips }
+  claim if written.draft.digit == asked.digit() {
+    every slip in marked.slips {
+      before.slips.has(slip) or part_to_mend(slip.difficulty) != :digit
+    }
+  }
+}
+
+fn after_strokes(take work: Work, strokes: [Stroke]) -> Work {
+  claim identical(result, Work { ..old work, draft: result.draft })
+
+  for stroke in strokes { work.write(stroke) }
+  work
+}
+
+fn after_handing_in(take work: Work) -> Work {
+  require not work.is_finished()
+
+  _ = work.hand_in()
+  work
+}
