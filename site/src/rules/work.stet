@@ -43,6 +43,10 @@ pub fn Work.new(problem: Problem) -> Work { Work { problem } }
 
 pub fn Work.is_finished(self) -> Bool { @lines.size == @problem.step_count() }
 
+pub fn Work.is_untouched(self) -> Bool {
+  @lines.is_empty() and @slips.is_empty() and @draft.digit is none and @draft.rubbed_out.is_empty()
+}
+
 pub fn Work.current_step(self) -> Step? {
   if @is_finished() { none } else { @problem.step(@lines.size) }
 }
@@ -106,7 +110,11 @@ fn Work.flag(edit self, slip: Slip) {
   @write(:move_to(part_to_mend(slip.difficulty)))
 }
 
-pub fn Work.has_slipped(self, index: Int, difficulty: Difficulty) -> Bool {
+pub fn Work.has_stumbled_on(self, difficulty: Difficulty) -> Bool {
+  @slips.any(slip => slip.difficulty == difficulty)
+}
+
+fn Work.has_slipped(self, index: Int, difficulty: Difficulty) -> Bool {
   @slips.any(slip => slip.index == index and slip.difficulty == difficulty)
 }
 

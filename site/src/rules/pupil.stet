@@ -1,0 +1,129 @@
+// One child: the problem that she's on, how she's doing, and which problem she should get next.
+import json { Json }
+import ./builder { Level, Target, build }
+import ./difficulty { Difficulty }
+import ./draft { Stroke }
+import ./marking { Mark, is_right, shows }
+import ./skill { Skill }
+import ./work { Work }
+
+pub type Name = Text where 1 <= it.char_count() <= 30
+
+pub const problems_in_an_assignment = 3
+
+pub type Reason = variety | own_slip | teacher
+pub Reason is Json
+
+pub data Assignment is Json { target: Target, left: Size }
+
+pub type Pupil {
+  pub readonly name: Name,
+  pub readonly level: Level,
+  pub readonly work: Work,
+  pub readonly target: Target,
+  pub readonly reason: Reason = :variety,
+  pub readonly assignment: Assignment? = none,
+  pub readonly solved: Size = 0,
+  pub readonly self_corrections: Size = 0,
+  skills: Map<Difficulty, Skill> = Map(),
+}
+  // The problem in front of a child always contains the difficulty that it's said to.
+  claim @target.difficulty.is_at(@work.problem, @target.index)
+
+pub Pupil is Json
+
+pub fn Pupil.new(name: Name, level: Level, seed: Size) -> Pupil {
+  target = varied_target(level, 0, seed)
+  Pupil { name, level, target, work: Work(build(target, seed)) }
+}
+
+pub fn Pupil.skill(self, difficulty: Difficulty) -> Skill { @skills.get(difficulty) else Skill {} }
+
+pub fn Pupil.write(edit self, stroke: Stroke) {
+  claim identical(self, Pupil { ..old self, work: @work })
+
+  @work.write(stroke)
+}
+
+pub fn Pupil.hand_in(edit self) -> Mark {
+  require not @work.is_finished()
+  spec asked = old @work.problem.step(old @work.lines.size)
+  spec handed_in = old @work.draft.attempt()
+
+  // The teacher's counts only go up for a slip that's there in the step as it was handed in.
+  claim every difficulty: Difficulty {
+    if @skill(difficulty).open_slips > (old self).skill(difficulty).open_slips {
+      shows(difficulty, asked, handed_in) and not is_right(asked, handed_in)
+    }
+  }
+
+  earlier_slips = @work.slips.size
+  verdict = @work.hand_in()
+  if @work.slips.get(earlier_slips) is some(slip) {
+    @skills[slip.difficulty] = @skill(slip.difficulty).after_slip(slip)
+  }
+
+  if @work.is_finished() { @give_credit() }
+  verdict
+}
+
+fn Pupil.give_credit(edit self) {
+  claim every difficulty: Difficulty {
+    @skill(difficulty).open_slips <= (old self).skill(difficulty).open_slips
+  }
+
+  @solved += 1
+  @self_corrections += @work.self_corrections()
+  for difficulty in Difficulty.all {
+    if difficulty.is_in(@work.problem) and not @work.has_stumbled_on(difficulty) {
+      @skills[difficulty] = @skill(difficulty).after_clean_problem()
+    }
+  }
+}
+
+// An unfinished problem stays, so that pressing Next twice doesn't use up an assigned one.
+pub fn Pupil.go_on(edit self, seed: Size) {
+  if @work.is_finished() { @start_next(seed) }
+}
+
+pub fn Pupil.assign(edit self, target: Target, seed: Size) {
+  @assignment = Assignment { target, left: problems_in_an_assignment }
+  if @work.is_untouched() { @start_next(seed) }
+}
+
+pub fn Pupil.set_level(edit self, level: Level, seed: Size) {
+  @level = level
+  if @work.is_untouched() and @reason != :teacher {
+    @start(Target.near(level, @target.difficulty, @target.index), @reason, seed)
+  }
+}
+
+fn Pupil.start_next(edit self, seed: Size) {
+  if @assignment.take() is some(assigned) {
+    if assigned.left > 1 {
+      @assignment = Assignment { ..assigned, left: assigned.left - 1 }
+    }
+
+    @start(assigned.target, :teacher, seed)
+  } else if @weakest_skill()?.latest_slip is some(slip) {
+    @start(Target.near(@level, slip.difficulty, slip.index), :own_slip, seed)
+  } else {
+    @start(varied_target(@level, @solved, seed), :variety, seed)
+  }
+}
+
+fn Pupil.start(edit self, target: Target, reason: Reason, seed: Size) {
+  @work = Work(build(target, seed))
+  @target = target
+  @reason = reason
+}
+
+fn Pupil.weakest_skill(self) -> Skill? {
+  shaky = @skills.values().filter(skill => skill.clean_problems_needed > 0)
+  shaky.max_by(skill => (skill.open_slips, skill.clean_problems_needed))
+}
+
+// A child with nothing to mend meets each difficulty in turn.
+fn varied_target(level: Level, solved: Size, seed: Size) -> Target {
+  Target.near(level, Difficulty.all[solved % Difficulty.all.size], seed % level.step_count)
+}

@@ -1,0 +1,80 @@
+import ./pencil { multiply_wrongly, solve, solve_step, strokes, subtract_wrongly }
+
+test "a child who doesn't slip meets each difficulty in turn" {
+  var pupil = Pupil("Sisa", :highland, 1)
+  for difficulty in Difficulty.all {
+    expect (pupil.target.difficulty, pupil.reason) == (difficulty, :variety)
+    solve(edit pupil)
+  }
+
+  expect pupil.solved == 5
+  expect Difficulty.all.all(difficulty => pupil.skill(difficulty).standing() == :steady)
+}
+
+test "a slip brings three problems with that difficulty at that step" (seed: Size) {
+  var pupil = Pupil("Sisa", :highland, seed)
+  solve_step(edit pupil)
+  subtract_wrongly(edit pupil)
+  for _ in 0..3 {
+    solve(edit pupil)
+    expect pupil.skill(:subtraction).standing() == :practicing
+    expect pupil.target == Target { level: :highland, difficulty: :subtraction, index: 1 }
+  }
+
+  solve(edit pupil)
+  expect pupil.skill(:subtraction).standing() == :steady and pupil.reason == :variety
+}
+
+test "it takes slips at two steps to need an explanation, and the worst comes first" {
+  var pupil = Pupil("Sisa", :valley, 1)
+  subtract_wrongly(edit pupil)
+  multiply_wrongly(edit pupil)
+  multiply_wrongly(edit pupil)
+  expect pupil.skill(:product).standing() == :practicing
+  solve_step(edit pupil)
+  multiply_wrongly(edit pupil)
+  for _ in 0..3 {
+    solve(edit pupil)
+    expect pupil.skill(:product).standing() == :needs_explanation
+    expect pupil.target.difficulty == :product
+  }
+
+  solve(edit pupil)
+  expect pupil.skill(:product).standing() == :steady
+}
+
+test "a problem only counts for the difficulties that are in it" (seed: Size) {
+  var pupil = Pupil("Sisa", :valley, seed)
+  has_zero = "{pupil.work.problem.quotient()}".has('0')
+  solve(edit pupil)
+  expect pupil.skill(:zero).standing() == (if has_zero { :steady } else { :unseen })
+}
+
+test "the teacher's three problems wait for one that's begun, and come before her own" {
+  var pupil = Pupil("Sisa", :valley, 1)
+  subtract_wrongly(edit pupil)
+  begun = copy pupil.work
+  target = Target { level: :summit, difficulty: :zero, index: 3 }
+  pupil.assign(target, 2)
+  expect pupil.work == begun
+  for _ in 0..3 {
+    solve(edit pupil)
+    pupil.go_on(9)
+    pupil.set_level(:hillside, 9)
+    expect (pupil.target, pupil.reason) == (target, :teacher)
+  }
+
+  solve(edit pupil)
+  expect pupil.reason != :teacher and pupil.target.level == :hillside
+}
+
+test "a new level replaces a problem only if it's untouched" {
+  var pupil = Pupil("Sisa", :valley, 1)
+  pupil.set_level(:summit, 2)
+  expect pupil.work.problem.divisor >= 23
+  for stroke in strokes("7!") { pupil.write(stroke) }
+  pupil.set_level(:valley, 3)
+  expect pupil.work.problem.divisor >= 23
+  solve(edit pupil)
+  expect pupil.work.problem.divisor <= 9
+}

@@ -1,0 +1,42 @@
+// How one child is doing with one difficulty.
+import json { Json }
+import ./work { Slip }
+
+// One slip may be an accident, so it takes a second to call the teacher over.
+pub const slips_for_an_explanation = 2
+pub const clean_problems_to_recover = 3
+
+pub type Standing = unseen | steady | practicing | needs_explanation
+
+pub data Skill is Json {
+  latest_slip: Slip? = none,
+  // The slips since she last recovered or had it explained.
+  open_slips: Size = 0,
+  clean_problems_needed: Size = 0,
+  has_been_met: Bool = false,
+} where open_slips == 0 or latest_slip is not none
+
+pub fn Skill.standing(self) -> Standing {
+  if @open_slips >= slips_for_an_explanation { return :needs_explanation }
+  if @clean_problems_needed > 0 { return :practicing }
+  if @has_been_met { :steady } else { :unseen }
+}
+
+pub fn Skill.after_slip(self, slip: Slip) -> Skill {
+  Skill {
+    latest_slip: slip,
+    open_slips: @open_slips + 1,
+    clean_problems_needed: clean_problems_to_recover,
+    has_been_met: true,
+  }
+}
+
+// She finished a problem that contains the difficulty, and didn't stumble on it.
+pub fn Skill.after_clean_problem(self) -> Skill {
+  needed = max(0, @clean_problems_needed - 1)
+  open_slips = if needed == 0 { 0 } else { @open_slips }
+  Skill { ..self, open_slips, clean_problems_needed: needed, has_been_met: true }
+}
+
+// She leaves the teacher's list, but goes on practicing.
+pub fn Skill.after_explanation(self) -> Skill { Skill { ..self, open_slips: 0 } }
