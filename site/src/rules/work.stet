@@ -14,6 +14,14 @@ pub data Line is Json {
   self_corrected: List<Digit> = [],
 }
 
+// The working that a textbook would print.
+pub fn model_lines(problem: Problem) -> List<Line> {
+  List.filled_by(problem.step_count(), index => {
+    step = problem.step(index)
+    Line { digit: step.digit(), product: step.product(), remainder: step.remainder() }
+  })
+}
+
 pub data Slip is Json { problem: Problem, index: Int, difficulty: Difficulty, attempt: Attempt }
   where problem.has_step(index)
 
