@@ -86,6 +86,10 @@ pub fn Pupil.go_on(edit self, seed: Size) {
   if @work.is_finished() { @start_next(seed) }
 }
 
+pub fn Pupil.note_explanation(edit self, difficulty: Difficulty) {
+  @skills[difficulty] = @skill(difficulty).after_explanation()
+}
+
 pub fn Pupil.assign(edit self, target: Target, seed: Size) {
   @assignment = Assignment { target, left: problems_in_an_assignment }
   if @work.is_untouched() { @start_next(seed) }

@@ -1,0 +1,67 @@
+// The whole class, which is all that the page saves.
+import json { Json }
+import unicode
+import ./builder { Level }
+import ./difficulty { Difficulty }
+import ./draft { Direction }
+import ./layout { Layout }
+import ./pupil { Name, Pupil }
+
+pub data Classroom is Json {
+  pupils: Map<Int, Pupil> = Map(),
+  // An id is never used twice, so an old link can't open another child's work.
+  next_id: Int = 1,
+  layout: Layout = :corner,
+  direction: Direction = :from_left,
+}
+
+pub type BadName = blank | too_long | taken
+
+// Returns the new pupil's id.
+pub fn Classroom.enroll(edit self, typed: Str, level: Level, seed: Size) -> Int {
+  trimmed = unicode.trim(typed)
+  if trimmed.is_empty() { fail BadName.blank }
+  name = Name.of(trimmed) else fail BadName.too_long
+  if @pupils.any((_, pupil) => unicode.name_key(pupil.name) == unicode.name_key(name)) {
+    fail BadName.taken
+  }
+
+  id = @next_id
+  @pupils[id] = Pupil(name, level, seed)
+  @next_id += 1
+  id
+}
+
+// The children who need the same explanation.
+pub data Group { key difficulty: Difficulty, ids: List<Int> }
+
+// The teacher's short list, with the largest group first.
+pub fn Classroom.groups(self) -> List<Group> {
+  claim every group in result {
+    not group.ids.is_empty() and group.ids == @who_needs(group.difficulty)
+  }
+
+  claim every difficulty: Difficulty {
+    @who_needs(difficulty).is_empty() or result.any(group => group.difficulty == difficulty)
+  }
+
+  groups = Difficulty.all.map(difficulty => Group { difficulty, ids: @who_needs(difficulty) })
+  groups.filter(group => not group.ids.is_empty()).sorted_by(group => -group.ids.size)
+}
+
+fn Classroom.who_needs(self, difficulty: Difficulty) -> List<Int> {
+  claim every id, pupil in @pupils { result.has(id) == (pupil.skill(difficulty).open_slips >= 2) }
+
+  var ids = List<Int>()
+  for id, pupil in @pupils {
+    if pupil.skill(difficulty).standing() == :needs_explanation { ids.push(id) }
+  }
+
+  ids
+}
+
+pub fn Classroom.note_explanation(edit self, group: Group) {
+  for id in group.ids {
+    if edit @pupils.get(id) is some(pupil) { pupil.note_explanation(group.difficulty) }
+  }
+}

@@ -1,0 +1,35 @@
+import ./pencil { multiply_wrongly, solve_step, subtract_wrongly }
+
+fn slip_twice(edit room: Classroom, id: Int, slip: fn(edit Pupil)) {
+  edit pupil = room.pupils.get(id) else panic("there's no such pupil")
+  slip(edit pupil)
+  solve_step(edit pupil)
+  slip(edit pupil)
+}
+
+test "the short list groups children by explanation, with the largest group first" {
+  var room = Classroom {}
+  for name in ["Sisa", "Inti", "Killa", "Wayra"] { _ = room.enroll(name, :summit, 1) }
+  expect room.groups().is_empty()
+
+  slip_twice(edit room, 1, subtract_wrongly)
+  slip_twice(edit room, 1, multiply_wrongly)
+  slip_twice(edit room, 3, multiply_wrongly)
+  products = Group { difficulty: :product, ids: [1, 3] }
+  subtraction = Group { difficulty: :subtraction, ids: [1] }
+  expect room.groups() == [products, subtraction]
+  expect json.try_decode<Classroom>(json.encode(room)) == room
+
+  room.note_explanation(products)
+  expect room.groups() == [subtraction]
+  expect room.pupils.get(3)?.skill(:product).standing() == :practicing
+}
+
+test "a name has to tell a child from the others" {
+  var room = Classroom {}
+  expect room.enroll(" Ñusta ", :valley, 1) == 1
+  expect room.enroll("ñusta", :valley, 1) fails BadName.taken
+  expect room.enroll("  ", :valley, 1) fails BadName.blank
+  expect room.enroll("é".repeat(31), :valley, 1) fails BadName.too_long
+  expect room.enroll("é".repeat(30), :valley, 1) == 2
+}
