@@ -1,14 +1,22 @@
-import ./parts/sheet { Sheet }
-import ./rules/division { Problem }
-import ./rules/layout { Layout }
-import ./rules/work { model_lines }
+// The frame around every screen. The screen is named after the # in the address, so the site works
+// from any folder of any host, and Back and reloading do what they should.
+import icons { Icon }
+import messages
+import site
+import ./home { Home }
 
-const sample = Problem { dividend: 1289, divisor: 23 }
+const config = site.Config { base: "./" }
+
+table Say | text: Literal? {
+  title   | `Long Division Step Coach`
+}
+
+Say is translated
 
 view Page() {
-  <main class="flow narrow" style.--square="2rem">
-    for layout in Layout.all {
-      <Sheet layout={layout} problem={sample} lines={model_lines(sample)} spotlight={1}/>
-    }
-  </main>
+  <title>{say(:title)}</title>
+  <header class="top">
+    <a class="title" href="#home"><Icon name={icons.mountain_snow}/>{say(:title)}</a>
+  </header>
+  <Home/>
 }

@@ -1,0 +1,14 @@
+.top { position: relative; display: flex; align-items: center; gap: 0.3rem; padding: 0.4rem max(1rem, 50% - 31rem) calc(0.4rem + 14px); min-height: 4rem; background: var(--card); }
+
+/* A woven band runs under the bar. */
+.top::after {
+  content: "";
+  position: absolute;
+  inset: auto 0 0;
+  height: 14px;
+  box-sizing: border-box;
+  border-block: 3px solid var(--teal);
+  background: conic-gradient(from 135deg at 50% 0, var(--maize) 90deg, var(--cochineal) 0) 0 0 / 16px 8px;
+}
+
+.title { display: flex; align-items: center; gap: 0.5rem; margin-inline-end: auto; color: var(--primary-text); font-weight: 700; text-decoration: none; }

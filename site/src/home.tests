@@ -1,0 +1,36 @@
+import test_tabs { css, open_tab, role }
+
+with test_tabs
+
+test "children add their names, which are kept in order" {
+  tab = open_tab("/")
+  for name in ["Sisa", "Álvaro", "inti"] {
+    tab.type("New here? Write your name", name)
+    tab.click("Start dividing")
+    tab.back()
+  }
+
+  tab.reload()
+  expect tab.texts(css(".tiles strong")) == ["Álvaro", "inti", "Sisa"]
+}
+
+test "a blank name and a repeated one are turned down" {
+  tab = open_tab("/")
+  tab.click("Start dividing")
+  expect tab.texts(role(:alert)) == ["Write your name first."]
+  tab.type("New here? Write your name", "Sisa")
+  expect tab.count(role(:alert)) == 0
+  tab.click("Start dividing")
+  tab.back()
+  tab.type("New here? Write your name", " sisa")
+  tab.click("Start dividing")
+  expect tab.has_text(role(:alert), "That name is here already.")
+  expect tab.texts(css(".tiles strong")) == ["Sisa"]
+}
+
+test "the sample shows 1289 ÷ 23 worked out" {
+  tab = open_tab("/")
+  expect tab.texts(css(".writing-quotient")) == ["5", "6"]
+  expect tab.texts(css(".writing-product")) == ["115", "138"]
+  expect tab.texts(css(".writing-remainder")) == ["13", "1"]
+}
