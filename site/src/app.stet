@@ -2,8 +2,11 @@
 // from any folder of any host, and Back and reloading do what they should.
 import icons { Icon }
 import messages
+import router
 import site
 import ./home { Home }
+import ./practice/practice { Practice }
+import ./school
 
 const config = site.Config { base: "./" }
 
@@ -13,10 +16,16 @@ table Say | text: Literal? {
 
 Say is translated
 
+live pupil_id = router.fragment().strip_prefix("pupil-")?.to_int()
+
 view Page() {
   <title>{say(:title)}</title>
   <header class="top">
     <a class="title" href="#home"><Icon name={icons.mountain_snow}/>{say(:title)}</a>
   </header>
-  <Home/>
+  if @pupil_id is some(id) and school.room.pupils.get(id) is some(pupil) {
+    <Practice key={id} id={id} pupil={pupil}/>
+  } else {
+    <Home/>
+  }
 }

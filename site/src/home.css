@@ -3,14 +3,14 @@
 .hero {
   position: relative;
   display: grid;
-  grid-template-columns: 1fr 27rem;
+  grid-template-columns: 1fr 29rem;
   gap: 1.5rem;
-  padding-block: 2.5rem 1.2rem;
+  padding-block: 3.2rem 1.2rem;
   overflow: hidden;
   background: linear-gradient(light-dark(#cfe8f7, #16162e), light-dark(#fdf0d5, #33253f));
 }
 
-hgroup { position: relative; padding-bottom: 6rem; }
+hgroup { position: relative; padding-bottom: max(7rem, 10vw); }
 h1 { font-size: clamp(1.8rem, 4vw, 2.7rem); font-weight: 800; line-height: 1.1; }
 hgroup p { max-width: 30rem; margin-top: 0.7rem; color: var(--foreground); font-size: 1.1rem; }
 
@@ -29,6 +29,7 @@ h2 { font-size: 1.5rem; }
 .tiles :global(.avatar) { width: 2.7rem; height: 2.7rem; font-size: 1.1rem; }
 
 .join { display: grid; grid-template-columns: 1fr 1fr auto; align-items: end; gap: 0.8rem; max-width: none; }
+.join button { align-self: end; }
 
 @media (width < 52rem) {
   .hero, .join { grid-template-columns: 1fr; }

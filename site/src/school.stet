@@ -3,6 +3,8 @@
 import storage
 import ./rules/builder { Level }
 import ./rules/classroom { Classroom }
+import ./rules/draft { Stroke }
+import ./rules/marking { Mark }
 
 live saved = storage.slot("classroom", Classroom {})
 pub live room = @saved.value
@@ -12,4 +14,21 @@ fn new_seed() -> Size { Random.below(1_000_000_000) }
 pub fn enroll(name: Str, level: Level) -> Int {
   seed = new_seed()
   @saved.change(it => it.enroll(name, level, seed))
+}
+
+pub fn write(id: Int, stroke: Stroke) {
+  @saved.change(it => if edit it.pupils.get(id) is some(pupil) { pupil.write(stroke) })
+}
+
+// Returns none if another tab has just finished the problem or removed the pupil.
+pub fn hand_in(id: Int) -> Mark? {
+  @saved.change(it => {
+    edit pupil = it.pupils.get(id) else return none
+    if pupil.work.is_finished() { none } else { some(pupil.hand_in()) }
+  })
+}
+
+pub fn go_on(id: Int) {
+  seed = new_seed()
+  @saved.change(it => if edit it.pupils.get(id) is some(pupil) { pupil.go_on(seed) })
 }

@@ -59,6 +59,10 @@ pub fn Draft.attempt(self) -> Attempt {
 
 pub fn Draft.first_blank(self) -> Part? { Part.all.first_where(part => @figures(part).is_empty()) }
 
+pub fn Draft.next_box(self) -> Part {
+  @first_blank() else (if @pencil == :digit { :product } else { :remainder })
+}
+
 // The trial digits that she gave up for the one that stands now.
 pub fn Draft.abandoned_digits(self) -> List<Digit> { @rubbed_out.filter(tried => @digit != tried) }
 

@@ -1,0 +1,35 @@
+// Helpers for page tests, which seat children at problems that have been worked out by hand.
+import test_tabs { BrowserTab, open_blank_tab, wait }
+
+// Sisa has 7459 ÷ 23, whose steps are 74 − 69 = 5, 55 − 46 = 9 and 99 − 92 = 7.
+// Inti has 7028 ÷ 7, which is 1004.
+const saved_class = `{"next_id": 3, "pupils": [[1, ` + sisa + `], [2, ` + inti + `]]}`
+
+const sisa = `{"name": "Sisa", "level": "highland",`
+  + `"work": {"problem": {"dividend": 7459, "divisor": 23}},`
+  + `"target": {"level": "highland", "difficulty": "subtraction", "index": 1}}`
+
+const inti = `{"name": "Inti", "level": "hillside",`
+  + `"work": {"problem": {"dividend": 7028, "divisor": 7}},`
+  + `"target": {"level": "hillside", "difficulty": "zero", "index": 1}}`
+
+pub fn open_class(address: Str) -> BrowserTab {
+  tab = open_blank_tab()
+  tab.store(:local, "classroom", saved_class)
+  tab.visit(address)
+  tab
+}
+
+// A space is Enter, "<" is Backspace and "!" is Escape. The child then pauses to look.
+pub fn press_keys(tab: BrowserTab, keys: Str) {
+  for key in keys.chars {
+    tab.press(match key {
+      ' ' => "enter"
+      '<' => "backspace"
+      '!' => "escape"
+      else => "{key}"
+    })
+  }
+
+  wait(1s)
+}

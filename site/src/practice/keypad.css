@@ -1,0 +1,14 @@
+.keypad, .figures, .tools { display: grid; gap: 0.45rem; }
+.figures { grid-template-columns: repeat(5, 1fr); }
+.tools { grid-template-columns: 1fr 1.4fr 1fr; }
+
+button { min-width: 0; height: auto; min-height: 3.3rem; padding: 0.2rem; touch-action: manipulation; }
+.figures button { font-size: 1.6rem; font-weight: 700; }
+.tools button { flex-direction: column; gap: 0.1rem; font-size: 0.82rem; line-height: 1.1; white-space: normal; }
+.hand-in { font-size: 1.15rem; font-weight: 700; }
+
+@media (width < 46rem) {
+  .keypad, .figures, .tools { gap: 0.3rem; }
+  button { min-height: 2.6rem; }
+  .figures button { font-size: 1.3rem; }
+}

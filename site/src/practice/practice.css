@@ -1,0 +1,25 @@
+.practice {
+  display: grid;
+  grid-template: "name name" auto "desk controls" auto "desk coach" 1fr / minmax(0, 1fr) min(24rem, 45%);
+  gap: 1rem 1.5rem;
+  min-height: calc(100dvh - 4rem);
+  padding: 1rem max(0.7rem, 50% - 31rem);
+  outline: 0;
+}
+
+header { grid-area: name; }
+h1 { font-size: 1.3rem; }
+.controls { grid-area: controls; }
+.desk { grid-area: desk; container-type: inline-size; --height: calc(100dvh - 9.5rem); }
+
+.desk :global(.sheet) {
+  --square: min(4rem, 100cqw / (var(--columns) + 1), max(1.7rem, var(--height) / (var(--rows) + 1)));
+}
+
+.desk :global(.writing-brought_down) { animation: come-down 0.5s ease-out; }
+@keyframes come-down { from { translate: 0 calc(var(--square) * -2); opacity: 0.2; } }
+
+@media (width < 46rem) {
+  .practice { grid-template: "name" "desk" "coach" "controls" / minmax(0, 1fr); align-content: start; gap: 0.5rem; padding-block: 0.5rem; }
+  .desk { --height: calc(100dvh - 26rem); }
+}

@@ -1,0 +1,104 @@
+// The screen where a child works a problem, with the keypad or the keyboard.
+import avatar { Avatar }
+import messages
+import ../parts/sheet { Sheet }
+import ../rules/division { Digit }
+import ../rules/draft { Stroke }
+import ../rules/pupil { Pupil }
+import ../school
+import ./boxes { Boxes }
+import ./finished { Finished }
+import ./keypad { Keypad }
+
+table Say           | text: Literal? {
+  tally(count: Int) | `{count, plural, one {# problem solved} other {# problems solved}}`
+}
+
+Say is translated
+
+pub view Practice(id: Int, pupil: Pupil) {
+  // This is a moment in which the second half of a double tap is ignored. It would otherwise hand
+  // in the next step blank, which counts as skipping its zero, or leave the answer unseen.
+  action settle() {
+    restart if running
+
+    await sleep(800ms)
+  }
+
+  // The focus goes back to the sheet, so that Enter doesn't press the last key of the keypad again.
+  fn focus_pencil() {
+    if school.room.pupils.get(id)?.work.is_finished() == false { Window.focus("pencil") }
+  }
+
+  fn write(stroke: Stroke) {
+    school.write(id, stroke)
+    focus_pencil()
+  }
+
+  fn hand_in() {
+    if settle.running and pupil.work.draft.attempt().is_blank() { return }
+    if school.hand_in(id) == :right { settle() }
+    focus_pencil()
+  }
+
+  fn press_enter() {
+    draft = pupil.work.draft
+    if draft.attempt().is_complete() { hand_in() } else { write(:move_to(draft.next_box())) }
+  }
+
+  fn press(key: KeyEvent) {
+    if key.in_text_field or key.ctrl or key.alt or key.meta or key.repeat { return }
+    match key.key {
+      "Backspace" | "Delete" => write(:erase)
+      "Escape" => write(:start_over)
+      "Enter" if key.target_is_self => press_enter()
+      else => {
+        figure = Digit.of(key.key.to_int() else return) else return
+        write(:write(figure, school.room.direction))
+      }
+    }
+
+    key.prevent_default()
+  }
+
+  <main class="practice" tabindex="-1" on.keydown={press(event)}>
+    <header class="row">
+      <Avatar name={pupil.name} aria-hidden="true"/>
+      <h1>{pupil.name}</h1>
+      <span class="tally muted end">{say(:tally(pupil.solved))}</span>
+    </header>
+    <div class="desk" key={pupil.work.problem}>
+      <Sheet
+        layout={school.room.layout}
+        problem={pupil.work.problem}
+        lines={pupil.work.lines}
+        spotlight={pupil.work.lines.size}
+      >
+        if not pupil.work.is_finished() {
+          <Boxes
+            layout={school.room.layout}
+            work={pupil.work}
+            on.choose={write(:move_to(value))}
+            on.enter={press_enter()}
+          />
+        }
+      </Sheet>
+    </div>
+    <div class="controls">
+      if pupil.work.answer() is some(answer) {
+        <Finished
+          pupil={pupil}
+          answer={answer}
+          on.next={if not settle.running { school.go_on(id) }}
+        />
+      } else {
+        <Keypad
+          work={pupil.work}
+          direction={school.room.direction}
+          on.stroke={write(value)}
+          on.hand_in={hand_in()}
+        />
+      }
+    </div>
+  </main>
+}

@@ -1,0 +1,78 @@
+import test_tabs { BrowserTab, css, open_tab, wait }
+import ../desk { open_class, press_keys }
+
+with test_tabs
+
+fn boxes(tab: BrowserTab) -> List<Text> { tab.texts(css(".box")) }
+fn quotient(tab: BrowserTab) -> Text { tab.texts(css(".writing-quotient")).join("") }
+
+test "a problem is worked on the keyboard, and its answer is checked" {
+  tab = open_class("/#pupil-1")
+  press_keys(tab, "369 5 246 09 492 7 ")
+  expect quotient(tab) == "324"
+  expect tab.texts(css(".writing-product")) == ["69", "46", "92"]
+  expect tab.texts(css(".writing-remainder")) == ["5", "9", "7"]
+  expect tab.texts(css(".writing-brought_down")) == ["5", "9"]
+  expect tab.texts(css(".proof p"))
+    == ["23 × 324 + 7 = 7459", "And the remainder, 7, is smaller than 23."]
+  expect tab.texts(css(".tally")) == ["1 problem solved"]
+
+  tab.press("enter")
+  expect quotient(tab) == "" and tab.is_focused("Quotient digit")
+}
+
+test "a step is worked on the keypad, with a change of mind" {
+  tab = open_class("/#pupil-1")
+  for key in ["4", "9", "2", "Try another digit", "3", "7", "Rub out", "6", "9", "Next box", "5"] {
+    tab.click(key)
+  }
+
+  expect boxes(tab) == ["3", "69", "5"]
+  tab.click("Bring down the 5")
+  expect quotient(tab) == "3" and tab.is_visible("Bring down the 9")
+}
+
+test "a box that's tapped or tabbed to is written over" {
+  tab = open_class("/#pupil-1")
+  press_keys(tab, "368 6")
+  tab.click("Product 68")
+  press_keys(tab, "69")
+  tab.press("tab")
+  press_keys(tab, "5x")
+  expect boxes(tab) == ["3", "69", "5"]
+}
+
+test "a half-written step outlasts a reload and another child's turn" {
+  tab = open_class("/#pupil-1")
+  press_keys(tab, "369 5 24")
+  tab.click("Long Division Step Coach")
+  tab.click(css(".tiles strong", text: "Inti"))
+  press_keys(tab, "17")
+  tab.back()
+  tab.back()
+  tab.reload()
+  press_keys(tab, "6")
+  expect quotient(tab) == "3" and boxes(tab) == ["2", "46", ""]
+}
+
+test "a second Enter doesn't carry her past her answer" {
+  tab = open_class("/#pupil-2")
+  press_keys(tab, "17 0 0 00 2 428 0  ")
+  expect tab.is_visible("7 × 1004 + 0 = 7028")
+}
+
+test "two children work at once in two tabs" {
+  sisa = open_class("/#pupil-1")
+  inti = open_tab("/#pupil-2")
+  for (hers, his) in [("3", "1"), ("69 ", "7 "), ("5 ", "0 ")] {
+    press_keys(sisa, hers)
+    press_keys(inti, his)
+  }
+
+  sisa.reload()
+  expect (quotient(sisa), quotient(inti)) == ("3", "1")
+}
+
+test "a link to a child who isn't in the class opens the first screen" {
+  expect open_class("/#pupil-9").is_visible("Who’s practicing?")
+}
