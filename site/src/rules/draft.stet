@@ -30,8 +30,9 @@ pub data Draft is Json {
 pub fn Draft.apply(edit self, stroke: Stroke, width: Int) {
   require 1 <= width <= 3
 
-  // The old digit's product would be marked as a slip if it were left beside a new digit.
+  // Working that followed from an old number would be marked as a slip beside the new one.
   claim if @digit != old @digit { @product.is_empty() and @remainder.is_empty() }
+  claim if @product != old @product { @remainder.is_empty() }
 
   was_at = @pencil
   match stroke {
@@ -85,7 +86,12 @@ fn Draft.erase(edit self) {
 }
 
 fn Draft.fill_box(edit self, take figures: Figures) {
-  if @pencil == :product { @product = figures } else { @remainder = figures }
+  if @pencil == :product {
+    @product = figures
+    @remainder = []
+  } else {
+    @remainder = figures
+  }
 }
 
 fn Draft.change_digit(edit self, digit: Digit?) {

@@ -14,7 +14,7 @@ fn boxes(keys: Str, direction: Direction = :from_left) -> (Digit?, Written?, Wri
 expect boxes("7161r05") == (7, 161, 5)
 expect boxes("6831r21", :from_units) == (6, 138, 12)
 expect boxes("71619") == (7, 161, none)
-expect boxes("7161r5p14") == (7, 14, 5)
+expect boxes("7161r5p14") == (7, 14, none)
 expect boxes("r5") == (5, none, none)
 
 expect boxes("7161r5<") == (7, 161, none)
