@@ -24,3 +24,7 @@
 .box::before { content: ""; position: absolute; inset: 3px 1px 4px; z-index: -1; border: 2px dashed var(--input); border-radius: 0.22em; }
 .box[aria-current="true"]::before { border: 3px solid var(--pencil); background: color-mix(in srgb, var(--pencil) 10%, transparent); }
 .box:focus-visible::before { box-shadow: 0 0 0 3px color-mix(in srgb, var(--pencil) 30%, transparent); }
+
+.box.wrong::before { border: 3px solid var(--warning-mark); background: var(--warning-soft); }
+.wrong { animation: wobble 0.12s 4 alternate; }
+@keyframes wobble { to { translate: 3px 0; } }

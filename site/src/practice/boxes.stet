@@ -3,7 +3,7 @@ import messages
 import ../parts/sheet { Figures, OnSquares }
 import ../rules/draft { Part }
 import ../rules/layout { Layout, lay_out }
-import ../rules/work { Work }
+import ../rules/work { Work, part_to_mend }
 
 table Say         | text: Literal? {
   box(part: Part) | `{part, select, digit {Quotient digit} product {Product} other {Remainder}}`
@@ -13,6 +13,7 @@ Say is translated
 
 pub view Boxes(layout: Layout, work: Work, on.choose: Part, on.enter) {
   live paper = lay_out(layout, work.problem, work.lines)
+  live to_mend = work.unmended_slip().map(slip => part_to_mend(slip.difficulty))
 
   for part in Part.all {
     has_pencil = work.draft.pencil == part
@@ -23,6 +24,7 @@ pub view Boxes(layout: Layout, work: Work, on.choose: Part, on.enter) {
     >
       <button
         class="plain box"
+        class.wrong={@to_mend == part}
         id={if has_pencil { "pencil" }}
         aria-label={"{say(:box(part))} {figures}".trim()}
         aria-current={has_pencil}

@@ -7,6 +7,7 @@ import ../rules/draft { Stroke }
 import ../rules/pupil { Pupil }
 import ../school
 import ./boxes { Boxes }
+import ./coach { Coach }
 import ./finished { Finished }
 import ./keypad { Keypad }
 
@@ -36,8 +37,8 @@ pub view Practice(id: Int, pupil: Pupil) {
   }
 
   fn hand_in() {
-    if settle.running and pupil.work.draft.attempt().is_blank() { return }
-    if school.hand_in(id) == :right { settle() }
+    is_second_tap = settle.running and pupil.work.draft.attempt().is_blank()
+    if not is_second_tap and school.hand_in(id) == :right { settle() }
     focus_pencil()
   }
 
@@ -84,6 +85,7 @@ pub view Practice(id: Int, pupil: Pupil) {
         }
       </Sheet>
     </div>
+    <Coach pupil={pupil}/>
     <div class="controls">
       if pupil.work.answer() is some(answer) {
         <Finished

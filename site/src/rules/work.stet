@@ -118,6 +118,11 @@ fn Work.flag(edit self, slip: Slip) {
   @write(:move_to(part_to_mend(slip.difficulty)))
 }
 
+// The slip that was last pointed out, for as long as it's still on the paper.
+pub fn Work.unmended_slip(self) -> Slip? {
+  if @flagged?.attempt == @draft.attempt() { @flagged } else { none }
+}
+
 pub fn Work.has_stumbled_on(self, difficulty: Difficulty) -> Bool {
   @slips.any(slip => slip.difficulty == difficulty)
 }

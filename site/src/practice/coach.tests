@@ -1,0 +1,88 @@
+import test_tabs { BrowserTab, css, wait }
+import ../desk { open_class, press_keys }
+
+with test_tabs
+
+fn speech(tab: BrowserTab) -> List<Text> { tab.texts(css(".speech p")) }
+
+// Counts the groups that are drawn, those that go past the end, and those that are only outlined.
+fn groups(tab: BrowserTab) -> (Int, Int, Int) {
+  (tab.count(css(".fit .group")), tab.count(css(".fit .over")), tab.count(css(".fit .spare")))
+}
+
+test "the coach asks for each part, and doesn't give a poor trial away" {
+  tab = open_class("/#pupil-1")
+  expect speech(tab)[0] == "How many times does 23 fit in 74?"
+  press_keys(tab, "4")
+  expect speech(tab)[0] == "Multiply 4 × 23."
+  press_keys(tab, "92")
+  tab.click("Bring down the 5")
+  expect speech(tab)[0] == "Subtract 74 − 92." and tab.count(css(".wrong")) == 0
+  press_keys(tab, "!369 5")
+  expect speech(tab)[0] == "Look it over, then go on." and speech(tab)[2] == "You’ve tried 4"
+  press_keys(tab, " 246 9 492 7 ")
+  expect speech(tab) == [
+    "Well done, Sisa!",
+    "I put a subtraction with borrowing in step 2.",
+    "You corrected 1 digit by yourself.",
+  ]
+}
+
+test "a guess that's too high is drawn running past the end" {
+  tab = open_class("/#pupil-1")
+  press_keys(tab, "492 18 ")
+  expect speech(tab) == ["92 is more than 74, so it can’t be taken away. Try a smaller digit."]
+  expect tab.texts(css(".wrong")) == ["4"] and groups(tab) == (4, 1, 0)
+  expect tab.attribute(css(".fit .whole"), "width") == "241"
+  expect tab.attribute(css(".fit .over"), "x") == "226"
+
+  press_keys(tab, "369 5 246 9 492 7 ")
+  expect speech(tab)[0] == "You stuck with it, Sisa!" and speech(tab).size == 2
+}
+
+test "a remainder that's too large is drawn with room for another group" {
+  tab = open_class("/#pupil-1")
+  press_keys(tab, "246 28 ")
+  expect speech(tab) == ["23 still fits in the 28 that’s left. Try a bigger digit."]
+  expect tab.texts(css(".wrong")) == ["2"] and groups(tab) == (3, 0, 1)
+}
+
+test "a subtraction slip is added back" {
+  tab = open_class("/#pupil-1")
+  press_keys(tab, "369 15 ")
+  expect speech(tab) == ["Add it back: 69 + 15 makes 84, not 74. Subtract again."]
+  expect tab.texts(css(".wrong")) == ["15"]
+  press_keys(tab, "5 ")
+  expect speech(tab)[0] == "How many times does 23 fit in 55?"
+}
+
+test "a wrong product gets a hint, which stays while she mends it" {
+  tab = open_class("/#pupil-1")
+  press_keys(tab, "366 8 ")
+  expect speech(tab)
+    == ["3 × 23 isn’t 66. Multiply again.", "Work out 3 × 20 and 3 × 3, and add them."]
+  press_keys(tab, "69 ")
+  expect speech(tab) == ["Subtract 74 − 69.", "Work out 3 × 20 and 3 × 3, and add them."]
+
+  tab.visit("/#pupil-2")
+  press_keys(tab, "17 0 0 0 424 4 ")
+  expect speech(tab)[1] == "3 × 7 is 21. Add one more 7."
+}
+
+test "a zero is skipped by bringing down too soon, or by writing the digit after it" {
+  tab = open_class("/#pupil-2")
+  press_keys(tab, "17 0 ")
+  tab.click("Bring down the 2")
+  expect speech(tab) == ["7 doesn’t fit in 0. Write 0 in the quotient before you go on."]
+  press_keys(tab, "0 428 0 ")
+  expect speech(tab) == ["7 doesn’t fit in 2. Write 0 in the quotient before you go on."]
+}
+
+test "a double tap or a stray Enter isn't a skipped zero" {
+  tab = open_class("/#pupil-2")
+  press_keys(tab, "17 0")
+  tab.double_click(css(".hand-in"))
+  wait(2s)
+  tab.press("enter")
+  expect speech(tab)[0] == "How many times does 7 fit in 0?"
+}
