@@ -22,7 +22,6 @@
   --cochineal: #b3254a;
   --maize: #f2b134;
   --teal: #12827c;
-  --indigo: #33306b;
 }
 
 @media (prefers-reduced-motion: reduce) {

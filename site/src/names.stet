@@ -1,21 +1,17 @@
 // The words that several screens share.
 import messages
 import ./rules/builder { Level }
+import ./rules/difficulty { Difficulty }
+import ./rules/skill { Standing }
 
-table Say  | text: Literal? {
-  valley   | `Valley, like 852 ÷ 6`
-  hillside | `Hillside, like 25193 ÷ 7`
-  highland | `Highland, like 7452 ÷ 23`
-  summit   | `Summit, like 318406 ÷ 74`
+table Say                            | text: Literal? {
+  level(level: Level)                | `{level, select, valley {Valley, like 852 ÷ 6} hillside {Hillside, like 25193 ÷ 7} highland {Highland, like 7452 ÷ 23} other {Summit, like 318406 ÷ 74}}`
+  difficulty(difficulty: Difficulty) | `{difficulty, select, trial_guess {Trial guesses} subtraction {Subtraction} zero {Zeros} large_remainder {Remainders} other {Products}}`
+  standing(standing: Standing)       | `{standing, select, unseen {Not met yet} steady {Steady} practicing {Practicing} other {Needs help}}`
 }
 
 Say is translated
 
-pub fn level_name(level: Level) -> Text {
-  say(match level {
-    :valley => :valley
-    :hillside => :hillside
-    :highland => :highland
-    :summit => :summit
-  })
-}
+pub fn level_name(level: Level) -> Text { say(:level(level)) }
+pub fn difficulty_name(difficulty: Difficulty) -> Text { say(:difficulty(difficulty)) }
+pub fn standing_name(standing: Standing) -> Text { say(:standing(standing)) }

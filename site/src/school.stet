@@ -32,3 +32,8 @@ pub fn go_on(id: Int) {
   seed = new_seed()
   @saved.change(it => if edit it.pupils.get(id) is some(pupil) { pupil.go_on(seed) })
 }
+
+pub fn set_level(id: Int, level: Level) {
+  seed = new_seed()
+  @saved.change(it => if edit it.pupils.get(id) is some(pupil) { pupil.set_level(level, seed) })
+}

@@ -1,18 +1,21 @@
 // What a child sees in place of the keypad when her problem is done.
 import icons { Icon }
 import messages
+import ../parts/level_select { LevelSelect }
+import ../rules/builder { Level }
 import ../rules/pupil { Pupil }
 import ../rules/work { Answer }
 
 table Say                               | text: Literal? {
   checks_out                            | `It checks out`
   smaller(remainder: Int, divisor: Int) | `And the remainder, {remainder}, is smaller than {divisor}.`
+  my_level                              | `My level`
   next_problem                          | `Next problem`
 }
 
 Say is translated
 
-pub view Finished(pupil: Pupil, answer: Answer, on.next) {
+pub view Finished(pupil: Pupil, answer: Answer, on.next, on.level: Level) {
   problem = pupil.work.problem
 
   <div class="stack">
@@ -26,5 +29,6 @@ pub view Finished(pupil: Pupil, answer: Answer, on.next) {
     <button class="primary next" autofocus on.click={on.next()}>
       {say(:next_problem)}<Icon name={icons.arrow_right}/>
     </button>
+    <label>{say(:my_level)}<LevelSelect level={pupil.level} on.choose={on.level(value)}/></label>
   </div>
 }

@@ -3,11 +3,10 @@
   display: grid;
   grid-template: "name name" auto "desk coach" minmax(11.5rem, auto) "desk controls" 1fr / minmax(0, 1fr) min(25rem, 48%);
   gap: 1rem 1.5rem;
-  min-height: calc(100dvh - 4rem);
   padding: 1rem max(0.7rem, 50% - 31rem);
-  outline: 0;
 }
 
+main { min-height: calc(100dvh - 4rem); outline: 0; }
 header { grid-area: name; }
 h1 { font-size: 1.3rem; }
 .controls { grid-area: controls; }
@@ -21,6 +20,6 @@ h1 { font-size: 1.3rem; }
 @keyframes come-down { from { translate: 0 calc(var(--square) * -2); opacity: 0.2; } }
 
 @media (width < 46rem) {
-  .practice { grid-template: "name" "desk" "coach" 1fr "controls" / minmax(0, 1fr); gap: 0.5rem; padding-block: 0.5rem; }
+  .practice { grid-template: "name" "desk" "coach" 1fr "controls" / minmax(0, 1fr); min-height: calc(100dvh - 4rem); gap: 0.5rem; padding-block: 0.5rem; }
   .desk { --height: calc(100dvh - 26rem); }
 }

@@ -10,6 +10,7 @@ import ./boxes { Boxes }
 import ./coach { Coach }
 import ./finished { Finished }
 import ./keypad { Keypad }
+import ./progress { Progress }
 
 table Say           | text: Literal? {
   tally(count: Int) | `{count, plural, one {# problem solved} other {# problems solved}}`
@@ -62,45 +63,49 @@ pub view Practice(id: Int, pupil: Pupil) {
     key.prevent_default()
   }
 
-  <main class="practice" tabindex="-1" on.keydown={press(event)}>
-    <header class="row">
-      <Avatar name={pupil.name} aria-hidden="true"/>
-      <h1>{pupil.name}</h1>
-      <span class="tally muted end">{say(:tally(pupil.solved))}</span>
-    </header>
-    <div class="desk" key={pupil.work.problem}>
-      <Sheet
-        layout={school.room.layout}
-        problem={pupil.work.problem}
-        lines={pupil.work.lines}
-        spotlight={pupil.work.lines.size}
-      >
-        if not pupil.work.is_finished() {
-          <Boxes
-            layout={school.room.layout}
+  <main tabindex="-1" on.keydown={press(event)}>
+    <div class="practice">
+      <header class="row">
+        <Avatar name={pupil.name} aria-hidden="true"/>
+        <h1>{pupil.name}</h1>
+        <span class="tally muted end">{say(:tally(pupil.solved))}</span>
+      </header>
+      <div class="desk" key={pupil.work.problem}>
+        <Sheet
+          layout={school.room.layout}
+          problem={pupil.work.problem}
+          lines={pupil.work.lines}
+          spotlight={pupil.work.lines.size}
+        >
+          if not pupil.work.is_finished() {
+            <Boxes
+              layout={school.room.layout}
+              work={pupil.work}
+              on.choose={write(:move_to(value))}
+              on.enter={press_enter()}
+            />
+          }
+        </Sheet>
+      </div>
+      <Coach pupil={pupil}/>
+      <div class="controls">
+        if pupil.work.answer() is some(answer) {
+          <Finished
+            pupil={pupil}
+            answer={answer}
+            on.next={if not settle.running { school.go_on(id) }}
+            on.level={school.set_level(id, value)}
+          />
+        } else {
+          <Keypad
             work={pupil.work}
-            on.choose={write(:move_to(value))}
-            on.enter={press_enter()}
+            direction={school.room.direction}
+            on.stroke={write(value)}
+            on.hand_in={hand_in()}
           />
         }
-      </Sheet>
+      </div>
     </div>
-    <Coach pupil={pupil}/>
-    <div class="controls">
-      if pupil.work.answer() is some(answer) {
-        <Finished
-          pupil={pupil}
-          answer={answer}
-          on.next={if not settle.running { school.go_on(id) }}
-        />
-      } else {
-        <Keypad
-          work={pupil.work}
-          direction={school.room.direction}
-          on.stroke={write(value)}
-          on.hand_in={hand_in()}
-        />
-      }
-    </div>
+    <Progress pupil={pupil}/>
   </main>
 }

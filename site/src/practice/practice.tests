@@ -76,3 +76,15 @@ test "two children work at once in two tabs" {
 test "a link to a child who isn't in the class opens the first screen" {
   expect open_class("/#pupil-9").is_visible("Who’s practicing?")
 }
+
+test "her emblems follow her work, and she can climb a level" {
+  tab = open_class("/#pupil-2")
+  press_keys(tab, "17 1 0 0 0 428 0 ")
+  expect tab.texts(css(".skills .badge"))
+    == ["Not met yet", "Practicing", "Steady", "Steady", "Not met yet"]
+  expect tab.texts(css(".emblem.filled")) == ["0", "<"]
+
+  tab.type("My level", "summit")
+  tab.click("Next problem")
+  expect tab.texts(css(".writing-divisor"))[0].size == 2
+}
