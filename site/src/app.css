@@ -12,3 +12,10 @@
 }
 
 .title { display: flex; align-items: center; gap: 0.5rem; margin-inline-end: auto; color: var(--primary-text); font-weight: 700; text-decoration: none; }
+nav { display: flex; }
+
+@media (width < 40rem) {
+  .title { font-size: 0.85rem; line-height: 1.1; }
+  nav a { padding-inline: 0.6rem; }
+  nav span { position: absolute; width: 1px; overflow: hidden; clip-path: inset(50%); }
+}

@@ -7,23 +7,35 @@ import site
 import ./home { Home }
 import ./practice/practice { Practice }
 import ./school
+import ./teacher/teacher { Teacher }
 
 const config = site.Config { base: "./" }
 
 table Say | text: Literal? {
   title   | `Long Division Step Coach`
+  pupils  | `Pupils`
+  teacher | `Teacher`
 }
 
 Say is translated
 
+live is_teacher = router.fragment() == "teacher"
 live pupil_id = router.fragment().strip_prefix("pupil-")?.to_int()
 
 view Page() {
   <title>{say(:title)}</title>
   <header class="top">
     <a class="title" href="#home"><Icon name={icons.mountain_snow}/>{say(:title)}</a>
+    <nav>
+      <a class="button ghost" href="#home"><Icon name={icons.users}/><span>{say(:pupils)}</span></a>
+      <a class="button ghost" href="#teacher">
+        <Icon name={icons.clipboard_list}/><span>{say(:teacher)}</span>
+      </a>
+    </nav>
   </header>
-  if @pupil_id is some(id) and school.room.pupils.get(id) is some(pupil) {
+  if @is_teacher {
+    <Teacher/>
+  } else if @pupil_id is some(id) and school.room.pupils.get(id) is some(pupil) {
     <Practice key={id} id={id} pupil={pupil}/>
   } else {
     <Home/>

@@ -2,7 +2,7 @@
 // child's tab and the teacher's don't undo each other's work.
 import storage
 import ./rules/builder { Level }
-import ./rules/classroom { Classroom }
+import ./rules/classroom { Classroom, Group }
 import ./rules/draft { Stroke }
 import ./rules/marking { Mark }
 
@@ -37,3 +37,5 @@ pub fn set_level(id: Int, level: Level) {
   seed = new_seed()
   @saved.change(it => if edit it.pupils.get(id) is some(pupil) { pupil.set_level(level, seed) })
 }
+
+pub fn note_explanation(group: Group) { @saved.change(it => it.note_explanation(group)) }

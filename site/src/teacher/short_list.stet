@@ -1,0 +1,112 @@
+// Who needs which explanation, with what each child last wrote and a way to explain it.
+import avatar { Avatar }
+import icons { Icon }
+import messages
+import ../parts/badges { Emblem }
+import ../rules/classroom { Group }
+import ../rules/difficulty { Difficulty }
+import ../rules/work { Slip }
+import ../school
+
+table Say                                        | text: Literal? {
+  nobody                                         | `Nobody needs you just now`
+  when_listed                                    | `A child shows up here after the same kind of slip at two steps. A trial digit that she corrects herself never counts.`
+  explained                                      | `I’ve explained it`
+  at_the_board                                   | `At the board`
+  slips(count: Int)                              | `{count, plural, one {# slip} other {# slips}}`
+  place(dividend: Text, divisor: Int, step: Int) | `{dividend} ÷ {divisor}, step {step}`
+  topic(difficulty: Difficulty)                  | `{difficulty, select, trial_guess {Testing a trial digit} subtraction {Subtracting and borrowing} zero {Zeros in the quotient} large_remainder {Remainders left too large} other {Multiplying by the divisor}}`
+  on_guesses                                     | `A first guess is only a guess. Multiply on the side, and compare before subtracting. If the product is the bigger number, go down by one.`
+  on_subtraction                                 | `Lay out 52 − 46 with bundles of ten sticks, and untie one bundle. Then check a subtraction by adding it back.`
+  on_zeros                                       | `Every digit that comes down earns a digit in the quotient. Share 612 potatoes among 6 families: does each get 12, or 102?`
+  on_remainders                                  | `Deal out 20 stones to 6 children, and stop at 2 each. Could everyone have one more? Compare each remainder with the divisor.`
+  on_products                                    | `Write the divisor’s table down the margin, by adding it again and again. Split a long divisor: 7 × 26 is 7 × 20 plus 7 × 6.`
+  guessed_high(digit: Int, product: Int, partial: Int) | `Tried {digit}, and took {product} from {partial}.`
+  subtracted(partial: Int, product: Int, remainder: Int) | `Wrote {partial} − {product} = {remainder}.`
+  left_out_zero(divisor: Int, partial: Int)      | `Wrote no 0 when {divisor} didn’t fit in {partial}.`
+  left_too_much(remainder: Int, divisor: Int)    | `Left {remainder} over when dividing by {divisor}.`
+  multiplied(digit: Int, divisor: Int, product: Int) | `Wrote {digit} × {divisor} = {product}.`
+}
+
+Say is translated
+
+pub view ShortList() {
+  live groups = school.room.groups()
+
+  // The next card slides up under the pointer, and a double click mustn't dismiss that one too.
+  action dismiss(group: Group) {
+    skip if running
+
+    school.note_explanation(group)
+    await sleep(600ms)
+  }
+
+  <div class="stack" tabindex="-1">
+    for group in @groups { <GroupCard group={group} on.explained={dismiss(group)}/> }
+    if @groups.is_empty() {
+      <div class="empty">
+        <Icon name={icons.sun}/><h2>{say(:nobody)}</h2><p>{say(:when_listed)}</p>
+      </div>
+    } else {
+      <small class="muted">{say(:when_listed)}</small>
+    }
+  </div>
+}
+
+view GroupCard(group: Group, on.explained) {
+  <article class="lesson lesson-{group.difficulty.name}">
+    <header class="row">
+      <Emblem difficulty={group.difficulty}/>
+      <h2>{say(:topic(group.difficulty))}</h2>
+      <button class="end" on.click={on.explained()}>
+        <Icon name={icons.check}/>{say(:explained)}
+      </button>
+    </header>
+    <ul>
+      for id in group.ids {
+        pupil = school.room.pupils.get(id) else continue
+        skill = pupil.skill(group.difficulty)
+        slip = skill.latest_slip else continue
+        <li>
+          <Avatar name={pupil.name} aria-hidden="true"/>
+          <div class="evidence">
+            <p>
+              <strong>{pupil.name}</strong>" "
+              <span class="badge">{say(:slips(skill.open_slips))}</span>
+            </p>
+            <p>
+              {say(evidence(slip))}" "
+              <small class="muted">
+                {say(:place("{slip.problem.dividend}", slip.problem.divisor, slip.index + 1))}
+              </small>
+            </p>
+          </div>
+        </li>
+      }
+    </ul>
+    <div class="board">
+      <h3>{say(:at_the_board)}</h3><p>{say(explanation(group.difficulty))}</p>
+    </div>
+  </article>
+}
+
+table explanation(difficulty: Difficulty) -> Say {
+  :trial_guess     => :on_guesses
+  :subtraction     => :on_subtraction
+  :zero            => :on_zeros
+  :large_remainder => :on_remainders
+  :product         => :on_products
+}
+
+fn evidence(slip: Slip) -> Say {
+  step = slip.step()
+  left_out_zero = Say.left_out_zero(step.divisor, step.partial)
+  (digit, product, remainder) = slip.attempt.in_full(step) else return left_out_zero
+  match slip.difficulty {
+    :trial_guess => :guessed_high(digit, product, step.partial)
+    :subtraction => :subtracted(step.partial, product, remainder)
+    :zero => left_out_zero
+    :large_remainder => :left_too_much(remainder, step.divisor)
+    :product => :multiplied(digit, step.divisor, product)
+  }
+}

@@ -1,0 +1,53 @@
+import test_tabs { css, open_tab }
+import ../desk { open_class, press_keys }
+
+with test_tabs
+
+test "a child who corrects a trial digit at every step isn't listed" {
+  tab = open_class("/#pupil-1")
+  press_keys(tab, "492 18!369 5 123 32<<<246 9 5115 !492 7 ")
+  expect tab.is_visible("You corrected 3 digits by yourself.")
+  tab.click("Teacher")
+  expect tab.is_visible("Nobody needs you just now")
+}
+
+test "each kind of slip is listed under its own explanation" {
+  (keys, topic, wrote, board) = each(
+    (
+      "492 18 369 5 369 14 ",
+      "Testing a trial digit",
+      "Tried 3, and took 69 from 55.",
+      "first guess",
+    ),
+    ("369 15 5 246 11 ", "Subtracting and borrowing", "Wrote 55 − 46 = 11.", "sticks"),
+    (
+      "246 28 369 5 123 32 ",
+      "Remainders left too large",
+      "Left 32 over when dividing by 23.",
+      "stones",
+    ),
+    ("366 8 69 5 243 12 ", "Multiplying by the divisor", "Wrote 2 × 23 = 43.", "table"),
+  )
+
+  tab = open_class("/#pupil-1")
+  press_keys(tab, keys)
+  tab.click("Teacher")
+  expect tab.texts(css(".lesson h2")) == [topic] and tab.has_text(css(".board"), board)
+  expect tab.texts(css(".evidence")) == ["Sisa 2 slips {wrote} 7459 ÷ 23, step 2"]
+}
+
+test "the list follows work in other tabs, and an explanation clears only its own group" {
+  teacher = open_class("/#teacher")
+  press_keys(open_tab("/#pupil-1"), "369 15 5 246 11 9 492 8 ")
+  inti = open_tab("/#pupil-2")
+  press_keys(inti, "17 0 428 0 ")
+  expect teacher.texts(css(".lesson strong")) == ["Sisa"]
+  press_keys(inti, "0 428 0 ")
+  expect teacher.texts(css(".evidence")) == [
+    "Sisa 3 slips Wrote 99 − 92 = 8. 7459 ÷ 23, step 3",
+    "Inti 2 slips Wrote no 0 when 7 didn’t fit in 2. 7028 ÷ 7, step 3",
+  ]
+
+  teacher.double_click(css(".lesson-subtraction button"))
+  expect teacher.texts(css(".lesson h2")) == ["Zeros in the quotient"]
+}
