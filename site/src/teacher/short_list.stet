@@ -33,16 +33,10 @@ Say is translated
 pub view ShortList() {
   live groups = school.room.groups()
 
-  // The next card slides up under the pointer, and a double click mustn't dismiss that one too.
-  action dismiss(group: Group) {
-    skip if running
-
-    school.note_explanation(group)
-    await sleep(600ms)
-  }
-
   <div class="stack" tabindex="-1">
-    for group in @groups { <GroupCard group={group} on.explained={dismiss(group)}/> }
+    for group in @groups {
+      <GroupCard group={group} on.explained={school.note_explanation(group)}/>
+    }
     if @groups.is_empty() {
       <div class="empty">
         <Icon name={icons.sun}/><h2>{say(:nobody)}</h2><p>{say(:when_listed)}</p>
