@@ -39,3 +39,7 @@ pub fn set_level(id: Int, level: Level) {
 }
 
 pub fn note_explanation(group: Group) { @saved.change(it => it.note_explanation(group)) }
+
+pub fn remove(id: Int) {
+  @saved.change(it => it.pupils.retain((other, _) => other != id))
+}

@@ -1,16 +1,37 @@
 // The teacher's screen.
 import messages
+import widgets/tabs
+import ./roster { Roster }
 import ./short_list { ShortList }
 
-table Say | text: Literal? {
-  heading | `Teacher’s desk`
+type Section = needs | roster
+
+table Say                   | text: Literal? {
+  heading                   | `Teacher’s desk`
+  section(section: Section) | `{section, select, needs {Who needs what} other {Class}}`
 }
 
 Say is translated
 
 pub view Teacher() {
+  var section = Section.needs
+
   <main class="teacher">
     <h1>{say(:heading)}</h1>
-    <ShortList/>
+    <tabs.Tabs
+      id="desk"
+      aria-label={say(:heading)}
+      items={Section.all}
+      selected={@section}
+      on.select={@section = value}
+    >
+      view label(item) { {say(:section(item))} }
+    </tabs.Tabs>
+    <tabs.Panel id="desk">
+      match @section {
+        :needs => <ShortList/>
+        :roster => <Roster/>
+      }
+    </tabs.Panel>
   </main>
 }

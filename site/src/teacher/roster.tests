@@ -1,0 +1,38 @@
+import test_tabs { css, open_tab, wait }
+import ../desk { open_class, press_keys }
+
+with test_tabs
+
+test "the table shows each child's counts and skills" {
+  tab = open_class("/#pupil-1")
+  press_keys(tab, "4!369 5 1!246 11 9 492 7 ")
+  tab.click("Teacher")
+  tab.click("Class")
+  cells = tab.texts(css("tbody td"))
+  expect tab.texts(css("th"))[..8].join("|")
+    == "Name|Solved|Own fixes|Trial guesses|Subtraction|Zeros|Remainders|Products"
+  expect cells[..5] == ["Inti", "0", "0", "Not met yet", "Not met yet"]
+  expect cells[10..15] == ["Sisa", "1", "2", "Not met yet", "Practicing"]
+}
+
+test "the teacher changes a level" {
+  tab = open_class("/#teacher")
+  tab.click("Class")
+  tab.type("Level of Sisa", "valley")
+  expect tab.value("Level of Inti") == "hillside"
+  tab.visit("/#pupil-1")
+  expect tab.texts(css(".writing-divisor"))[0].size == 1
+}
+
+test "a child is only removed once the teacher is sure, even while she's at work" {
+  tab = open_class("/#teacher")
+  sisa = open_tab("/#pupil-1")
+  tab.click("Class")
+  tab.click("Remove Sisa")
+  tab.click("Keep")
+  wait(1s)
+  expect sisa.is_visible("Bring down the 5")
+  tab.click("Remove Sisa")
+  tab.click(css("dialog button", text: "Remove"))
+  expect sisa.texts(css(".tiles strong")) == ["Inti"]
+}
