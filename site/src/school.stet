@@ -1,7 +1,7 @@
 // The class as this browser has saved it. Every change is made to the newest copy, so that a
 // child's tab and the teacher's don't undo each other's work.
 import storage
-import ./rules/builder { Level }
+import ./rules/builder { Level, Target }
 import ./rules/classroom { Classroom, Group }
 import ./rules/draft { Stroke }
 import ./rules/marking { Mark }
@@ -9,7 +9,7 @@ import ./rules/marking { Mark }
 live saved = storage.slot("classroom", Classroom {})
 pub live room = @saved.value
 
-fn new_seed() -> Size { Random.below(1_000_000_000) }
+pub fn new_seed() -> Size { Random.below(1_000_000_000) }
 
 pub fn enroll(name: Str, level: Level) -> Int {
   seed = new_seed()
@@ -42,4 +42,12 @@ pub fn note_explanation(group: Group) { @saved.change(it => it.note_explanation(
 
 pub fn remove(id: Int) {
   @saved.change(it => it.pupils.retain((other, _) => other != id))
+}
+
+// Each child gets problems of her own, so neighbors can't copy.
+pub fn assign(ids: [Int], target: Target) {
+  for id in ids {
+    seed = new_seed()
+    @saved.change(it => if edit it.pupils.get(id) is some(pupil) { pupil.assign(target, seed) })
+  }
 }

@@ -95,6 +95,13 @@ pub fn Pupil.assign(edit self, target: Target, seed: Size) {
   if @work.is_untouched() { @start_next(seed) }
 }
 
+// What's left of the teacher's latest assignment, counting the problem that she's on.
+pub fn Pupil.assigned_work(self) -> Assignment? {
+  var due = @assignment else Assignment { target: @target, left: 0 }
+  if @reason == :teacher and @target == due.target and not @work.is_finished() { due.left += 1 }
+  if due.left > 0 { due } else { none }
+}
+
 pub fn Pupil.set_level(edit self, level: Level, seed: Size) {
   @level = level
   if @work.is_untouched() and @reason != :teacher {

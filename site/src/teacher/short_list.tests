@@ -48,6 +48,14 @@ test "the list follows work in other tabs, and an explanation clears only its ow
     "Inti 2 slips Wrote no 0 when 7 didn’t fit in 2. 7028 ÷ 7, step 3",
   ]
 
-  teacher.double_click(css(".lesson-subtraction button"))
+  teacher.click(css(".lesson-subtraction button"))
   expect teacher.texts(css(".lesson h2")) == ["Zeros in the quotient"]
+}
+
+test "a double click doesn't clear the card that slides up under it" {
+  tab = open_class("/#pupil-1")
+  press_keys(tab, "366 8 69 15 5 243 12 46 11 ")
+  tab.click("Teacher")
+  tab.double_click(css(".lesson-subtraction button"))
+  expect tab.texts(css(".lesson h2")) == ["Multiplying by the divisor"]
 }

@@ -3,12 +3,13 @@ import messages
 import widgets/tabs
 import ./roster { Roster }
 import ./short_list { ShortList }
+import ./workshop { Workshop }
 
-type Section = needs | roster
+type Section = needs | workshop | roster
 
 table Say                   | text: Literal? {
   heading                   | `Teacher’s desk`
-  section(section: Section) | `{section, select, needs {Who needs what} other {Class}}`
+  section(section: Section) | `{section, select, needs {Who needs what} workshop {Build problems} other {Class}}`
 }
 
 Say is translated
@@ -30,6 +31,7 @@ pub view Teacher() {
     <tabs.Panel id="desk">
       match @section {
         :needs => <ShortList/>
+        :workshop => <Workshop/>
         :roster => <Roster/>
       }
     </tabs.Panel>

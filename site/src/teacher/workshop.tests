@@ -1,0 +1,59 @@
+import test_tabs { BrowserTab, css, role }
+import ../desk { open_class }
+
+fn number(tab: BrowserTab, selector: Str) -> Int {
+  tab.texts(css(selector)).join("").to_int() else panic("there's no number there")
+}
+
+fn quotient(tab: BrowserTab) -> Text {
+  "{number(tab, ".writing-dividend") / number(tab, ".writing-divisor")}"
+}
+
+test "the zero moves to the step that the teacher picks" with test_tabs {
+  tab = open_class("/#teacher")
+  tab.click("Build problems")
+  tab.type("Size of problem", "summit")
+  expect tab.is_disabled("Step 1")
+  for step in 2..=4 {
+    tab.click("Step {step}")
+    expect quotient(tab).size == 4 and quotient(tab)[step - 1] == '0'
+    expect "{number(tab, ".writing-quotient")}" == quotient(tab)
+  }
+
+  tab.type("Size of problem", "valley")
+  expect quotient(tab).size == 3 and quotient(tab)[2] == '0'
+  before = number(tab, ".writing-dividend")
+  tab.click("Build another")
+  expect number(tab, ".writing-dividend") != before
+}
+
+test "only the child who's picked gets the problems" with test_tabs {
+  tab = open_class("/#teacher")
+  tab.click("Build problems")
+  tab.click("Step 3")
+  expect tab.is_disabled("Give 3 problems like this")
+  tab.type("Give it to", "si")
+  tab.click(role(:option, "Sisa"))
+  tab.click("Give 3 problems like this")
+  expect tab.texts(css(".assigned")) == ["Sisa has 3 to do: Zeros, step 3"]
+
+  tab.visit("/#pupil-1")
+  expect quotient(tab)[2] == '0'
+  tab.visit("/#pupil-2")
+  expect quotient(tab) == "1004"
+}
+
+test "each difficulty is explained with the step's own numbers" {
+  with Intl = messages.English {} {
+    expect say(why(:trial_guess, Step { partial: 79, divisor: 27 }))
+      == "7 ÷ 2 suggests 3, but 79 ÷ 27 only gives 2."
+    expect say(why(:trial_guess, Step { partial: 27, divisor: 7 }))
+      == "27 is just one short of 4 × 7, so the digit is only 3."
+    expect say(why(:subtraction, Step { partial: 55, divisor: 23 })) == "55 − 46 needs borrowing."
+    expect say(why(:zero, Step { partial: 2, divisor: 7 })).starts_with("7 doesn’t fit in 2,")
+    expect say(why(:large_remainder, Step { partial: 96, divisor: 23 }))
+      == "Stopping at 3 would leave 27, where 23 only just fits again."
+    expect say(why(:product, Step { partial: 220, divisor: 27 }))
+      .starts_with("The product needs 8 × 7,")
+  }
+}
