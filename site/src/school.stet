@@ -3,7 +3,8 @@
 import storage
 import ./rules/builder { Level, Target }
 import ./rules/classroom { Classroom, Group }
-import ./rules/draft { Stroke }
+import ./rules/draft { Direction, Stroke }
+import ./rules/layout { Layout }
 import ./rules/marking { Mark }
 
 live saved = storage.slot("classroom", Classroom {})
@@ -51,3 +52,7 @@ pub fn assign(ids: [Int], target: Target) {
     @saved.change(it => if edit it.pupils.get(id) is some(pupil) { pupil.assign(target, seed) })
   }
 }
+
+pub fn set_layout(layout: Layout) { @saved.change(it => it.layout = layout) }
+
+pub fn set_direction(direction: Direction) { @saved.change(it => it.direction = direction) }

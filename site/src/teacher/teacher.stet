@@ -2,14 +2,15 @@
 import messages
 import widgets/tabs
 import ./roster { Roster }
+import ./settings { Settings }
 import ./short_list { ShortList }
 import ./workshop { Workshop }
 
-type Section = needs | workshop | roster
+type Section = needs | workshop | roster | settings
 
 table Say                   | text: Literal? {
   heading                   | `Teacher’s desk`
-  section(section: Section) | `{section, select, needs {Who needs what} workshop {Build problems} other {Class}}`
+  section(section: Section) | `{section, select, needs {Who needs what} workshop {Build problems} roster {Class} other {Layout}}`
 }
 
 Say is translated
@@ -33,6 +34,7 @@ pub view Teacher() {
         :needs => <ShortList/>
         :workshop => <Workshop/>
         :roster => <Roster/>
+        :settings => <Settings/>
       }
     </tabs.Panel>
   </main>
