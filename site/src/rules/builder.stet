@@ -46,6 +46,20 @@ pub fn build(target: Target, seed: Int) -> Problem {
   problem
 }
 
+// Builds different problems. Repeats are rare, so a few spare tries are enough to get `count`.
+pub fn build_several(target: Target, seed: Size, count: u8) -> List<Problem> {
+  claim every problem in result { target.difficulty.is_at(problem, target.index) }
+
+  var problems = List<Problem>()
+  for offset in 0..Int(count) * 5 {
+    if problems.size == count { break }
+    problem = build(target, seed + offset)
+    if not problems.has(problem) { problems.push(problem) }
+  }
+
+  problems
+}
+
 // The shortest problem whose quotient begins with `earlier_digits` and whose last step is `step`.
 fn head_ending_in(step: Step, earlier_digits: Int) -> Problem {
   require earlier_digits >= 0

@@ -11,6 +11,7 @@ import ../rules/division { Step }
 import ../rules/work { model_lines }
 import ../school
 import ./handout { Handout }
+import ./worksheet { WorksheetButton }
 
 table Say                                        | text: Literal? {
   which_difficulty                               | `Difficulty`
@@ -47,6 +48,7 @@ pub view Workshop() {
         <button on.click={@seed = school.new_seed()}>
           <Icon name={icons.dices}/>{say(:another)}
         </button>
+        <WorksheetButton target={@target} seed={@seed}/>
       </div>
     </div>
   </div>

@@ -57,3 +57,16 @@ test "each difficulty is explained with the step's own numbers" {
       .starts_with("The product needs 8 × 7,")
   }
 }
+
+test "a worksheet has six problems with the difficulty, and the right answers" with test_tabs {
+  tab = open_class("/#teacher")
+  tab.click("Build problems")
+  tab.click("Worksheet")
+  answers = tab.texts(css(".answers li"))
+  expect answers.size == 6 and tab.count(css("dialog .writing-quotient")) == 0
+  for i, answer in answers {
+    dividend = number(tab, ".problems li:nth-child({i + 1}) .writing-dividend")
+    divisor = number(tab, ".problems li:nth-child({i + 1}) .writing-divisor")
+    expect answer == "{dividend / divisor}, remainder {dividend % divisor}" and answer[1] == '0'
+  }
+}
