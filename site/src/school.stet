@@ -6,6 +6,7 @@ import ./rules/classroom { Classroom, Group }
 import ./rules/draft { Direction, Stroke }
 import ./rules/layout { Layout }
 import ./rules/marking { Mark }
+import ./rules/sample_class { add_sample_class }
 
 live saved = storage.slot("classroom", Classroom {})
 pub live room = @saved.value
@@ -56,3 +57,5 @@ pub fn assign(ids: [Int], target: Target) {
 pub fn set_layout(layout: Layout) { @saved.change(it => it.layout = layout) }
 
 pub fn set_direction(direction: Direction) { @saved.change(it => it.direction = direction) }
+
+pub fn show_sample_class() { @saved.change(it => add_sample_class(edit it)) }

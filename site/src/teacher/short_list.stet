@@ -11,6 +11,7 @@ import ../school
 table Say                                        | text: Literal? {
   nobody                                         | `Nobody needs you just now`
   when_listed                                    | `A child shows up here after the same kind of slip at two steps. A trial digit that she corrects herself never counts.`
+  sample                                         | `Look around with a sample class`
   explained                                      | `I’ve explained it`
   at_the_board                                   | `At the board`
   slips(count: Int)                              | `{count, plural, one {# slip} other {# slips}}`
@@ -40,6 +41,9 @@ pub view ShortList() {
     if @groups.is_empty() {
       <div class="empty">
         <Icon name={icons.sun}/><h2>{say(:nobody)}</h2><p>{say(:when_listed)}</p>
+        if school.room.pupils.is_empty() {
+          <button class="primary" on.click={school.show_sample_class()}>{say(:sample)}</button>
+        }
       </div>
     } else {
       <small class="muted">{say(:when_listed)}</small>

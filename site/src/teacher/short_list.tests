@@ -59,3 +59,12 @@ test "a double click doesn't clear the card that slides up under it" {
   tab.double_click(css(".lesson-subtraction button"))
   expect tab.texts(css(".lesson h2")) == ["Multiplying by the divisor"]
 }
+
+test "a sample class is offered only while there are no pupils" {
+  tab = open_tab("/#teacher", browser: "visitor")
+  tab.click("Look around with a sample class")
+  expect tab.texts(css(".lesson h2"))
+    == ["Zeros in the quotient", "Testing a trial digit", "Remainders left too large"]
+  expect tab.texts(css(".lesson strong")) == ["Sisa", "Inti", "Killa", "Mateo"]
+  expect not open_class("/#teacher").is_visible("Look around with a sample class")
+}
