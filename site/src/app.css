@@ -1,4 +1,4 @@
-.top { position: relative; display: flex; align-items: center; gap: 0.3rem; padding: 0.4rem max(1rem, 50% - 31rem) calc(0.4rem + 14px); min-height: 4rem; background: var(--card); }
+.top { position: relative; display: flex; align-items: center; gap: 0.3rem; padding: 0.4rem max(1rem, 50% - 35rem) calc(0.4rem + 14px); min-height: 4rem; background: var(--card); }
 
 /* A woven band runs under the bar. */
 .top::after {

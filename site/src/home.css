@@ -1,4 +1,4 @@
-.hero, .roll { padding-inline: max(1rem, 50% - 31rem); }
+.hero, .roll { padding-inline: max(1rem, 50% - 35rem); }
 
 .hero {
   position: relative;

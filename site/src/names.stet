@@ -5,7 +5,7 @@ import ./rules/difficulty { Difficulty }
 import ./rules/skill { Standing }
 
 table Say                            | text: Literal? {
-  level(level: Level)                | `{level, select, valley {Valley, like 852 ÷ 6} hillside {Hillside, like 25193 ÷ 7} highland {Highland, like 7452 ÷ 23} other {Summit, like 318406 ÷ 74}}`
+  level(level: Level)                | `{level, select, valley {Valley} hillside {Hillside} highland {Highland} other {Summit}}`
   difficulty(difficulty: Difficulty) | `{difficulty, select, trial_guess {Trial guesses} subtraction {Subtraction} zero {Zeros} large_remainder {Remainders} other {Products}}`
   standing(standing: Standing)       | `{standing, select, unseen {Not met yet} steady {Steady} practicing {Practicing} other {Needs help}}`
 }

@@ -42,9 +42,7 @@ pub fn set_level(id: Int, level: Level) {
 
 pub fn note_explanation(group: Group) { @saved.change(it => it.note_explanation(group)) }
 
-pub fn remove(id: Int) {
-  @saved.change(it => it.pupils.retain((other, _) => other != id))
-}
+pub fn remove(ids: [Int]) { @saved.change(it => it.remove(ids)) }
 
 // Each child gets problems of her own, so neighbors can't copy.
 pub fn assign(ids: [Int], target: Target) {

@@ -3,7 +3,7 @@
   display: grid;
   grid-template: "name name" auto "desk coach" minmax(11.5rem, auto) "desk controls" 1fr / minmax(0, 1fr) min(25rem, 48%);
   gap: 1rem 1.5rem;
-  padding: 1rem max(0.7rem, 50% - 31rem);
+  padding: 1rem max(0.7rem, 50% - 35rem);
 }
 
 main { min-height: calc(100dvh - 4rem); outline: 0; }

@@ -11,6 +11,7 @@ pub data Classroom is Json {
   pupils: Map<Int, Pupil> = Map(),
   // An id is never used twice, so an old link can't open another child's work.
   next_id: Int = 1,
+  sample_ids: List<Int> = [],
   layout: Layout = :corner,
   direction: Direction = :from_left,
 }
@@ -30,6 +31,11 @@ pub fn Classroom.enroll(edit self, typed: Str, level: Level, seed: Size) -> Int 
   @pupils[id] = Pupil(name, level, seed)
   @next_id += 1
   id
+}
+
+pub fn Classroom.remove(edit self, ids: [Int]) {
+  @pupils.retain((id, _) => not ids.has(id))
+  @sample_ids.retain(id => not ids.has(id))
 }
 
 // The children who need the same explanation.

@@ -36,18 +36,17 @@ pub fn lay_out(layout: Layout, problem: Problem, lines: [Line]) -> Paper {
       paper.write(row, column, "{problem.brought_down(index)}", :brought_down)
     }
 
-    paper.partials.push(Squares {
-      row,
-      last: column,
-      width: digit_count(problem.step(index).partial),
-    })
+    width = digit_count(problem.step(index).partial)
+    paper.partials.push(Squares { row, last: column, width })
 
     line = lines.get(index) else break
     digit_box = paper.box(index, :digit, 1)
     paper.write(digit_box.row, digit_box.last, "{line.digit}", :quotient)
     if line.is_lone_zero { continue }
-    paper.write(row + 1, column - digit_count(line.product), "−", :sign)
-    paper.write(row + 1, column, "{line.product}", :product)
+    paper.write(row + 1, column - width, "−", :sign)
+
+    // The padding makes the line under the product as long as the number above it.
+    paper.write(row + 1, column, "{line.product}".pad_start(width), :product)
     paper.write(row + 2, column, "{line.remainder}", :remainder)
     row += 2
   }

@@ -21,6 +21,7 @@ pub fn add_sample_class(edit room: Classroom) {
   if not room.pupils.is_empty() { return }
   for seed, child in Child.all {
     id = room.enroll(child.called, child.level, seed) catch _ { panic("the names are all good") }
+    room.sample_ids.push(id)
     if edit room.pupils.get(id) is some(pupil) { act_out(child, edit pupil, seed * 100) }
   }
 }

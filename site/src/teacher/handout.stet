@@ -9,6 +9,7 @@ import ../school
 
 table Say          | text: Literal? {
   give_to          | `Give it to`
+  type_a_name      | `Type or pick a name`
   no_match         | `No pupil has that name.`
   give(count: Int) | `Give {count, plural, one {# problem} other {# problems}} like this`
   waiting(name: Text, count: Int, difficulty: Text, step: Int) | `{name} has {count} to do: {difficulty}, step {step}`
@@ -31,6 +32,7 @@ pub view Handout(target: Target) {
     {say(:give_to)}
     <combobox.MultiSelect
       aria-label={say(:give_to)}
+      placeholder={say(:type_a_name)}
       chosen={@chosen}
       options={@everyone.filter(option => text_search.contains(option.label, @search))}
       no_options={say(:no_match)}

@@ -18,7 +18,7 @@ table Say                  | text: Literal? {
   level_column             | `Level`
   solved_column            | `Solved`
   corrections_column       | `Own fixes`
-  corrections_note         | `Own fixes are the trial digits that a child corrected by herself, in the problems that she solved.`
+  corrections_note         | `Own fixes are the steps where a child corrected her own trial digit, in the problems that she solved.`
   level_of(name: Text)     | `Level of {name}`
   remove                   | `Remove`
   remove_pupil(name: Text) | `Remove {name}`
@@ -40,8 +40,7 @@ pub view Roster() {
     corrections: pupil.self_corrections,
   })
 
-  live table =
-    data_table.table(@rows, row => "{row.id}", columns(), default_sort: "name", is_paged: false)
+  live table = data_table.table(@rows, row => "{row.id}", columns(), default_sort: "name")
 
   <data_table.Table table={@table} label={say(:roster)} empty={say(:no_pupils)} class="roster">
     view cell(row, field) {
@@ -52,6 +51,7 @@ pub view Roster() {
         <LevelSelect
           aria-label={say(:level_of(row.name))}
           level={row.level}
+          has_examples={false}
           on.choose={school.set_level(row.id, value)}
         />
       } else if field == "actions" {
@@ -67,8 +67,8 @@ pub view Roster() {
       }
     }
   </data_table.Table>
-  <small class="muted">{say(:corrections_note)}</small>
-  <dialog.ConfirmDialog/>
+  if @table.page_count > 1 { <data_table.Footer table={@table}/> }
+  <p class="note muted">{say(:corrections_note)}</p>
 }
 
 fn columns() -> List<data_table.Column> {
@@ -93,5 +93,5 @@ fn remove(row: Row) {
     decline: say(:keep),
     is_destructive: true,
   )
-  if is_sure { school.remove(row.id) }
+  if is_sure { school.remove([row.id]) }
 }

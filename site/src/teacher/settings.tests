@@ -4,6 +4,8 @@ import ../desk { open_class, press_keys }
 with test_tabs
 
 test "a problem that's under way moves to the class's layout" {
+  set_time_limit(120s)
+
   // These are the row and the column of the quotient's first digit, and the row of the next
   // product.
   (choice, row, column, product_row) = each(

@@ -4,6 +4,7 @@ header { grid-column: 1 / -1; }
 header h2 { flex: 1 1 11rem; font-size: 1.25rem; }
 ul { display: grid; gap: 0.7rem; margin: 0; padding: 0; list-style: none; }
 li { display: flex; align-items: center; gap: 0.75rem; margin: 0; padding-inline-start: 0.2rem; overflow-wrap: anywhere; }
+li p { margin: 0; }
 li small { white-space: nowrap; }
 
 .board { padding: 0.7rem 1rem; border: 4px solid #b98a55; border-radius: 8px; background: #24443a; color: #f3f1e4; font-size: 0.95rem; print-color-adjust: exact; }

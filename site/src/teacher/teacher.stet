@@ -1,6 +1,8 @@
 // The teacher's screen.
 import messages
+import widgets/dialog
 import widgets/tabs
+import ../school
 import ./roster { Roster }
 import ./settings { Settings }
 import ./short_list { ShortList }
@@ -11,6 +13,8 @@ type Section = needs | workshop | roster | settings
 table Say                   | text: Literal? {
   heading                   | `Teacher’s desk`
   section(section: Section) | `{section, select, needs {Who needs what} workshop {Build problems} roster {Class} other {Layout}}`
+  remove_sample             | `Remove the sample class`
+  sample_warning            | `The made-up children will go, along with any work that was done under their names.`
 }
 
 Say is translated
@@ -19,7 +23,12 @@ pub view Teacher() {
   var section = Section.needs
 
   <main class="teacher">
-    <h1>{say(:heading)}</h1>
+    <header class="row">
+      <h1>{say(:heading)}</h1>
+      if not school.room.sample_ids.is_empty() {
+        <button class="end small" on.click={await remove_sample()}>{say(:remove_sample)}</button>
+      }
+    </header>
     <tabs.Tabs
       id="desk"
       aria-label={say(:heading)}
@@ -38,4 +47,11 @@ pub view Teacher() {
       }
     </tabs.Panel>
   </main>
+  <dialog.ConfirmDialog/>
+}
+
+fn remove_sample() {
+  if await dialog.confirm(say(:remove_sample), detail: say(:sample_warning), is_destructive: true) {
+    school.remove(copy school.room.sample_ids)
+  }
 }

@@ -40,7 +40,6 @@ view Worksheet(target: Target, seed: Size, on.close) {
     <ol class="problems">
       for i, problem in @problems key i {
         <li>
-          <span class="number">"{i + 1}."</span>
           <Sheet layout={school.room.layout} problem={problem} lines={[]}/>
         </li>
       }

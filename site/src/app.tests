@@ -1,0 +1,35 @@
+import test_tabs { css, open_tab }
+
+with test_tabs
+
+test "every screen fits a phone, and the class's table fits a laptop" {
+  set_time_limit(120s)
+  tab = open_tab("/#teacher")
+  tab.click("Look around with a sample class")
+  tab.click("Class")
+  expect not tab.overflows_horizontally(css(".roster"))
+
+  tab.resize(360, 720)
+  for screen in ["Who needs what", "Build problems", "Class", "Layout", "On one line", "Pupils"] {
+    tab.click(screen)
+    expect not tab.overflows_horizontally(css("html"))
+  }
+
+  // Killa has the longest problems, and this layout is the widest.
+  tab.click(css(".tiles strong", text: "Killa"))
+  expect not tab.overflows_horizontally(css("html"))
+}
+
+test "removing the sample class leaves a real child who joined it" {
+  tab = open_tab("/#teacher")
+  tab.click("Look around with a sample class")
+  tab.click("Pupils")
+  tab.type("New here? Write your name", "Nina")
+  tab.click("Start dividing")
+  tab.click("Teacher")
+  tab.click("Remove the sample class")
+  tab.click("OK")
+  expect not tab.is_visible("Remove the sample class")
+  tab.click("Pupils")
+  expect tab.texts(css(".tiles strong")) == ["Nina"]
+}
