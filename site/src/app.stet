@@ -1,6 +1,7 @@
 // The frame around every screen. The screen is named after the # in the address, so the site works
 // from any folder of any host, and Back and reloading do what they should.
 import icons { Icon }
+import locale
 import messages
 import router
 import site
@@ -31,6 +32,7 @@ view Page() {
       <a class="button ghost" href="#teacher">
         <Icon name={icons.clipboard_list}/><span>{say(:teacher)}</span>
       </a>
+      <LanguageLink/>
     </nav>
   </header>
   if @is_teacher {
@@ -39,5 +41,15 @@ view Page() {
     <Practice key={id} id={id} pupil={pupil}/>
   } else {
     <Home/>
+  }
+}
+
+// Each language is a document of its own. A plain host picks it by name, and Stet's tools by
+// `lang`.
+view LanguageLink() {
+  if locale.language().starts_with("es") {
+    <a class="button ghost" href="index.html?lang=en" lang="en">"English"</a>
+  } else {
+    <a class="button ghost" href="index.es.html?lang=es" lang="es">"Español"</a>
   }
 }

@@ -1,4 +1,5 @@
 import test_tabs { css, open_tab }
+import ./desk { open_class, press_keys }
 
 with test_tabs
 
@@ -32,4 +33,14 @@ test "removing the sample class leaves a real child who joined it" {
   expect not tab.is_visible("Remove the sample class")
   tab.click("Pupils")
   expect tab.texts(css(".tiles strong")) == ["Nina"]
+}
+
+test "the same work goes on in Spanish" {
+  tab = open_class("/#pupil-1")
+  press_keys(tab, "369 5 ")
+  tab.click("Español")
+  tab.click(css(".tiles strong", text: "Sisa"))
+  expect tab.is_visible("¿Cuántas veces cabe 23 en 55?") and tab.is_visible("Bajar el 9")
+  tab.click("English")
+  expect tab.is_visible("Who’s practicing?")
 }
