@@ -10,7 +10,11 @@ import ./practice/practice { Practice }
 import ./school
 import ./teacher/teacher { Teacher }
 
-const config = site.Config { base: "./" }
+// A mountain school is often without a network, so the page keeps a copy of itself.
+const config = site.Config {
+  base: "./",
+  offline: site.Offline { routes: ["", "index.html", "index.es.html"] },
+}
 
 table Say | text: Literal? {
   title   | `Long Division Step Coach`
