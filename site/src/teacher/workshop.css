@@ -6,3 +6,8 @@
 .preview { container-type: inline-size; }
 .preview :global(.sheet) { --square: min(2.5rem, 100cqw / (var(--columns) + 1)); }
 .why { padding: 0.6rem 1rem; border-radius: var(--radius); background: var(--highlighter); font-weight: 600; }
+
+/* Hidden behind a worksheet, this would still take up room and print a blank second page. */
+@media print {
+  .workshop:has(:global(dialog)) { height: 0; overflow: hidden; }
+}
