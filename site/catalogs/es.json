@@ -46,7 +46,7 @@
   "site/src/home.Say.too_long: That name is too long. Use up to 30 letters.": "Ese nombre es muy largo. Usa hasta 30 letras.",
   "site/src/home.Say.taken: That name is here already. Tap it if it’s yours, or add your surname.": "Ese nombre ya está aquí. Tócalo si es el tuyo, o agrega tu apellido.",
   "site/src/names.Say.difficulty: {difficulty, select, trial_guess {Trial guesses} subtraction {Subtraction} zero {Zeros} large_remainder {Remainders} other {Products}}": "{difficulty, select, trial_guess {Tanteo} subtraction {Restas} zero {Ceros} large_remainder {Residuos} other {Productos}}",
-  "site/src/names.Say.standing: {standing, select, unseen {Not met yet} steady {Steady} practicing {Practicing} other {Needs help}}": "{standing, select, unseen {Por ver} steady {Va bien} practicing {Practica} other {Con ayuda}}",
+  "site/src/names.Say.standing: {standing, select, unseen {Not met yet} steady {Steady} practicing {Practicing} other {Needs help}}": "{standing, select, unseen {Por ver} steady {Va bien} practicing {Practica} other {Pide ayuda}}",
   "site/src/parts/fit_picture.Say.picture: {groups, plural, one {# group} other {# groups}} of {divisor}, measured against {partial}": "{groups, plural, one {# grupo} other {# grupos}} de {divisor}, frente a {partial}",
   "site/src/practice/boxes.Say.box: {part, select, digit {Quotient digit} product {Product} other {Remainder}}": "{part, select, digit {Cifra del cociente} product {Producto} other {Residuo}}",
   "site/src/practice/coach.Say.ask_digit: How many times does {divisor} fit in {partial}?": "¿Cuántas veces cabe {divisor} en {partial}?",
@@ -163,5 +163,9 @@
   "text: Suggestions": "Sugerencias",
   "text: Cancel": "Cancelar",
   "text: OK": "Aceptar",
-  "text: This browser is too old for this page, so parts of it may not work.": "Este navegador es muy antiguo, y puede que partes de la página no funcionen."
+  "text: This browser is too old for this page, so parts of it may not work.": "Este navegador es muy antiguo, y puede que partes de la página no funcionen.",
+  "site/src/home.Say.how_to_write: Write a digit, multiply and subtract, right on the squares.": "Escribe una cifra, multiplica y resta, sobre los cuadritos.",
+  "site/src/home.Say.how_to_try: Try as many digits as you like. Fixing your own guess is never a mistake.": "Prueba todas las cifras que quieras. Corregir tu tanteo nunca es un error.",
+  "site/src/home.Say.how_to_go_on: Bring down the next digit when you’re sure, and I’ll mark the step.": "Cuando el paso esté listo, baja la cifra siguiente y yo lo reviso.",
+  "site/src/home.Say.unreadable: The class that was saved on this device couldn’t be read, so the page is starting afresh.": "No se pudo leer la clase guardada en este dispositivo, así que la página empieza de nuevo."
 }

@@ -31,6 +31,10 @@ h2 { font-size: 1.5rem; }
 .join { display: grid; grid-template-columns: 1fr 1fr auto; align-items: end; gap: 0.8rem; max-width: none; }
 .join button { align-self: end; }
 
+.how { display: grid; grid-template-columns: repeat(auto-fit, minmax(15rem, 1fr)); gap: 1.2rem 2rem; margin: 1.2rem 0 0; padding: 1.8rem 0 0; border-top: 1px solid var(--border); list-style: none; }
+.how li { display: flex; align-items: center; gap: 0.9rem; margin: 0; }
+.how :global(svg) { flex: none; width: 3rem; height: 3rem; padding: 0.75rem; border-radius: 50%; background: var(--highlighter); }
+
 @media (width < 52rem) {
   .hero, .join { grid-template-columns: 1fr; }
   .hero { padding-top: 1.5rem; }

@@ -1,5 +1,6 @@
 // The first screen, where a child finds her name or adds it.
 import avatar { Avatar }
+import icons { Icon }
 import locale
 import messages
 import router
@@ -23,6 +24,10 @@ table Say            | text: Literal? {
   blank              | `Write your name first.`
   too_long           | `That name is too long. Use up to 30 letters.`
   taken              | `That name is here already. Tap it if it’s yours, or add your surname.`
+  how_to_write       | `Write a digit, multiply and subtract, right on the squares.`
+  how_to_try         | `Try as many digits as you like. Fixing your own guess is never a mistake.`
+  how_to_go_on       | `Bring down the next digit when you’re sure, and I’ll mark the step.`
+  unreadable         | `The class that was saved on this device couldn’t be read, so the page is starting afresh.`
 }
 
 Say is translated
@@ -45,9 +50,17 @@ pub view Home() {
       </div>
     </div>
     <section class="roll stack">
+      if school.is_unreadable {
+        <p class="alert warning" role="alert">{say(:unreadable)}</p>
+      }
       <h2>{say(:who)}</h2>
       if not school.room.pupils.is_empty() { <NameTiles/> }
       <JoinForm/>
+      <ol class="how">
+        <li><Icon name={icons.pencil}/>{say(:how_to_write)}</li>
+        <li><Icon name={icons.rotate_ccw}/>{say(:how_to_try)}</li>
+        <li><Icon name={icons.arrow_down}/>{say(:how_to_go_on)}</li>
+      </ol>
     </section>
   </main>
 }

@@ -34,3 +34,23 @@ test "the sample shows 1289 ÷ 23 worked out" {
   expect tab.texts(css(".writing-product")) == ["115", "138"]
   expect tab.texts(css(".writing-remainder")) == ["13", "1"]
 }
+
+test "a saved class that can't be read is reported, and a copy is kept" {
+  tab = open_tab("/")
+  tab.store(:local, "classroom", "torn page")
+  tab.reload()
+  expect tab.has_text(role(:alert), "couldn’t be read")
+  tab.type("New here? Write your name", "Sisa")
+  tab.click("Start dividing")
+  expect tab.stored(:local, "classroom.unread") == "torn page"
+}
+
+test "a new child starts at the level that she picks" {
+  tab = open_tab("/")
+  tab.type("New here? Write your name", "Sisa")
+  tab.type("Where to start", "summit")
+  tab.click("Start dividing")
+  expect tab.texts(css("h1")) == ["Sisa"] and tab.texts(css(".writing-divisor"))[0].size == 2
+  tab.press("4")
+  expect tab.texts(css(".box")) == ["4", "", ""]
+}

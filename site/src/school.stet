@@ -10,6 +10,7 @@ import ./rules/sample_class { add_sample_class }
 
 live saved = storage.slot("classroom", Classroom {})
 pub live room = @saved.value
+pub live is_unreadable = @saved.is_unreadable
 
 pub fn new_seed() -> Size { Random.below(1_000_000_000) }
 
