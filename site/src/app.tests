@@ -44,3 +44,10 @@ test "the same work goes on in Spanish" {
   tab.click("English")
   expect tab.is_visible("Who’s practicing?")
 }
+
+test "pressing things at random breaks nothing" {
+  set_time_limit(120s)
+
+  tab = open_class(each("/#pupil-1", "/#pupil-2", "/#teacher"))
+  expect tab.run_random_steps(60) succeeds
+}
