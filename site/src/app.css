@@ -1,4 +1,12 @@
-.top { position: relative; display: flex; align-items: center; gap: 0.3rem; padding: 0.4rem max(1rem, 50% - 35rem) calc(0.4rem + 14px); min-height: 4rem; background: var(--card); }
+.top {
+  position: relative;
+  display: flex;
+  align-items: center;
+  gap: 0.3rem;
+  padding: 0.4rem max(1rem, 50% - 35rem) calc(0.4rem + 14px);
+  min-height: 4rem;
+  background: var(--card);
+}
 
 /* A woven band runs under the bar. */
 .top::after {
@@ -11,7 +19,16 @@
   background: conic-gradient(from 135deg at 50% 0, var(--maize) 90deg, var(--cochineal) 0) 0 0 / 16px 8px;
 }
 
-.title { display: flex; align-items: center; gap: 0.5rem; margin-inline-end: auto; color: var(--primary-text); font-weight: 700; text-decoration: none; }
+.title {
+  display: flex;
+  align-items: center;
+  gap: 0.5rem;
+  margin-inline-end: auto;
+  color: var(--primary-text);
+  font-weight: 700;
+  text-decoration: none;
+}
+
 nav { display: flex; }
 
 @media (width < 40rem) {

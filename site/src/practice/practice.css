@@ -20,6 +20,12 @@ h1 { font-size: 1.3rem; }
 @keyframes come-down { from { translate: 0 calc(var(--square) * -2); opacity: 0.2; } }
 
 @media (width < 46rem) {
-  .practice { grid-template: "name" "desk" "coach" 1fr "controls" / minmax(0, 1fr); min-height: calc(100dvh - 4rem); gap: 0.5rem; padding-block: 0.5rem; }
+  .practice {
+    grid-template: "name" "desk" "coach" 1fr "controls" / minmax(0, 1fr);
+    min-height: calc(100dvh - 4rem);
+    gap: 0.5rem;
+    padding-block: 0.5rem;
+  }
+
   .desk { --height: calc(100dvh - 26rem); }
 }
