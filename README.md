@@ -34,8 +34,9 @@ The proofs are about the code in site/src/rules, for calls that return.
    her last remainder, is the dividend, and that remainder is smaller than the divisor
    (`Work.answer`). A step is accepted exactly when it's right (`Work.hand_in`).
 2. **A trial digit that she corrects herself is never an error.** Whatever she writes and rubs out, a
-   step that she then hands in right adds no slip (`correcting_herself_is_free`). The teacher's count
-   for a kind of slip only rises at a hand-in that shows that slip (`Pupil.write`, `Pupil.hand_in`).
+   step that she then hands in right adds no slip (`correcting_herself_is_free`). Writing changes none of
+   the teacher's counts (`Pupil.write`), and handing in only raises one for a slip that's there in the
+   step as it stands (`Pupil.hand_in`).
 3. **Each targeted problem contains its difficulty,** at the chosen step and at its level's size
    (`build`, and the claim on `Pupil`). "Contains" is defined by the table below. That the code's
    definitions match the table is only tested, as is that a problem is found for every target.
