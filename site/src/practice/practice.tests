@@ -88,3 +88,10 @@ test "her emblems follow her work, and she can climb a level" {
   tab.click("Next problem")
   expect tab.texts(css(".writing-divisor"))[0].size == 2
 }
+
+test "the number that's being divided is the one that's highlighted" {
+  tab = open_class("/#pupil-1")
+  expect tab.attribute(css(".spotlight"), "style") == "grid-area: 1 / 3 / auto / span 2;"
+  press_keys(tab, "369 5 ")
+  expect tab.attribute(css(".spotlight"), "style") == "grid-area: 3 / 4 / auto / span 2;"
+}

@@ -78,3 +78,16 @@ test "a new level replaces a problem only if it's untouched" {
   solve(edit pupil)
   expect pupil.work.problem.divisor <= 9
 }
+
+test "assigned work counts down as each problem is finished" {
+  var pupil = Pupil("Sisa", :valley, 1)
+  pupil.assign(Target { level: :valley, difficulty: :zero, index: 1 }, 2)
+  for left in reverse 1..=3 {
+    expect pupil.assigned_work()?.left == left
+    while not pupil.work.is_finished() { solve_step(edit pupil) }
+    expect (pupil.assigned_work()?.left else 0) == left - 1
+    pupil.go_on(left)
+  }
+
+  expect pupil.assigned_work() is none
+}

@@ -70,3 +70,13 @@ test "a worksheet has six problems with the difficulty, and the right answers" w
     expect answer == "{dividend / divisor}, remainder {dividend % divisor}" and answer[1] == '0'
   }
 }
+
+test "the preview highlights and explains the chosen step" with test_tabs {
+  tab = open_class("/#teacher")
+  tab.click("Build problems")
+  tab.click("Step 3")
+  divisor = number(tab, ".writing-divisor")
+  last_partial = number(tab, ".writing-dividend") % divisor
+  expect tab.is_visible("{divisor} doesn’t fit in {last_partial}, so the quotient needs a 0.")
+  expect tab.attribute(css(".spotlight"), "style")?.starts_with("grid-area: 5 /") == true
+}
