@@ -10,7 +10,7 @@ main { min-height: calc(100dvh - 4rem); outline: 0; }
 header { grid-area: name; }
 h1 { font-size: 1.3rem; }
 .controls { grid-area: controls; }
-.desk { grid-area: desk; container-type: inline-size; --height: calc(100dvh - 9.5rem); }
+.desk { grid-area: desk; container-type: inline-size; --height: max(28rem, 100dvh - 18rem); }
 
 .desk :global(.sheet) {
   --square: min(4rem, 100cqw / (var(--columns) + 1), max(1.7rem, var(--height) / (var(--rows) + 1)));
