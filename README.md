@@ -56,7 +56,7 @@ fifth, so that they aren't taken for one of the others.
 |-|-|-|
 | Zeros | Where a 0 belongs, she brings down with no digit, or writes the next digit that isn't 0 | The divisor doesn't fit |
 | Products | The product isn't her digit times the divisor | The digit and the divisor's units are both 6 or more |
-| Trial guesses | Her product is too big, and she subtracts anyway | The digit isn't 0, and dividing the leading digits overshoots it. With a one-digit divisor, the next multiple is just 1 too big |
+| Trial guesses | Her product is too big, and she subtracts anyway | The digit isn't 0, and dividing the leading digits overshoots it, though nobody guesses above 9. With a one-digit divisor, the next multiple is just 1 too big |
 | Subtraction | The remainder isn't the difference | It needs borrowing |
 | Remainders | The remainder is as big as the divisor, or bigger | The digit is 2 or more, and leaves at most a fifth of the divisor |
 

@@ -1,11 +1,28 @@
 // The five things that a child can stumble on, and what it means for a step to contain one.
 import json { Json }
-import ./division { Problem, Step }
+import ./division { Divisor, Problem, Step }
 
 pub type Difficulty = trial_guess | subtraction | zero | large_remainder | product
 pub Difficulty is Json
 
+// The last column of README.md's table. It calls none of the code, so a slip there can't change it.
+pub spec fn contains(difficulty: Difficulty, partial: Int, divisor: Divisor) -> Bool {
+  digit = partial / divisor
+  product = digit * divisor
+  match difficulty {
+    :zero => partial < divisor
+    :product => digit >= 6 and divisor % 10 >= 6
+    :trial_guess if divisor < 10 => digit != 0 and (digit + 1) * divisor == partial + 1
+    :trial_guess => 1 <= digit <= 8 and (digit + 1) * (divisor / 10) <= partial / 10
+    // Some column has a smaller figure above than below.
+    :subtraction => partial % 10 < product % 10 or partial / 10 % 10 < product / 10 % 10
+    :large_remainder => digit >= 2 and 5 * (partial - product) <= divisor
+  }
+}
+
 pub fn Difficulty.is_in_step(self, step: Step) -> Bool {
+  claim result == contains(self, step.partial, step.divisor)
+
   match self {
     :trial_guess => tempts_a_high_guess(step)
     :subtraction => needs_borrowing(step)
@@ -16,6 +33,10 @@ pub fn Difficulty.is_in_step(self, step: Step) -> Bool {
 }
 
 pub fn Difficulty.is_at(self, problem: Problem, index: Int) -> Bool {
+  claim result
+    == (0 <= index < problem.step_count()
+      and contains(self, problem.step(index).partial, problem.divisor))
+
   problem.has_step(index) and @is_in_step(problem.step(index))
 }
 

@@ -17,7 +17,13 @@ pub fn Step.remainder(self) -> Int { @partial % @divisor }
 
 pub fn Problem.quotient(self) -> Int { @dividend / @divisor }
 pub fn Problem.remainder(self) -> Int { @dividend % @divisor }
-pub fn Problem.step_count(self) -> Int { digit_count(@quotient()) }
+
+pub fn Problem.step_count(self) -> Int {
+  claim result == "{@dividend / @divisor}".size
+
+  digit_count(@quotient())
+}
+
 pub fn Problem.has_step(self, index: Int) -> Bool { 0 <= index < @step_count() }
 
 // The front of the dividend, as far as the digit that this step brings down.
