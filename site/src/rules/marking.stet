@@ -16,7 +16,11 @@ pub fn mark(problem: Problem, index: Int, attempt: Attempt) -> Mark {
   spec asked = problem.step(index)
   claim (result == :right) == is_right(asked, attempt)
   claim if attempt.is_complete() { result != :unfinished }
-  claim if result is :slip(difficulty) { shows(difficulty, asked, attempt) }
+  claim every difficulty: Difficulty {
+    (result == :slip(difficulty)) == is_blamed(difficulty, problem, index, attempt)
+  }
+
+  claim if result is :slip(difficulty) { is_fair(difficulty, asked, attempt) }
 
   step = problem.step(index)
   if attempt.is_blank() and step.digit() == 0 { return :slip(:zero) }
@@ -31,12 +35,71 @@ pub fn mark(problem: Problem, index: Int, attempt: Attempt) -> Mark {
 }
 
 pub spec fn is_right(step: Step, attempt: Attempt) -> Bool {
-  in_full = attempt.product == step.product() and attempt.remainder == step.remainder()
-  attempt.digit == step.digit() and (in_full or attempt.is_lone_zero())
+  match (attempt.digit, attempt.product, attempt.remainder) {
+    (some(0), none, none) => step.partial < step.divisor
+    (some(digit), some(product), some(remainder)) => product == digit * step.divisor
+      and product + remainder == step.partial
+      and remainder < step.divisor
+    else => false
+  }
 }
 
-// What has to be on the paper before a child may be blamed for each kind of slip.
-pub spec fn shows(difficulty: Difficulty, step: Step, attempt: Attempt) -> Bool {
+// The middle column of README.md's table: what has to be on the paper for each kind of slip.
+pub spec fn shows(difficulty: Difficulty, problem: Problem, index: Int, attempt: Attempt) -> Bool {
+  require problem.has_step(index)
+
+  (partial, divisor) = (problem.step(index).partial, problem.divisor)
+  match (attempt.digit, attempt.product, attempt.remainder) {
+    (none, none, none) => difficulty == :zero and partial < divisor
+    // A 0 by itself leaves the whole number over.
+    (some(0), none, none) => difficulty == :large_remainder and partial >= divisor
+    (some(digit), some(product), some(remainder)) => match difficulty {
+      :zero => partial < divisor and is_next_after_zeros(digit, problem, index)
+      :product => product != digit * divisor
+      :trial_guess => product > partial
+      :subtraction => product + remainder != partial
+      :large_remainder => remainder >= divisor
+    }
+    else => false
+  }
+}
+
+spec fn is_next_after_zeros(digit: Digit, problem: Problem, index: Int) -> Bool {
+  require problem.has_step(index)
+
+  digit != 0 and any later in index + 1..problem.step_count() {
+    problem.step(later).digit() == digit
+      and every between in index + 1..later { problem.step(between).digit() == 0 }
+  }
+}
+
+// A step is blamed for the first row of the table that fits.
+pub spec fn is_blamed(
+  difficulty: Difficulty,
+  problem: Problem,
+  index: Int,
+  attempt: Attempt,
+) -> Bool {
+  require problem.has_step(index)
+
+  shows(difficulty, problem, index, attempt) and every other: Difficulty {
+    row_of(other) >= row_of(difficulty) or not shows(other, problem, index, attempt)
+  }
+}
+
+spec fn row_of(difficulty: Difficulty) -> Int {
+  match difficulty {
+    :zero => 1
+    :product => 2
+    :trial_guess => 3
+    :subtraction => 4
+    :large_remainder => 5
+  }
+}
+
+// Whatever the table says, a child mustn't be blamed for a part that she got right, or be sent the
+// wrong way from her digit.
+pub spec fn is_fair(difficulty: Difficulty, step: Step, attempt: Attempt) -> Bool {
   match (difficulty, attempt.digit, attempt.product, attempt.remainder) {
     (:zero, digit, _, _) => step.digit() == 0 and digit != 0
     (:trial_guess, some(digit), _, _) => digit > step.digit()
@@ -66,6 +129,11 @@ pub fn Attempt.in_full(self, step: Step) -> (Digit, Written, Written)? {
 
 // The digit that a child would write here if she left the zeros out of the quotient.
 fn digit_after_zeros(problem: Problem, index: Int) -> Digit? {
+  require problem.has_step(index)
+  claim every digit: Digit {
+    (result == digit) == is_next_after_zeros(digit, problem, index)
+  }
+
   for later in index + 1..problem.step_count() {
     digit = problem.step(later).digit()
     if digit != 0 { return digit }

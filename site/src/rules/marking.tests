@@ -37,3 +37,17 @@ test "a remainder that equals the divisor is too large" {
   attempt = Attempt { digit: 3, product: 69, remainder: 23 }
   expect mark(Problem { dividend: 7452, divisor: 23 }, 2, attempt) == :slip(:large_remainder)
 }
+
+test "only the very next digit that isn't 0 looks like a skipped zero" {
+  // 7168 ÷ 7 is 1024, and its second step divides 1.
+  problem = Problem { dividend: 7168, divisor: 7 }
+  expect mark(problem, 1, Attempt { digit: 2, product: 14, remainder: 2 }) == :slip(:zero)
+  expect mark(problem, 1, Attempt { digit: 4, product: 28, remainder: 0 }) == :slip(:trial_guess)
+}
+
+test "a step with several slips is blamed for the first in the table" {
+  expect at_zero(4, 27, 9) == :slip(:zero)
+  expect at_55(3, 68, 30) == :slip(:product)
+  expect at_55(3, 69, 30) == :slip(:trial_guess)
+  expect at_55(1, 23, 33) == :slip(:subtraction)
+}

@@ -3,7 +3,7 @@ import json { Json }
 import ./builder { Level, Target, build }
 import ./difficulty { Difficulty }
 import ./draft { Stroke }
-import ./marking { Mark, is_right, shows }
+import ./marking { Mark, is_fair, is_right }
 import ./skill { Skill }
 import ./work { Work }
 
@@ -53,7 +53,7 @@ pub fn Pupil.hand_in(edit self) -> Mark {
   // The teacher's counts only go up for a slip that's there in the step as it was handed in.
   claim every difficulty: Difficulty {
     if @skill(difficulty).open_slips > (old self).skill(difficulty).open_slips {
-      shows(difficulty, asked, handed_in) and not is_right(asked, handed_in)
+      is_fair(difficulty, asked, handed_in) and not is_right(asked, handed_in)
     }
   }
 

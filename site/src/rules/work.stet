@@ -3,7 +3,7 @@ import json { Json }
 import ./difficulty { Difficulty }
 import ./division { Digit, Problem, Step, digit_count, each_step_adds_a_digit, quotient_before }
 import ./draft { Draft, Stroke }
-import ./marking { Attempt, Mark, Written, is_right, mark, shows }
+import ./marking { Attempt, Mark, Written, is_fair, is_right, mark }
 
 // A step as she wrote it, once it has been marked right.
 pub data Line is Json {
@@ -85,7 +85,7 @@ pub fn Work.hand_in(edit self) -> Mark {
 
   // A new slip is about what she handed in, and never about a digit that she tried before it.
   claim every slip in @slips {
-    old @slips.has(slip) or (slip.attempt == handed_in and shows(slip.difficulty, asked, handed_in))
+    old @slips.has(slip) or (slip.attempt == handed_in and is_fair(slip.difficulty, asked, handed_in))
   }
 
   (index, attempt) = (@lines.size, @draft.attempt())
