@@ -34,6 +34,12 @@ pub fn Draft.apply(edit self, stroke: Stroke, width: Int) {
   claim if @digit != old @digit { @product.is_empty() and @remainder.is_empty() }
   claim if @product != old @product { @remainder.is_empty() }
 
+  // She can always take a trial digit back, and write another in its place.
+  claim if stroke == :start_over { @digit is none and @pencil == :digit }
+  claim if stroke is :write(figure, _) {
+    if old @pencil == :digit { @digit == figure } else { @digit == old @digit }
+  }
+
   was_at = @pencil
   match stroke {
     :write(figure, direction) => @write(figure, direction, width)
@@ -55,7 +61,20 @@ pub fn Draft.figures(self, part: Part) -> List<Digit> {
 }
 
 pub fn Draft.attempt(self) -> Attempt {
+  // What gets marked is what stands in the boxes, and nothing that was rubbed out.
+  claim result.digit == @digit
+  claim reads_as(@product, result.product) and reads_as(@remainder, result.remainder)
+
   Attempt { digit: @digit, product: value_of(@product), remainder: value_of(@remainder) }
+}
+
+spec fn reads_as(figures: [Digit], number: Written?) -> Bool {
+  if number is some(written) { not figures.is_empty() and written == decimal_value(figures) } else { figures.is_empty() }
+}
+
+spec fn decimal_value(figures: [Digit]) -> Int {
+  units = figures.last() else return 0
+  decimal_value(figures[..figures.size - 1]) * 10 + units
 }
 
 pub fn Draft.first_blank(self) -> Part? { Part.all.first_where(part => @figures(part).is_empty()) }

@@ -3,7 +3,7 @@ import json { Json }
 import ./difficulty { Difficulty }
 import ./division { Digit, Problem, Step, digit_count, each_step_adds_a_digit, quotient_before }
 import ./draft { Draft, Stroke }
-import ./marking { Attempt, Mark, Written, is_fair, is_right, mark }
+import ./marking { Attempt, Mark, Written, is_blamed, is_fair, is_right, mark }
 
 // A step as she wrote it, once it has been marked right.
 pub data Line is Json {
@@ -38,6 +38,13 @@ pub type Work {
 }
   claim @lines.size <= @problem.step_count()
   claim every index in 0..@lines.size { solves(@lines[index], @problem.step(index)) }
+  // allow(slow-guard): there are at most five kinds of slip at each of six steps.
+  claim every later in 0..@slips.size {
+    every earlier in 0..later {
+      @slips[earlier].index != @slips[later].index
+        or @slips[earlier].difficulty != @slips[later].difficulty
+    }
+  }
 
 pub Work is Json
 
@@ -47,7 +54,12 @@ spec fn solves(line: Line, step: Step) -> Bool {
     and line.remainder == step.remainder()
 }
 
-pub fn Work.new(problem: Problem) -> Work { Work { problem } }
+pub fn Work.new(problem: Problem) -> Work {
+  claim result.problem == problem and result.lines.is_empty() and result.slips.is_empty()
+  claim result.draft.attempt().is_blank()
+
+  Work { problem }
+}
 
 pub fn Work.is_finished(self) -> Bool { @lines.size == @problem.step_count() }
 
@@ -73,6 +85,15 @@ pub fn Work.write(edit self, stroke: Stroke) {
   if not @is_finished() { @draft.apply(stroke, @box_width()) }
 }
 
+// Whether handing the step in now would add a slip of this kind: it's the one to blame, and it
+// hasn't been counted at this step yet. Of her draft, this only looks at what stands in the boxes.
+pub spec fn Work.has_new_slip(self, difficulty: Difficulty) -> Bool {
+  require not @is_finished()
+
+  is_blamed(difficulty, @problem, @lines.size, @draft.attempt())
+    and every slip in @slips { slip.index != @lines.size or slip.difficulty != difficulty }
+}
+
 // Marks the step as it stands, and goes on to the next if it's right.
 pub fn Work.hand_in(edit self) -> Mark {
   require not @is_finished()
@@ -81,11 +102,31 @@ pub fn Work.hand_in(edit self) -> Mark {
   claim @problem == old @problem
   claim (result == :right) == is_right(asked, handed_in)
   claim @lines.size == old @lines.size + (if result == :right { 1 } else { 0 })
+  claim @lines[..old @lines.size] == old @lines
+  claim if result == :right { handed_in.digit == @lines[old @lines.size].digit }
   claim if result is not :slip(_) { @slips == old @slips }
+  claim every difficulty: Difficulty {
+    (result == :slip(difficulty)) == is_blamed(difficulty, @problem, old @lines.size, handed_in)
+  }
+
+  // Every slip is counted, and only once at a step.
+  claim if result is :slip(difficulty) {
+    if (old self).has_new_slip(difficulty) {
+      @slips
+        == old @slips
+          + [Slip { problem: @problem, index: @lines.size, difficulty, attempt: handed_in }]
+    } else {
+      @slips == old @slips
+    }
+  }
+
+  // The next step starts blank, and one that's turned down stays as she wrote it.
+  claim if result == :right { @draft.attempt().is_blank() } else { @draft.attempt() == handed_in }
 
   // A new slip is about what she handed in, and never about a digit that she tried before it.
   claim every slip in @slips {
-    old @slips.has(slip) or (slip.attempt == handed_in and is_fair(slip.difficulty, asked, handed_in))
+    old @slips.has(slip)
+      or (slip.attempt == handed_in and is_fair(slip.difficulty, asked, handed_in))
   }
 
   (index, attempt) = (@lines.size, @draft.attempt())

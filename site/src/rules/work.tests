@@ -67,3 +67,8 @@ test "saved work with a wrong step isn't read" {
   expect json.try_decode<Work>(saved) is not none
   expect json.try_decode<Work>(saved.replace("69", "68")) is none
 }
+
+test "a slip that comes back at the same step, after another kind, isn't counted again" {
+  work = worked(7459, 23, "369r15 !368r6 !369r4 !367r7")
+  expect slips_of(work) == [(0, :subtraction), (0, :product)]
+}
