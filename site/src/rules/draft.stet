@@ -69,7 +69,11 @@ pub fn Draft.attempt(self) -> Attempt {
 }
 
 spec fn reads_as(figures: [Digit], number: Written?) -> Bool {
-  if number is some(written) { not figures.is_empty() and written == decimal_value(figures) } else { figures.is_empty() }
+  if number is some(written) {
+    not figures.is_empty() and written == decimal_value(figures)
+  } else {
+    figures.is_empty()
+  }
 }
 
 spec fn decimal_value(figures: [Digit]) -> Int {

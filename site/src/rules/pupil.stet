@@ -5,7 +5,7 @@ import ./difficulty { Difficulty }
 import ./draft { Stroke }
 import ./marking { Mark, is_fair, is_right }
 import ./skill { Skill }
-import ./work { Work }
+import ./work { Slip, Work, after_handing_in }
 
 pub type Name = Text where 1 <= it.char_count() <= 30
 
@@ -33,6 +33,8 @@ pub type Pupil {
 pub Pupil is Json
 
 pub fn Pupil.new(name: Name, level: Level, seed: Size) -> Pupil {
+  claim every difficulty: Difficulty { result.skill(difficulty) == Skill {} }
+
   target = varied_target(level, 0, seed)
   Pupil { name, level, target, work: Work(build(target, seed)) }
 }
@@ -43,6 +45,18 @@ pub fn Pupil.write(edit self, stroke: Stroke) {
   claim identical(self, Pupil { ..old self, work: @work })
 
   @work.write(stroke)
+}
+
+// Whether handing the step in now would finish a problem that contains the difficulty, with no slip
+// of that kind along the way.
+spec fn ends_a_clean_problem(work: Work, difficulty: Difficulty) -> Bool {
+  require not work.is_finished()
+
+  problem = work.problem
+  work.lines.size == problem.step_count() - 1
+    and is_right(problem.step(work.lines.size), work.draft.attempt())
+    and (any index in 0..problem.step_count() { difficulty.is_at(problem, index) })
+    and every slip in work.slips { slip.difficulty != difficulty }
 }
 
 pub fn Pupil.hand_in(edit self) -> Mark {
@@ -57,6 +71,30 @@ pub fn Pupil.hand_in(edit self) -> Mark {
     }
   }
 
+  // A new slip is counted, a clean problem is credited, and nothing else changes a skill.
+  claim every difficulty: Difficulty {
+    before = (old self).skill(difficulty)
+    if (old @work).has_new_slip(difficulty) {
+      slip = Slip {
+        problem: old @work.problem,
+        index: old @work.lines.size,
+        difficulty,
+        attempt: handed_in,
+      }
+
+      @skill(difficulty) == before.after_slip(slip)
+    } else if ends_a_clean_problem(old @work, difficulty) {
+      @skill(difficulty) == before.after_clean_problem()
+    } else {
+      @skill(difficulty) == before
+    }
+  }
+
+  // Her paper is marked by `Work.hand_in`, which remembers the slips that have been counted.
+  claim identical(@work, after_handing_in(old @work))
+  claim (result == :right) == is_right(asked, handed_in)
+  claim @solved == old @solved + (if @work.is_finished() { 1 } else { 0 })
+
   earlier_slips = @work.slips.size
   verdict = @work.hand_in()
   if @work.slips.get(earlier_slips) is some(slip) {
@@ -69,12 +107,23 @@ pub fn Pupil.hand_in(edit self) -> Mark {
 
 fn Pupil.give_credit(edit self) {
   claim every difficulty: Difficulty {
-    @skill(difficulty).open_slips <= (old self).skill(difficulty).open_slips
+    before = (old self).skill(difficulty)
+    is_clean = difficulty.is_in(@work.problem) and not @work.has_stumbled_on(difficulty)
+    @skill(difficulty) == if is_clean { before.after_clean_problem() } else { before }
   }
+
+  claim identical(@work, old @work) and @solved == old @solved + 1
 
   @solved += 1
   @self_corrections += @work.self_corrections()
-  for difficulty in Difficulty.all {
+  for done, difficulty in Difficulty.all {
+    invariant every other: Difficulty {
+      before = (old self).skill(other)
+      is_credited =
+        Int(other) < done and other.is_in(@work.problem) and not @work.has_stumbled_on(other)
+      @skill(other) == if is_credited { before.after_clean_problem() } else { before }
+    }
+
     if difficulty.is_in(@work.problem) and not @work.has_stumbled_on(difficulty) {
       @skills[difficulty] = @skill(difficulty).after_clean_problem()
     }
@@ -83,14 +132,24 @@ fn Pupil.give_credit(edit self) {
 
 // An unfinished problem stays, so that pressing Next twice doesn't use up an assigned one.
 pub fn Pupil.go_on(edit self, seed: Size) {
+  claim @skills == old @skills
+
   if @work.is_finished() { @start_next(seed) }
 }
 
 pub fn Pupil.note_explanation(edit self, difficulty: Difficulty) {
+  claim identical(self, Pupil { ..old self, skills: @skills })
+  claim every other: Difficulty {
+    before = (old self).skill(other)
+    @skill(other) == if other == difficulty { Skill { ..before, open_slips: 0 } } else { before }
+  }
+
   @skills[difficulty] = @skill(difficulty).after_explanation()
 }
 
 pub fn Pupil.assign(edit self, target: Target, seed: Size) {
+  claim @skills == old @skills
+
   @assignment = Assignment { target, left: problems_in_an_assignment }
   if @work.is_untouched() { @start_next(seed) }
 }
@@ -103,6 +162,8 @@ pub fn Pupil.assigned_work(self) -> Assignment? {
 }
 
 pub fn Pupil.set_level(edit self, level: Level, seed: Size) {
+  claim @skills == old @skills
+
   @level = level
   if @work.is_untouched() and @reason != :teacher {
     @start(Target.near(level, @target.difficulty, @target.index), @reason, seed)

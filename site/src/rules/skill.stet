@@ -17,12 +17,19 @@ pub data Skill is Json {
 } where open_slips == 0 or latest_slip is not none
 
 pub fn Skill.standing(self) -> Standing {
+  claim (result == :needs_explanation) == (@open_slips >= 2)
+  claim (result == :practicing) == (@open_slips < 2 and @clean_problems_needed > 0)
+  claim (result == :steady) == (@open_slips < 2 and @clean_problems_needed == 0 and @has_been_met)
+
   if @open_slips >= slips_for_an_explanation { return :needs_explanation }
   if @clean_problems_needed > 0 { return :practicing }
   if @has_been_met { :steady } else { :unseen }
 }
 
 pub fn Skill.after_slip(self, slip: Slip) -> Skill {
+  claim result.open_slips == @open_slips + 1 and result.latest_slip == slip
+  claim result.clean_problems_needed == 3 and result.has_been_met
+
   Skill {
     latest_slip: slip,
     open_slips: @open_slips + 1,
@@ -33,6 +40,13 @@ pub fn Skill.after_slip(self, slip: Slip) -> Skill {
 
 // She finished a problem that contains the difficulty, and didn't stumble on it.
 pub fn Skill.after_clean_problem(self) -> Skill {
+  claim result.latest_slip == @latest_slip and result.has_been_met
+  claim if @clean_problems_needed > 1 {
+    result.open_slips == @open_slips and result.clean_problems_needed == @clean_problems_needed - 1
+  } else {
+    result.open_slips == 0 and result.clean_problems_needed == 0
+  }
+
   needed = max(0, @clean_problems_needed - 1)
   open_slips = if needed == 0 { 0 } else { @open_slips }
   Skill { ..self, open_slips, clean_problems_needed: needed, has_been_met: true }
@@ -40,3 +54,15 @@ pub fn Skill.after_clean_problem(self) -> Skill {
 
 // She leaves the teacher's list, but goes on practicing.
 pub fn Skill.after_explanation(self) -> Skill { Skill { ..self, open_slips: 0 } }
+
+// However she was doing before, a slip stays open through two clean problems, and the third clears
+// it.
+pub proof fn it_takes_three_clean_problems(before: Skill, slip: Slip) {
+  require before.open_slips < Size.largest()
+
+  spec after_two = before.after_slip(slip).after_clean_problem().after_clean_problem()
+  claim after_two.open_slips == before.open_slips + 1 and after_two.standing() != :steady
+
+  spec after_three = after_two.after_clean_problem()
+  claim after_three.open_slips == 0 and after_three.standing() == :steady
+}

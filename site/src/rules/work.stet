@@ -224,7 +224,7 @@ fn after_strokes(take work: Work, strokes: [Stroke]) -> Work {
   work
 }
 
-fn after_handing_in(take work: Work) -> Work {
+pub fn after_handing_in(take work: Work) -> Work {
   require not work.is_finished()
 
   _ = work.hand_in()
