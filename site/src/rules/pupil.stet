@@ -43,6 +43,7 @@ pub fn Pupil.skill(self, difficulty: Difficulty) -> Skill { @skills.get(difficul
 
 pub fn Pupil.write(edit self, stroke: Stroke) {
   claim identical(self, Pupil { ..old self, work: @work })
+  claim are_judged_alike(self, old self)
 
   @work.write(stroke)
 }
@@ -68,6 +69,16 @@ pub fn Pupil.hand_in(edit self) -> Mark {
   claim every difficulty: Difficulty {
     if @skill(difficulty).open_slips > (old self).skill(difficulty).open_slips {
       is_fair(difficulty, asked, handed_in) and not is_right(asked, handed_in)
+    }
+  }
+
+  // A step that's right never sets her back, whatever she tried first.
+  claim if is_right(asked, handed_in) {
+    every difficulty: Difficulty {
+      (before, after) = ((old self).skill(difficulty), @skill(difficulty))
+      after.clean_problems_needed <= before.clean_problems_needed
+        and after.latest_slip == before.latest_slip
+        and (before.standing() != :steady or after.standing() == :steady)
     }
   }
 
@@ -198,4 +209,31 @@ fn Pupil.weakest_skill(self) -> Skill? {
 // A child with nothing to mend meets each difficulty in turn.
 fn varied_target(level: Level, solved: Size, seed: Size) -> Target {
   Target.near(level, Difficulty.all[solved % Difficulty.all.size], seed % level.step_count)
+}
+
+// Two children who have handed in the same are judged the same, whatever each of them has rubbed
+// out, at this step or at an earlier one. So it can't cost a child a standing, or a clean problem.
+pub proof fn rubbing_out_is_never_judged(tidy: Pupil, messy: Pupil) {
+  require are_judged_alike(tidy, messy) and not tidy.work.is_finished()
+  require tidy.work.draft.attempt() == messy.work.draft.attempt()
+
+  claim if after_marking(tidy) returns one {
+    if after_marking(messy) returns other { are_judged_alike(one, other) }
+  }
+}
+
+// This leaves out the draft and the digits that were given up, which is all that writing changes.
+spec fn are_judged_alike(one: Pupil, other: Pupil) -> Bool {
+  one.work.problem == other.work.problem
+    and one.work.lines.size == other.work.lines.size
+    and one.work.slips == other.work.slips
+    and one.solved == other.solved
+    and every difficulty: Difficulty { one.skill(difficulty) == other.skill(difficulty) }
+}
+
+fn after_marking(take pupil: Pupil) -> Pupil {
+  require not pupil.work.is_finished()
+
+  _ = pupil.hand_in()
+  pupil
 }

@@ -91,3 +91,24 @@ test "assigned work counts down as each problem is finished" {
 
   expect pupil.assigned_work() is none
 }
+
+test "a child who rubs out a digit at every step recovers as soon as one who doesn't" (seed: Size) {
+  var tidy = Pupil("Sisa", :highland, seed)
+  subtract_wrongly(edit tidy)
+  solve(edit tidy)
+  var messy = copy tidy
+  for _ in 0..3 {
+    solve(edit tidy)
+    while messy.work.current_step() is some(step) {
+      for stroke in strokes("{(step.digit() + 1) % 10}99r9") { messy.write(stroke) }
+      solve_step(edit messy)
+    }
+
+    messy.go_on(messy.solved)
+    expect Difficulty.all.all(difficulty => messy.skill(difficulty) == tidy.skill(difficulty))
+    expect messy.work == tidy.work and messy.reason == tidy.reason
+  }
+
+  expect messy.skill(:subtraction).standing() == :steady
+  expect (tidy.self_corrections, messy.self_corrections) == (0, 9)
+}
