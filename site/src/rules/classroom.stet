@@ -6,6 +6,7 @@ import ./difficulty { Difficulty }
 import ./draft { Direction }
 import ./layout { Layout }
 import ./pupil { Name, Pupil }
+import ./skill { Skill }
 
 pub data Classroom is Json {
   pupils: Map<Int, Pupil> = Map(),
@@ -20,6 +21,13 @@ pub type BadName = blank | too_long | taken
 
 // Returns the new pupil's id.
 pub fn Classroom.enroll(edit self, typed: Str, level: Level, seed: Size) -> Int {
+  claim if fails { identical(self, old self) } else { result == old @next_id and @next_id > result }
+
+  // Ids are only given out here, so the next one is free, and she takes no other child's place.
+  claim every id: Int {
+    id == old @next_id or @pupils.get(id) == (old @pupils).get(id)
+  }
+
   trimmed = unicode.trim(typed)
   if trimmed.is_empty() { fail BadName.blank }
   name = Name.of(trimmed) else fail BadName.too_long
@@ -34,6 +42,12 @@ pub fn Classroom.enroll(edit self, typed: Str, level: Level, seed: Size) -> Int 
 }
 
 pub fn Classroom.remove(edit self, ids: [Int]) {
+  claim every id: Int {
+    @pupils.get(id) == if ids.has(id) { none } else { (old @pupils).get(id) }
+  }
+
+  claim @next_id == old @next_id
+
   @pupils.retain((id, _) => not ids.has(id))
   @sample_ids.retain(id => not ids.has(id))
 }
@@ -51,12 +65,23 @@ pub fn Classroom.groups(self) -> List<Group> {
     @who_needs(difficulty).is_empty() or result.any(group => group.difficulty == difficulty)
   }
 
+  // Every id is that of a child who needs it, and no child or explanation is there twice.
+  claim every group in result {
+    group.ids.all_distinct(id => id) and every id in group.ids {
+      @pupils.get(id) is some(pupil) and pupil.skill(group.difficulty).open_slips >= 2
+    }
+  }
+
+  claim result.all_distinct(group => group.difficulty)
+  claim every i in 1..result.size { result[i - 1].ids.size >= result[i].ids.size }
+
   groups = Difficulty.all.map(difficulty => Group { difficulty, ids: @who_needs(difficulty) })
   groups.filter(group => not group.ids.is_empty()).sorted_by(group => -group.ids.size)
 }
 
 fn Classroom.who_needs(self, difficulty: Difficulty) -> List<Int> {
   claim every id, pupil in @pupils { result.has(id) == (pupil.skill(difficulty).open_slips >= 2) }
+  claim result.all_distinct(id => id) and every id in result { @pupils.has(id) }
 
   var ids = List<Int>()
   for id, pupil in @pupils {
@@ -67,6 +92,17 @@ fn Classroom.who_needs(self, difficulty: Difficulty) -> List<Int> {
 }
 
 pub fn Classroom.note_explanation(edit self, group: Group) {
+  // It clears the group's slips of that kind, and no other child's or kind's.
+  claim every id: Int { @pupils.has(id) == (old @pupils).has(id) }
+  claim every id, pupil in @pupils {
+    every difficulty: Difficulty {
+      before = (old @pupils)[id].skill(difficulty)
+      is_explained = difficulty == group.difficulty and group.ids.has(id)
+      pupil.skill(difficulty)
+        == if is_explained { Skill { ..before, open_slips: 0 } } else { before }
+    }
+  }
+
   for id in group.ids {
     if edit @pupils.get(id) is some(pupil) { pupil.note_explanation(group.difficulty) }
   }

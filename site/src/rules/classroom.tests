@@ -33,3 +33,23 @@ test "a name has to tell a child from the others" {
   expect room.enroll("é".repeat(31), :valley, 1) fails BadName.too_long
   expect room.enroll("é".repeat(30), :valley, 1) == 2
 }
+
+test "a new child never takes over a removed child's id, or anyone's slips" {
+  var room = Classroom {}
+  for name in ["Sisa", "Inti"] { _ = room.enroll(name, :summit, 1) }
+  for id in [1, 2] { slip_twice(edit room, id, subtract_wrongly) }
+  room.remove([2])
+  expect room.enroll("Inti", :summit, 1) == 3
+  expect room.groups() == [Group { difficulty: :subtraction, ids: [1] }]
+}
+
+test "an explanation leaves a child who joined the group after the teacher looked" {
+  var room = Classroom {}
+  for name in ["Sisa", "Inti", "Killa"] { _ = room.enroll(name, :summit, 1) }
+  for id in [1, 2] { slip_twice(edit room, id, subtract_wrongly) }
+  seen = room.groups()[0]
+  room.remove([1])
+  slip_twice(edit room, 3, subtract_wrongly)
+  room.note_explanation(seen)
+  expect room.groups() == [Group { difficulty: :subtraction, ids: [3] }]
+}
