@@ -34,6 +34,10 @@ pub fn build(target: Target, seed: Int) -> Problem {
   claim result.step_count() == target.level.step_count
   claim target.level.lowest_divisor <= result.divisor <= target.level.highest_divisor
 
+  // There's a problem for every target.
+  claim never panics
+  claim terminates
+
   var rng = random.new(seed)
   step = choose_step(target, edit rng)
   earlier_digits = number_with_digits(target.index, edit rng)
@@ -62,7 +66,9 @@ pub fn build_several(target: Target, seed: Size, count: u8) -> List<Problem> {
 
 // The shortest problem whose quotient begins with `earlier_digits` and whose last step is `step`.
 fn head_ending_in(step: Step, earlier_digits: Int) -> Problem {
-  require earlier_digits >= 0
+  require 0 <= earlier_digits <= 999
+  require earlier_digits > 0 or step.digit() > 0
+  claim never panics
   claim result.divisor == step.divisor
   claim result.quotient() == earlier_digits * 10 + step.digit()
   claim result.dividend / 10 % step.divisor * 10 + result.dividend % 10 == step.partial
@@ -74,6 +80,8 @@ fn head_ending_in(step: Step, earlier_digits: Int) -> Problem {
 // Puts the digits of `tail` after the dividend, which adds steps and leaves the earlier ones alone.
 fn extended(head: Problem, more_steps: Int, tail: Int) -> Problem {
   require 0 <= more_steps <= 3 and 0 <= tail < power_of_ten(more_steps)
+  require head.step_count() + more_steps <= 4
+  claim never panics
   claim result.divisor == head.divisor
   claim result.dividend / power_of_ten(more_steps) == head.dividend
   claim result.step_count() == head.step_count() + more_steps
@@ -84,15 +92,23 @@ fn extended(head: Problem, more_steps: Int, tail: Int) -> Problem {
 fn choose_step(target: Target, edit rng: Rng) -> Step {
   claim target.difficulty.is_in_step(result)
   claim target.level.lowest_divisor <= result.divisor <= target.level.highest_divisor
+  claim never panics
 
+  spec known = example_of(target.difficulty, target.level)
   var divisors = List<Divisor>()
   for divisor in target.level.lowest_divisor..=target.level.highest_divisor {
+    invariant divisor <= known.divisor or divisors.has(known.divisor)
+
     divisors.push(divisor)
   }
 
+  prove divisors.has(known.divisor)
   rng.shuffle(edit divisors)
+  prove divisors.has(known.divisor)
 
-  for divisor in divisors {
+  for tried, divisor in divisors {
+    invariant not divisors[..tried].has(known.divisor)
+
     steps = steps_with(target.difficulty, divisor)
     if not steps.is_empty() { return steps[rng.below(steps.size)] }
   }
@@ -100,14 +116,39 @@ fn choose_step(target: Target, edit rng: Rng) -> Step {
   panic("every level has a divisor for every difficulty")
 }
 
+// One step that has the difficulty at the level, which shows that the search always finds some.
+spec fn example_of(difficulty: Difficulty, level: Level) -> Step {
+  claim difficulty.is_in_step(result)
+  claim level.lowest_divisor <= result.divisor <= level.highest_divisor
+
+  divisor: Divisor = if level.highest_divisor < 10 { 7 } else { 27 }
+  partial = match difficulty {
+    :trial_guess => 3 * divisor - 1
+    :subtraction => divisor + 3
+    :zero => 0
+    :large_remainder => 2 * divisor
+    :product => 6 * divisor
+  }
+
+  Step { partial, divisor }
+}
+
 fn steps_with(difficulty: Difficulty, divisor: Divisor) -> List<Step> {
+  claim every partial in 0..10 * divisor {
+    if difficulty.is_in_step(Step { partial, divisor }) { not result.is_empty() }
+  }
+
   claim every step in result { difficulty.is_in_step(step) and step.divisor == divisor }
 
   steps = List.filled_by(10 * divisor, partial => Step { partial, divisor })
+  prove every partial in 0..10 * divisor { steps[partial] == Step { partial, divisor } }
   steps.filter(step => difficulty.is_in_step(step))
 }
 
 fn number_with_digits(count: Int, edit rng: Rng) -> Int {
+  require 0 <= count <= 3
+  claim never panics
+
   if count == 0 {
     0
   } else {
