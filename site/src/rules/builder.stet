@@ -26,6 +26,13 @@ pub fn Target.near(level: Level, difficulty: Difficulty, index: Int) -> Target {
   Target { level, difficulty, index: index.clamp(first_step_for(difficulty), level.step_count - 1) }
 }
 
+// The problem has the difficulty at the chosen step, and is the size that its level calls for.
+pub spec fn Target.is_met_by(self, problem: Problem) -> Bool {
+  @difficulty.is_at(problem, @index)
+    and problem.step_count() == @level.step_count
+    and @level.lowest_divisor <= problem.divisor <= @level.highest_divisor
+}
+
 pub fn build(target: Target, seed: Int) -> Problem {
   // Each targeted problem really contains its intended difficulty, at the chosen step.
   claim target.difficulty.is_at(result, target.index)
@@ -52,7 +59,16 @@ pub fn build(target: Target, seed: Int) -> Problem {
 
 // Builds different problems. Repeats are rare, so a few spare tries are enough to get `count`.
 pub fn build_several(target: Target, seed: Size, count: u8) -> List<Problem> {
-  claim every problem in result { target.difficulty.is_at(problem, target.index) }
+  claim every problem in result { target.is_met_by(problem) }
+  claim result.all_distinct(problem => problem)
+  claim result.size <= count and (count == 0 or not result.is_empty())
+
+  // It only comes up short if five tries for each problem found no more that were different.
+  claim if result.size < count {
+    every offset in 0..5 * count { result.has(build(target, seed + offset)) }
+  }
+
+  claim never panics
 
   var problems = List<Problem>()
   for offset in 0..Int(count) * 5 {
