@@ -23,6 +23,10 @@ pub data Target is Json { level: Level, difficulty: Difficulty, index: Int }
 
 // Aims at the step nearest to `index` that can hold the difficulty at this level.
 pub fn Target.near(level: Level, difficulty: Difficulty, index: Int) -> Target {
+  claim result.level == level and result.difficulty == difficulty
+  claim result.index
+    == min(max(index, if difficulty == :zero { 1 } else { 0 }), level.step_count - 1)
+
   Target { level, difficulty, index: index.clamp(first_step_for(difficulty), level.step_count - 1) }
 }
 

@@ -1,5 +1,8 @@
 import ./pencil { multiply_wrongly, solve_step, subtract_wrongly }
 
+// Two children, as the first release saved them. One is partway through a problem.
+const first_release: [u8] = embed "first_release.json"
+
 fn slip_twice(edit room: Classroom, id: Int, slip: fn(edit Pupil)) {
   edit pupil = room.pupils.get(id) else panic("there's no such pupil")
   slip(edit pupil)
@@ -52,4 +55,11 @@ test "an explanation leaves a child who joined the group after the teacher looke
   slip_twice(edit room, 3, subtract_wrongly)
   room.note_explanation(seen)
   expect room.groups() == [Group { difficulty: :subtraction, ids: [3] }]
+}
+
+test "a class that the first release saved is still read" {
+  room = json.decode<Classroom>(first_release.utf8_lossy())
+  expect room.groups()
+    == [Group { difficulty: :subtraction, ids: [5] }, Group { difficulty: :zero, ids: [1] }]
+  expect room.pupils.get(5)?.work.slips.size == 2
 }

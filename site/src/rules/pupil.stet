@@ -29,6 +29,14 @@ pub type Pupil {
 }
   // The problem in front of a child always contains the difficulty that it's said to.
   claim @target.difficulty.is_at(@work.problem, @target.index)
+  // It's also the size of the level that it was built for.
+  claim @work.problem.step_count() == @target.level.step_count
+  claim @target.level.lowest_divisor <= @work.problem.divisor <= @target.level.highest_divisor
+  // A skill that she's practicing has a slip of its own kind, to show and to build problems from.
+  claim every difficulty, skill in @skills {
+    (skill.open_slips == 0 and skill.clean_problems_needed == 0)
+      or skill.latest_slip?.difficulty == difficulty
+  }
 
 pub Pupil is Json
 
@@ -144,8 +152,29 @@ fn Pupil.give_credit(edit self) {
 // An unfinished problem stays, so that pressing Next twice doesn't use up an assigned one.
 pub fn Pupil.go_on(edit self, seed: Size) {
   claim @skills == old @skills
+  claim if not old @work.is_finished() { identical(self, old self) }
+  claim if old @work.is_finished() { @work.lines.is_empty() and @work.slips.is_empty() }
+
+  // The teacher's problems come first, and then those for a slip that she's still practicing.
+  claim if old @work.is_finished() {
+    if old @assignment is some(assigned) {
+      @reason == :teacher and @target == assigned.target
+    } else if any _, skill in @skills { skill.clean_problems_needed > 0 } {
+      @reason == :own_slip and any _, skill in @skills { is_practice_for(skill, @target) }
+    } else {
+      @reason == :variety
+    }
+  }
+
+  claim if old @work.is_finished() and @reason != :teacher { @target.level == old @level }
 
   if @work.is_finished() { @start_next(seed) }
+}
+
+spec fn is_practice_for(skill: Skill, target: Target) -> Bool {
+  skill.clean_problems_needed > 0
+    and skill.latest_slip is some(slip)
+    and target == Target.near(target.level, slip.difficulty, slip.index)
 }
 
 pub fn Pupil.note_explanation(edit self, difficulty: Difficulty) {
@@ -160,6 +189,7 @@ pub fn Pupil.note_explanation(edit self, difficulty: Difficulty) {
 
 pub fn Pupil.assign(edit self, target: Target, seed: Size) {
   claim @skills == old @skills
+  claim if old @work.is_begun() { identical(@work, old @work) }
 
   @assignment = Assignment { target, left: problems_in_an_assignment }
   if @work.is_untouched() { @start_next(seed) }
@@ -173,7 +203,8 @@ pub fn Pupil.assigned_work(self) -> Assignment? {
 }
 
 pub fn Pupil.set_level(edit self, level: Level, seed: Size) {
-  claim @skills == old @skills
+  claim @skills == old @skills and @level == level
+  claim if old @work.is_begun() or old @reason == :teacher { identical(@work, old @work) }
 
   @level = level
   if @work.is_untouched() and @reason != :teacher {

@@ -112,3 +112,12 @@ test "a child who rubs out a digit at every step recovers as soon as one who doe
   expect messy.skill(:subtraction).standing() == :steady
   expect (tidy.self_corrections, messy.self_corrections) == (0, 9)
 }
+
+test "a slip at a step that her new level lacks is practiced at its last step" {
+  var pupil = Pupil("Sisa", :summit, 1)
+  for _ in 0..3 { solve_step(edit pupil) }
+  subtract_wrongly(edit pupil)
+  pupil.set_level(:valley, 2)
+  solve(edit pupil)
+  expect pupil.target == Target { level: :valley, difficulty: :subtraction, index: 2 }
+}

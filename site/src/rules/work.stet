@@ -63,6 +63,11 @@ pub fn Work.new(problem: Problem) -> Work {
 
 pub fn Work.is_finished(self) -> Bool { @lines.size == @problem.step_count() }
 
+// She has written a digit, even if she has rubbed it out, or has had a step marked.
+pub spec fn Work.is_begun(self) -> Bool {
+  @draft.digit is not none or @draft.rubbed_out.size > 0 or @lines.size > 0 or @slips.size > 0
+}
+
 pub fn Work.is_untouched(self) -> Bool {
   @lines.is_empty() and @slips.is_empty() and @draft.digit is none and @draft.rubbed_out.is_empty()
 }
