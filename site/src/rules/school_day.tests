@@ -1,0 +1,132 @@
+// Plays a day in a class of two, and compares the teacher's desk with a plain diary of what
+// happened.
+import json
+import ./builder { Level, Target }
+import ./classroom { Classroom }
+import ./difficulty { Difficulty }
+import ./draft { Stroke }
+import ./pencil { hand_in, solve, solve_step }
+import ./pupil { Pupil }
+
+type Child = sisa | inti
+
+type Move =
+  | stumble(Difficulty)
+  | scribble(Stroke)
+  | do_a_step
+  | do_problems(Few)
+  | get_assigned(Target)
+  | change_level(Level)
+
+type Few = Int where 1 <= it <= 3
+type Event = move(Child, Move) | explain(Difficulty) | reload
+type Day = List<Event> where it.size <= 40
+
+// A slip is at a step of a child's nth problem.
+type Entry = slipped(problem: Int, step: Int) | solved_cleanly | explained
+type Diary = List<(Child, Difficulty, Entry)>
+
+// Her open slips, and how many clean problems she has done since the last, if there was one.
+fn tally(diary: Diary, child: Child, difficulty: Difficulty) -> (Int, Int?) {
+  var open = Set<(Int, Int)>(), seen = Set<(Int, Int)>()
+  var clean: Int? = none
+  for (who, kind, entry) in diary {
+    if (who, kind) != (child, difficulty) { continue }
+    match entry {
+      :slipped(problem, step) => if seen.add((problem, step)) {
+        _ = open.add((problem, step))
+        clean = 0
+      }
+      :solved_cleanly => clean = clean.map(count => count + 1)
+      :explained => open = Set()
+    }
+
+    if clean == 3 { open = Set() }
+  }
+
+  (open.size, clean)
+}
+
+fn keys_for(difficulty: Difficulty, digit: Int, partial: Int, divisor: Int) -> Text {
+  (high, low) = (min(digit + 1, 9), max(digit - 1, 0))
+  match difficulty {
+    :zero => ""
+    :product => "{digit}{digit * divisor + 1}r0"
+    :trial_guess if high > digit => "{high}{high * divisor}r0"
+    :large_remainder if low < digit => "{low}{low * divisor}r{partial - low * divisor}"
+    else => "{digit}{digit * divisor}r{partial - digit * divisor + 1}"
+  }
+}
+
+fn finish_problem(edit pupil: Pupil, child: Child, edit diary: Diary) {
+  for difficulty in Difficulty.all {
+    has_slipped = diary.any(
+      ((who, kind, entry)) => (who, kind) == (child, difficulty)
+        and entry is :slipped(problem, _)
+        and problem == pupil.solved
+    )
+    if difficulty.is_in(pupil.work.problem) and not has_slipped {
+      diary.push((child, difficulty, :solved_cleanly))
+    }
+  }
+
+  solve(edit pupil)
+}
+
+fn play(edit pupil: Pupil, child: Child, move: Move, edit diary: Diary) {
+  step = pupil.work.current_step() else panic("she goes on as soon as she has finished")
+  index = pupil.work.lines.size
+  match move {
+    :stumble(habit) => {
+      verdict = hand_in(edit pupil, keys_for(habit, step.digit(), step.partial, step.divisor))
+      expect verdict != :right
+      if verdict is :slip(kind) { diary.push((child, kind, :slipped(pupil.solved, index))) }
+    }
+    :scribble(stroke) => pupil.write(stroke)
+    :do_a_step if pupil.work.problem.has_step(index + 1) => solve_step(edit pupil)
+    :do_a_step => finish_problem(edit pupil, child, edit diary)
+    :do_problems(count) => for _ in 0..count { finish_problem(edit pupil, child, edit diary) }
+    :get_assigned(target) => pupil.assign(target, diary.size)
+    :change_level(level) => pupil.set_level(level, diary.size)
+  }
+}
+
+test "the teacher's desk agrees with a diary of the day" (day: Day, seed: Size) {
+  var room = Classroom {}, diary = Diary()
+  ids = Child.all.map(child => room.enroll(child.name, :highland, seed))
+
+  // Both children begin on the short list, or a random day would seldom get them there.
+  opening = Child.all.flat_map(child => [
+    Event.move(child, :stumble(:product)),
+    :move(child, :do_a_step),
+    :move(child, :stumble(:product)),
+  ])
+  for event in opening + day {
+    match event {
+      :move(child, move) => {
+        edit pupil = room.pupils.get(ids[Int(child)]) else panic("nobody leaves")
+        play(edit pupil, child, move, edit diary)
+      }
+      :explain(difficulty) => if room.groups().first_where(it => it.difficulty == difficulty)
+          is some(group) {
+        room.note_explanation(group)
+        for child in Child.all {
+          if tally(diary, child, difficulty).0 >= 2 { diary.push((child, difficulty, :explained)) }
+        }
+      }
+      :reload => room = json.decode<Classroom>(json.encode(room))
+    }
+
+    for child in Child.all {
+      pupil = room.pupils.get(ids[Int(child)]) else panic("nobody leaves")
+      for difficulty in Difficulty.all {
+        (open, clean) = tally(diary, child, difficulty)
+        skill = pupil.skill(difficulty)
+        is_listed =
+          room.groups().any(it => it.difficulty == difficulty and it.ids.has(ids[Int(child)]))
+        expect skill.open_slips == open and is_listed == (open >= 2)
+        expect (skill.standing() == :practicing) == (open < 2 and (clean else 3) < 3)
+      }
+    }
+  }
+}
