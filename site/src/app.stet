@@ -5,8 +5,10 @@ import locale
 import messages
 import router
 import site
+import widgets/dialog
 import ./home { Home }
 import ./practice/practice { Practice }
+import ./rules/classroom { Classroom }
 import ./school
 import ./teacher/teacher { Teacher }
 
@@ -15,6 +17,9 @@ const config = site.Config {
   base: "./",
   offline: site.Offline { routes: ["", "index.html", "index.es.html"] },
 }
+
+// No screen erases a child's work unless the teacher has just said yes.
+claim before Classroom.remove(_, _) { dialog.confirm returned true }
 
 table Say | text: Literal? {
   title   | `Long Division Step Coach`
