@@ -63,3 +63,9 @@ test "a class that the first release saved is still read" {
     == [Group { difficulty: :subtraction, ids: [5] }, Group { difficulty: :zero, ids: [1] }]
   expect room.pupils.get(5)?.work.slips.size == 2
 }
+
+test "removing one made-up child leaves the others marked as made up" {
+  var room = json.decode<Classroom>(first_release.utf8_lossy())
+  room.remove([1])
+  expect room.sample_ids == [5]
+}

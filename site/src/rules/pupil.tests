@@ -121,3 +121,17 @@ test "a slip at a step that her new level lacks is practiced at its last step" {
   solve(edit pupil)
   expect pupil.target == Target { level: :valley, difficulty: :subtraction, index: 2 }
 }
+
+fn stumble(edit pupil: Pupil, difficulty: Difficulty) {
+  if difficulty == :product { multiply_wrongly(edit pupil) } else { subtract_wrongly(edit pupil) }
+}
+
+test "of two difficulties with as many slips, the one that needs more practice comes first" {
+  (earlier, later) = each((Difficulty.product, Difficulty.subtraction), (:subtraction, :product))
+  var pupil = Pupil("Sisa", :highland, 1)
+  stumble(edit pupil, earlier)
+  solve(edit pupil)
+  stumble(edit pupil, later)
+  solve(edit pupil)
+  expect pupil.target.difficulty == later
+}

@@ -80,3 +80,38 @@ test "the preview highlights and explains the chosen step" with test_tabs {
   expect tab.is_visible("{divisor} doesn’t fit in {last_partial}, so the quotient needs a 0.")
   expect tab.attribute(css(".spotlight"), "style")?.starts_with("grid-area: 5 /") == true
 }
+
+// Picks a target that differs in every part from the one that the screen opens with.
+fn pick_hard_product_at_step_four(tab: BrowserTab) {
+  tab.click("Build problems")
+  tab.click("Products")
+  tab.type("Size of problem", "hillside")
+  tab.click("Step 4")
+}
+
+fn has_hard_product_at_step_four(tab: BrowserTab, sheet: Str) -> Bool {
+  divisor = number(tab, "{sheet} .writing-divisor")
+  answer = number(tab, "{sheet} .writing-dividend") / divisor
+  6 <= divisor <= 9 and 1000 <= answer <= 9999 and answer % 10 >= 6
+}
+
+test "the preview and the worksheet follow the teacher's difficulty, size and step" with test_tabs {
+  tab = open_class("/#teacher")
+  pick_hard_product_at_step_four(tab)
+  expect has_hard_product_at_step_four(tab, ".preview")
+  tab.click("Worksheet")
+  for place in 1..=6 {
+    expect has_hard_product_at_step_four(tab, ".problems li:nth-child({place})")
+  }
+}
+
+test "the problems that are given out follow her difficulty, size and step" with test_tabs {
+  tab = open_class("/#teacher")
+  pick_hard_product_at_step_four(tab)
+  tab.type("Give it to", "si")
+  tab.click(role(:option, "Sisa"))
+  tab.click("Give 3 problems like this")
+  expect tab.texts(css(".assigned")) == ["Sisa has 3 to do: Products, step 4"]
+  tab.visit("/#pupil-1")
+  expect has_hard_product_at_step_four(tab, ".desk")
+}
