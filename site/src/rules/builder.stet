@@ -118,6 +118,7 @@ fn choose_step(target: Target, edit rng: Rng) -> Step {
   var divisors = List<Divisor>()
   for divisor in target.level.lowest_divisor..=target.level.highest_divisor {
     invariant divisor <= known.divisor or divisors.has(known.divisor)
+    invariant every listed in divisors { target.level.lowest_divisor <= listed < divisor }
 
     divisors.push(divisor)
   }
@@ -125,6 +126,11 @@ fn choose_step(target: Target, edit rng: Rng) -> Step {
   prove divisors.has(known.divisor)
   rng.shuffle(edit divisors)
   prove divisors.has(known.divisor)
+
+  // Shuffling brings in no divisor from outside the level.
+  prove every divisor in divisors {
+    target.level.lowest_divisor <= divisor <= target.level.highest_divisor
+  }
 
   for tried, divisor in divisors {
     invariant not divisors[..tried].has(known.divisor)
