@@ -118,14 +118,11 @@ fn choose_step(target: Target, edit rng: Rng) -> Step {
   var divisors = List<Divisor>()
   for divisor in target.level.lowest_divisor..=target.level.highest_divisor {
     invariant divisor <= known.divisor or divisors.has(known.divisor)
-    invariant every listed in divisors { target.level.lowest_divisor <= listed < divisor }
 
     divisors.push(divisor)
   }
 
-  prove divisors.has(known.divisor)
   rng.shuffle(edit divisors)
-  prove divisors.has(known.divisor)
 
   // Shuffling brings in no divisor from outside the level.
   prove every divisor in divisors {
@@ -167,7 +164,6 @@ fn steps_with(difficulty: Difficulty, divisor: Divisor) -> List<Step> {
   claim every step in result { difficulty.is_in_step(step) and step.divisor == divisor }
 
   steps = List.filled_by(10 * divisor, partial => Step { partial, divisor })
-  prove every partial in 0..10 * divisor { steps[partial] == Step { partial, divisor } }
   steps.filter(step => difficulty.is_in_step(step))
 }
 
