@@ -28,24 +28,47 @@ out or print them, set levels, and pick the class's layout. An empty desk offers
 
 ## The rules, and what's proved
 
-The proofs are about the code in site/src/rules, for calls that return.
+The proofs of 1 to 6 are about the code in site/src/rules, and about calls that return.
 
 1. **Every finished problem checks out.** The divisor, times the quotient that the child wrote, plus
    her last remainder, is the dividend, and that remainder is smaller than the divisor
    (`Work.answer`). A step is accepted exactly when it's right (`Work.hand_in`).
-2. **A trial digit that she corrects herself is never an error.** Whatever she writes and rubs out, a
-   step that she then hands in right adds no slip (`correcting_herself_is_free`). Writing changes none of
-   the teacher's counts (`Pupil.write`), and handing in only raises one for a slip that's there in the
-   step as it stands (`Pupil.hand_in`).
+2. **A trial digit that she corrects herself is never an error.** Only what stands in the boxes is
+   marked (`Draft.attempt`), and writing changes no skill (`Pupil.write`). A step that ends up right
+   adds no slip (`correcting_herself_is_free`) and never sets her back (`Pupil.hand_in`). Two children
+   who hand in the same get the same slips, standings and credit, whatever they've rubbed out
+   (`rubbing_out_is_never_judged`). Which figures land in the product's and the remainder's boxes as
+   she types, and the count of her own fixes, are only tested.
 3. **Each targeted problem contains its difficulty,** at the chosen step and at its level's size
-   (`build`, and the claim on `Pupil`). "Contains" is defined by the table below. That the code's
-   definitions match the table is only tested, as is that a problem is found for every target.
-4. **A child is on the short list** for a difficulty exactly when she has two or more open slips of
-   that kind (`Classroom.groups`). That each slip adds to that count, and what clears it, is only tested.
+   (`build`, and the claims on `Pupil`). "Contains" is the last column of the table below
+   (`Difficulty.is_in_step`). `build` always ends with a problem, for every target. A worksheet's
+   problems all meet their target and are all different (`build_several`). There's at least one, and
+   fewer than six only if thirty tries found no more. That they do find six is only tested.
+4. **A step is blamed for the first row of the table that fits,** and for nothing if none does
+   (`mark`). She's never blamed for a part that she got right.
+5. **The teacher's counts are exact.** Each slip adds one, once for its kind and step
+   (`Pupil.hand_in`). They're cleared by the third clean problem after the last slip, and no sooner
+   (`it_takes_three_clean_problems`), or by an explanation of that kind to her group
+   (`Classroom.note_explanation`). A new problem, level or assignment changes none of them. A child is
+   on the short list for a difficulty exactly when she has two or more open slips of that kind. She's
+   under it once, nobody else is, and the largest group comes first (`Classroom.groups`).
+6. **Her next problem** is the teacher's if one is waiting. Otherwise, while she's practicing any
+   difficulty, it's built around her latest slip at one of those (`Pupil.go_on`). An assignment or a
+   new level never takes away a problem that's begun. Only tested: which of several difficulties comes
+   first, that an assignment is three problems, and the turns of a child with nothing to mend.
+7. **No screen removes a child without a yes** in a dialog (the claim in app.stet, which relies on
+   Stet's experimental model of a page). That it removes the child who was asked about is only tested.
 
-Also only tested: which kind is named when a step shows several slips, which problem comes next, the
-layouts, saving, and all that the screens show and do. Opening without a network (which needs HTTPS
-and an earlier visit) and printing were only tried by hand.
+**Where the proofs stop.** The table is written out as the spec functions `shows`, `is_blamed` and
+`contains`, and only a reader can check those against its words. As a second reading, a test tries the
+last column on all 49,490 steps that there are. Nothing proves that a screen passes the rules the right
+child or target, or shows their answers truly. That's only tested, as are the layouts, saving and work in
+two tabs. school_day.tests compares the counts with a plain diary over generated days.
+
+**Checked at run time.** A saved class is checked against its types' claims when it's read, and the page
+reports one that breaks them. Apart from building problems, nothing is proved free of panics.
+
+Opening without a network (which needs HTTPS and an earlier visit) and printing were only tried by hand.
 
 ## How it decides
 
@@ -62,8 +85,12 @@ fifth, so that they aren't taken for one of the others.
 
 - A half-written step isn't marked. Changing a digit or a product clears what followed from it.
 - A 0 can be written alone, or with its product and remainder.
+- A 0 that's alone where the divisor fits leaves the whole number over, so it's a slip in Remainders.
 - A kind of slip counts once for each step. After one, her problems have that difficulty at that
-  step. Her slips are cleared once she has done three problems that contain it without another.
+  step, or at the nearest that her level has. Her slips are cleared once she has done three problems
+  that contain it without another.
+- Of several difficulties, she first practices the one with the most open slips, and then the one that
+  needs the most clean problems.
 - *I've explained it* clears the group's slips, and their practice goes on.
 - The teacher's three problems come before the coach's own, and replace any that she gave earlier.
   Neither they nor a new level take away a problem that's begun.
