@@ -122,6 +122,17 @@ test "a slip at a step that her new level lacks is practiced at its last step" {
   expect pupil.target == Target { level: :valley, difficulty: :subtraction, index: 2 }
 }
 
+test "her practice goes back to the step of her slip when her level has it again" {
+  var pupil = Pupil("Sisa", :hillside, 1)
+  for _ in 0..3 { solve_step(edit pupil) }
+  subtract_wrongly(edit pupil)
+  solve(edit pupil)
+
+  // The arrow key in the teacher's list of levels passes through one that has only three steps.
+  for level in [Level.highland, :summit] { pupil.set_level(level, 2) }
+  expect pupil.target == Target { level: :summit, difficulty: :subtraction, index: 3 }
+}
+
 fn stumble(edit pupil: Pupil, difficulty: Difficulty) {
   if difficulty == :product { multiply_wrongly(edit pupil) } else { subtract_wrongly(edit pupil) }
 }
