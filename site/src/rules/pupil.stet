@@ -227,6 +227,11 @@ fn Pupil.start_next(edit self, seed: Size) {
 }
 
 fn Pupil.start(edit self, target: Target, reason: Reason, seed: Size) {
+  // However she comes by a problem, it's at her level unless the teacher chose it, and practice is
+  // built around a slip that she made.
+  proved require reason == :teacher or target.level == @level
+  proved require reason != :own_slip or any _, skill in @skills { is_practice_for(skill, target) }
+
   @work = Work(build(target, seed))
   @target = target
   @reason = reason
