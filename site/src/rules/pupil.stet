@@ -207,9 +207,7 @@ pub fn Pupil.set_level(edit self, level: Level, seed: Size) {
   claim if old @work.is_begun() or old @reason == :teacher { identical(@work, old @work) }
 
   @level = level
-  if @work.is_untouched() and @reason != :teacher {
-    @start(Target.near(level, @target.difficulty, @target.index), @reason, seed)
-  }
+  if @work.is_untouched() and @reason != :teacher { @start_next(seed) }
 }
 
 fn Pupil.start_next(edit self, seed: Size) {
