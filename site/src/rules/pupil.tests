@@ -1,4 +1,4 @@
-import ./pencil { multiply_wrongly, solve, solve_step, strokes, subtract_wrongly }
+import ./pencil { hand_in, multiply_wrongly, solve, solve_step, strokes, subtract_wrongly }
 
 test "a child who doesn't slip meets each difficulty in turn" {
   var pupil = Pupil("Sisa", :highland, 1)
@@ -145,4 +145,27 @@ test "of two difficulties with as many slips, the one that needs more practice c
   stumble(edit pupil, later)
   solve(edit pupil)
   expect pupil.target.difficulty == later
+}
+
+// Works a problem, and hands in `keys` wherever a 0 belongs before she writes it.
+fn solve_with_zeros_as(edit pupil: Pupil, keys: fn(Int) -> Text) {
+  while pupil.work.current_step() is some(step) {
+    if step.digit() == 0 { expect hand_in(edit pupil, keys(step.divisor)) != :right }
+    solve_step(edit pupil)
+  }
+
+  pupil.go_on(pupil.solved)
+}
+
+test "a child who has to be told at every zero stays on the list for zeros" {
+  var pupil = Pupil("Sisa", :valley, 1)
+  zeros = Target { level: :valley, difficulty: :zero, index: 2 }
+  pupil.assign(zeros, 1)
+  for _ in 0..2 { solve_with_zeros_as(edit pupil, _ => "") }
+  expect pupil.skill(:zero).standing() == :needs_explanation
+
+  // She now says that the divisor fits once, which is blamed on her trial guesses.
+  pupil.assign(zeros, 2)
+  for _ in 0..3 { solve_with_zeros_as(edit pupil, divisor => "1{divisor}r0") }
+  expect pupil.skill(:zero).standing() == :needs_explanation
 }
