@@ -90,6 +90,13 @@ pub fn Pupil.hand_in(edit self) -> Mark {
     }
   }
 
+  // A 0 that the coach had to lead her to is no sign that she can manage zeros.
+  claim if is_right(asked, handed_in) and @skill(:zero) != (old self).skill(:zero) {
+    every slip in old @work.slips {
+      slip.step().partial >= slip.problem.divisor or slip.difficulty is :product | :subtraction
+    }
+  }
+
   // A new slip is counted, a clean problem is credited, and nothing else changes a skill.
   claim every difficulty: Difficulty {
     before = (old self).skill(difficulty)
