@@ -88,7 +88,8 @@ fifth, so that they aren't taken for one of the others.
 - A 0 that's alone where the divisor fits leaves the whole number over, so it's a slip in Remainders.
 - A kind of slip counts once for each step. After one, her problems have that difficulty at that
   step, or at the nearest that her level has. Her slips are cleared once she has done three problems
-  that contain it without another.
+  that contain it without another. A problem doesn't count for Zeros if she was told to lower a trial
+  guess where a 0 belongs.
 - Of several difficulties, she first practices the one with the most open slips, and then the one that
   needs the most clean problems.
 - *I've explained it* clears the group's slips, and their practice goes on.

@@ -57,7 +57,7 @@ pub fn Pupil.write(edit self, stroke: Stroke) {
 }
 
 // Whether handing the step in now would finish a problem that contains the difficulty, with no slip
-// of that kind along the way.
+// of that kind along the way. For zeros, she mustn't have been told the digit of one either.
 spec fn ends_a_clean_problem(work: Work, difficulty: Difficulty) -> Bool {
   require not work.is_finished()
 
@@ -65,7 +65,10 @@ spec fn ends_a_clean_problem(work: Work, difficulty: Difficulty) -> Bool {
   work.lines.size == problem.step_count() - 1
     and is_right(problem.step(work.lines.size), work.draft.attempt())
     and (any index in 0..problem.step_count() { difficulty.is_at(problem, index) })
-    and every slip in work.slips { slip.difficulty != difficulty }
+    and (every slip in work.slips { slip.difficulty != difficulty })
+    and (difficulty != :zero or every slip in work.slips {
+      slip.step().digit() > 0 or slip.difficulty is :product | :subtraction
+    })
 }
 
 pub fn Pupil.hand_in(edit self) -> Mark {

@@ -60,11 +60,13 @@ fn keys_for(difficulty: Difficulty, digit: Int, partial: Int, divisor: Int) -> T
 
 fn finish_problem(edit pupil: Pupil, child: Child, edit diary: Diary) {
   for difficulty in Difficulty.all {
-    has_slipped = diary.any(
-      ((who, kind, entry)) => (who, kind) == (child, difficulty)
-        and entry is :slipped(problem, _)
-        and problem == pupil.solved
-    )
+    has_slipped = diary.any(((who, kind, entry)) => {
+      :slipped(problem, step) = entry else return false
+      if (who, problem) != (child, pupil.solved) { return false }
+      is_guess_at_zero = kind == :trial_guess and "{pupil.work.problem.quotient()}"[step] == '0'
+      kind == difficulty or (difficulty == :zero and is_guess_at_zero)
+    })
+
     if difficulty.is_in(pupil.work.problem) and not has_slipped {
       diary.push((child, difficulty, :solved_cleanly))
     }

@@ -27,6 +27,8 @@ pub data Slip is Json { problem: Problem, index: Int, difficulty: Difficulty, at
 
 pub fn Slip.step(self) -> Step { @problem.step(@index) }
 
+fn Slip.misses_a_zero(self) -> Bool { @step().digit() == 0 and part_to_mend(@difficulty) == :digit }
+
 pub type Work {
   pub readonly problem: Problem,
   pub readonly lines: List<Line> = [],
@@ -169,8 +171,11 @@ pub fn Work.unmended_slip(self) -> Slip? {
   if @flagged?.attempt == @draft.attempt() { @flagged } else { none }
 }
 
+// A wrong digit where a 0 belongs may be blamed on her guessing, but she has still missed the zero.
 pub fn Work.has_stumbled_on(self, difficulty: Difficulty) -> Bool {
-  @slips.any(slip => slip.difficulty == difficulty)
+  @slips.any(
+    slip => slip.difficulty == difficulty or (difficulty == :zero and slip.misses_a_zero())
+  )
 }
 
 fn Work.has_slipped(self, index: Int, difficulty: Difficulty) -> Bool {
