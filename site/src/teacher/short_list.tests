@@ -1,4 +1,4 @@
-import test_tabs { css, open_tab }
+import test_tabs { css, open_tab, role }
 import ../desk { open_class, press_keys }
 
 with test_tabs
@@ -67,4 +67,11 @@ test "a sample class is offered only while there are no pupils" {
     == ["Zeros in the quotient", "Testing a trial digit", "Remainders left too large"]
   expect tab.texts(css(".lesson strong")) == ["Sisa", "Inti", "Killa", "Mateo"]
   expect not open_class("/#teacher").is_visible("Look around with a sample class")
+}
+
+test "the teacher is told when the class can't be read, and not just that nobody needs her" {
+  tab = open_tab("/#teacher")
+  tab.store(:local, "classroom", "torn page")
+  tab.reload()
+  expect tab.texts(role(:alert)).any(alert => alert.contains("couldn’t be read"))
 }
