@@ -1,4 +1,4 @@
-import test_tabs { css, open_tab }
+import test_tabs { css, open_tab, role }
 import ./desk { open_class, press_keys }
 
 with test_tabs
@@ -43,6 +43,14 @@ test "the same work goes on in Spanish" {
   expect tab.is_visible("¿Cuántas veces cabe 23 en 55?") and tab.is_visible("Bajar el 9")
   tab.click("English")
   expect tab.is_visible("Who’s practicing?")
+}
+
+test "a class that can't be read is reported once, wherever the page is opened" {
+  tab = open_tab(each("/", "/#home", "/#pupil-1", "/#teacher"))
+  expect tab.count(role(:alert)) == 0
+  tab.store(:local, "classroom", "torn page")
+  tab.reload()
+  expect tab.count(role(:alert)) == 1 and tab.has_text(role(:alert), "couldn’t be read")
 }
 
 test "pressing things at random breaks nothing" {
