@@ -167,5 +167,5 @@
   "site/src/home.Say.how_to_write: Write a digit, multiply and subtract, right on the squares.": "Escribe una cifra, multiplica y resta, sobre los cuadritos.",
   "site/src/home.Say.how_to_try: Try as many digits as you like. Fixing your own guess is never a mistake.": "Prueba todas las cifras que quieras. Corregir tu tanteo nunca es un error.",
   "site/src/home.Say.how_to_go_on: Bring down the next digit when you’re sure, and I’ll mark the step.": "Cuando el paso esté listo, baja la cifra siguiente y yo lo reviso.",
-  "site/src/home.Say.unreadable: The class that was saved on this device couldn’t be read, so the page is starting afresh.": "No se pudo leer la clase guardada en este dispositivo, así que la página empieza de nuevo."
+  "site/src/app.Say.unreadable: The class that was saved on this device couldn’t be read, so the page is starting afresh.": "No se pudo leer la clase guardada en este dispositivo, así que la página empieza de nuevo."
 }

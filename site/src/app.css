@@ -30,6 +30,7 @@
 }
 
 nav { display: flex; }
+.unreadable { margin: 1rem max(1rem, 50% - 35rem); }
 
 @media (width < 40rem) {
   .title { font-size: 0.85rem; line-height: 1.1; }

@@ -21,10 +21,11 @@ const config = site.Config {
 // No screen erases a child's work unless the teacher has just said yes.
 claim before Classroom.remove(_, _) { dialog.confirm returned true }
 
-table Say | text: Literal? {
-  title   | `Long Division Step Coach`
-  pupils  | `Pupils`
-  teacher | `Teacher`
+table Say    | text: Literal? {
+  title      | `Long Division Step Coach`
+  pupils     | `Pupils`
+  teacher    | `Teacher`
+  unreadable | `The class that was saved on this device couldn’t be read, so the page is starting afresh.`
 }
 
 Say is translated
@@ -44,6 +45,9 @@ view Page() {
       <LanguageLink/>
     </nav>
   </header>
+  if school.is_unreadable {
+    <p class="unreadable alert warning" role="alert">{say(:unreadable)}</p>
+  }
   if @is_teacher {
     <Teacher/>
   } else if @pupil_id is some(id) and school.room.pupils.get(id) is some(pupil) {

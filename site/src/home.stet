@@ -27,7 +27,6 @@ table Say            | text: Literal? {
   how_to_write       | `Write a digit, multiply and subtract, right on the squares.`
   how_to_try         | `Try as many digits as you like. Fixing your own guess is never a mistake.`
   how_to_go_on       | `Bring down the next digit when you’re sure, and I’ll mark the step.`
-  unreadable         | `The class that was saved on this device couldn’t be read, so the page is starting afresh.`
 }
 
 Say is translated
@@ -50,9 +49,6 @@ pub view Home() {
       </div>
     </div>
     <section class="roll stack">
-      if school.is_unreadable {
-        <p class="alert warning" role="alert">{say(:unreadable)}</p>
-      }
       <h2>{say(:who)}</h2>
       if not school.room.pupils.is_empty() { <NameTiles/> }
       <JoinForm/>
