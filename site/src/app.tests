@@ -48,7 +48,7 @@ test "the same work goes on in Spanish" {
 test "a class that can't be read is reported once, wherever the page is opened" {
   tab = open_tab(each("/", "/#home", "/#pupil-1", "/#teacher"))
   expect tab.count(role(:alert)) == 0
-  tab.store(:local, "classroom", "torn page")
+  tab.store(:unsent, "classroom", "torn page")
   tab.reload()
   expect tab.count(role(:alert)) == 1 and tab.has_text(role(:alert), "couldn’t be read")
 }

@@ -1,5 +1,5 @@
 // Helpers for page tests, which seat children at problems that have been worked out by hand.
-import test_tabs { BrowserTab, open_blank_tab, wait }
+import test_tabs { BrowserTab, TabStorageArea, open_tab, wait }
 
 // Sisa has 7459 ÷ 23, whose steps are 74 − 69 = 5, 55 − 46 = 9 and 99 − 92 = 7.
 // Inti has 7028 ÷ 7, which is 1004.
@@ -13,10 +13,10 @@ const inti = `{"name": "Inti", "level": "hillside",`
   + `"work": {"problem": {"dividend": 7028, "divisor": 7}},`
   + `"target": {"level": "hillside", "difficulty": "zero", "index": 1}}`
 
-pub fn open_class(address: Str) -> BrowserTab {
-  tab = open_blank_tab()
-  tab.store(:local, "classroom", saved_class)
-  tab.visit(address)
+pub fn open_class(address: Str, area: TabStorageArea = :unsent) -> BrowserTab {
+  tab = open_tab(address)
+  tab.store(area, "classroom", saved_class)
+  tab.reload()
   tab
 }
 

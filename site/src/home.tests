@@ -37,12 +37,12 @@ test "the sample shows 1289 ÷ 23 worked out" {
 
 test "a saved class that can't be read is reported, and a copy is kept" {
   tab = open_tab("/")
-  tab.store(:local, "classroom", "torn page")
+  tab.store(:unsent, "classroom", "torn page")
   tab.reload()
   expect tab.has_text(role(:alert), "couldn’t be read")
   tab.type("New here? Write your name", "Sisa")
   tab.click("Start dividing")
-  expect tab.stored(:local, "classroom.unread") == "torn page"
+  expect tab.stored(:unsent, "classroom.unread") == "torn page"
 }
 
 test "a new child starts at the level that she picks" {

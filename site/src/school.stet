@@ -8,9 +8,15 @@ import ./rules/layout { Layout }
 import ./rules/marking { Mark }
 import ./rules/sample_class { add_sample_class }
 
-live saved = storage.slot("classroom", Classroom {})
+// Earlier releases saved the class here. It stands in until the first change, and stays for a
+// rollback.
+live earlier = storage.slot("classroom", Classroom {})
+
+// This is the one area that loses nothing when the browser is killed.
+live saved = storage.slot("classroom", @earlier.value, area: :unsent)
+
 pub live room = @saved.value
-pub live is_unreadable = @saved.is_unreadable
+pub live is_unreadable = @saved.is_unreadable or (@saved.found is none and @earlier.is_unreadable)
 
 pub fn new_seed() -> Size { Random.below(1_000_000_000) }
 
@@ -43,7 +49,10 @@ pub fn set_level(id: Int, level: Level) {
 
 pub fn note_explanation(group: Group) { @saved.change(it => it.note_explanation(group)) }
 
-pub fn remove(ids: [Int]) { @saved.change(it => it.remove(ids)) }
+pub fn remove(ids: [Int]) {
+  @saved.change(it => it.remove(ids))
+  if @earlier.found is not none { @earlier.change(it => it.remove(ids)) }
+}
 
 // Each child gets problems of her own, so neighbors can't copy.
 pub fn assign(ids: [Int], target: Target) {

@@ -1,4 +1,5 @@
-import test_tabs { open_tab }
+import test_tabs { TabStorageArea, css, open_tab, role }
+import ./desk { open_class, press_keys }
 
 with test_tabs
 
@@ -8,4 +9,47 @@ test "the class is saved where a crash can't undo it" {
   tab.type("New here? Write your name", "Sisa")
   tab.click("Start dividing")
   expect tab.stored(:unsent, "classroom")?.contains("Sisa") == true
+}
+
+test "a class that an earlier release saved goes on, and is left there for a rollback" {
+  tab = open_class("/#pupil-1", area: :local)
+  before = tab.stored(:local, "classroom")
+  press_keys(tab, "369 5 ")
+  tab.reload()
+  expect tab.texts(css(".writing-quotient")) == ["3"]
+  tab.click("Pupils")
+  expect tab.texts(css(".tiles strong")) == ["Inti", "Sisa"]
+  expect tab.stored(:local, "classroom") == before
+}
+
+test "a child who's removed is erased from an earlier release's class too" {
+  tab = open_class("/#teacher", area: :local)
+  tab.click("Class")
+  tab.click("Remove Sisa")
+  tab.click(css("dialog button", text: "Remove"))
+  for area in [TabStorageArea.local, :unsent] {
+    text = tab.stored(area, "classroom") else panic("the class is gone")
+    expect text.contains("Inti") and not text.contains("Sisa")
+  }
+}
+
+test "an earlier release's class that can't be read is reported until a new one begins, and kept" {
+  tab = open_tab("/")
+  tab.store(:local, "classroom", "torn page")
+  tab.reload()
+  expect tab.has_text(role(:alert), "couldn’t be read")
+  tab.type("New here? Write your name", "Sisa")
+  tab.click("Start dividing")
+  expect tab.count(role(:alert)) == 0 and tab.stored(:local, "classroom") == "torn page"
+}
+
+test "work goes on while the device is full, and is saved once there's room" {
+  tab = open_class("/#pupil-1")
+  tab.set_storage_full(true)
+  press_keys(tab, "369 5 ")
+  expect tab.is_visible("Your changes couldn't be saved on this device.")
+  tab.set_storage_full(false)
+  press_keys(tab, "2")
+  tab.reload()
+  expect tab.texts(css(".writing-quotient")) == ["3"] and tab.texts(css(".box")) == ["2", "", ""]
 }

@@ -71,7 +71,7 @@ test "a sample class is offered only while there are no pupils" {
 
 test "the teacher is told when the class can't be read, and not just that nobody needs her" {
   tab = open_tab("/#teacher")
-  tab.store(:local, "classroom", "torn page")
+  tab.store(:unsent, "classroom", "torn page")
   tab.reload()
   expect tab.texts(role(:alert)).any(alert => alert.contains("couldn’t be read"))
 }
