@@ -37,6 +37,12 @@ test "a name has to tell a child from the others" {
   expect room.enroll("é".repeat(30), :valley, 1) == 2
 }
 
+test "an extra space doesn't make a second child" {
+  var room = Classroom {}
+  _ = room.enroll("Ana María", :valley, 1)
+  expect room.enroll("Ana  María", :valley, 1) fails BadName.taken
+}
+
 test "a new child never takes over a removed child's id, or anyone's slips" {
   var room = Classroom {}
   for name in ["Sisa", "Inti"] { _ = room.enroll(name, :summit, 1) }
