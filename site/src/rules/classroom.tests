@@ -43,6 +43,39 @@ test "an extra space doesn't make a second child" {
   expect room.enroll("Ana  María", :valley, 1) fails BadName.taken
 }
 
+type Gap = space | tab | no_break_space
+type Unseen = zero_width_space | joiner | soft_hyphen | direction_mark
+
+table typed_gap(gap: Gap) -> Str {
+  :space          => " "
+  :tab            => "\t"
+  :no_break_space => "\u{a0}"
+}
+
+table typed_mark(mark: Unseen) -> Str {
+  :zero_width_space => "\u{200b}"
+  :joiner           => "\u{200d}"
+  :soft_hyphen      => "\u{ad}"
+  :direction_mark   => "\u{200e}"
+}
+
+test "names are told apart by what shows, and by nothing else" (
+  gaps: [Gap; 2],
+  marks: [Unseen; 2],
+) {
+  (gap, unseen) = (gaps.map(typed_gap).join(""), marks.map(typed_mark).join(""))
+  var room = Classroom {}
+  _ = room.enroll("Ana María", :valley, 1)
+  for same in ["Ana{gap}María", "A{unseen}na María", "{unseen}{gap}ana {unseen} maría"] {
+    expect room.enroll(same, :valley, 1) fails BadName.taken
+  }
+
+  expect room.enroll("{unseen}{gap}{unseen}", :valley, 1) fails BadName.blank
+  for other in ["Ana{unseen}María", "Ana{gap}Maria", "Ana{gap}{unseen}"] {
+    expect room.enroll(other, :valley, 1) succeeds
+  }
+}
+
 test "a new child never takes over a removed child's id, or anyone's slips" {
   var room = Classroom {}
   for name in ["Sisa", "Inti"] { _ = room.enroll(name, :summit, 1) }
