@@ -29,16 +29,25 @@ pub fn Classroom.enroll(edit self, typed: Str, level: Level, seed: Size) -> Int 
   }
 
   trimmed = unicode.trim(typed)
-  if trimmed.is_empty() { fail BadName.blank }
+  look = as_it_looks(trimmed)
+  if look.is_empty() { fail BadName.blank }
   name = Name.of(trimmed) else fail BadName.too_long
-  if @pupils.any((_, pupil) => unicode.name_key(pupil.name) == unicode.name_key(name)) {
-    fail BadName.taken
-  }
+  if @pupils.any((_, pupil) => as_it_looks(pupil.name) == look) { fail BadName.taken }
 
   id = @next_id
   @pupils[id] = Pupil(name, level, seed)
   @next_id += 1
   id
+}
+
+// A page draws a run of spaces as one, and some characters not at all.
+fn as_it_looks(name: Str) -> Text {
+  var visible = ""
+  for letter in name.chars {
+    if not unicode.is_default_ignorable(letter) { visible.push_char(letter) }
+  }
+
+  unicode.name_key(unicode.words(visible).join(" "))
 }
 
 pub fn Classroom.remove(edit self, ids: [Int]) {
