@@ -54,3 +54,13 @@ test "a new child starts at the level that she picks" {
   tab.press("4")
   expect tab.texts(css(".box")) == ["4", "", ""]
 }
+
+test "a real Rosa isn't sent to the made-up one, whose work goes with the sample class" {
+  tab = open_tab("/#teacher")
+  tab.click("Look around with a sample class")
+  tab.click("Pupils")
+  tab.type("New here? Write your name", "Rosa")
+  tab.click("Start dividing")
+  expect tab.texts(role(:alert))
+    == ["A made-up child in the sample class has that name. Add your surname."]
+}
