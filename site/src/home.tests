@@ -64,3 +64,28 @@ test "a real Rosa isn't sent to the made-up one, whose work goes with the sample
   expect tab.texts(role(:alert))
     == ["A made-up child in the sample class has that name. Add your surname."]
 }
+
+test "the tiles say just which children will go with the sample class" {
+  tab = open_tab("/#teacher")
+  tab.click("Look around with a sample class")
+  tab.click("Class")
+
+  // A real child takes the name of a made-up one who has been removed.
+  tab.click("Remove Rosa")
+  tab.click(css("dialog button", text: "Remove"))
+  for name in ["Rosa", "Nina"] {
+    tab.click("Pupils")
+    tab.type("New here? Write your name", name)
+    tab.click("Start dividing")
+  }
+
+  tab.click("Pupils")
+  (names, notes) = (tab.texts(css(".tiles strong")), tab.texts(css(".tiles small")))
+  tab.click("Teacher")
+  tab.click("Remove the sample class")
+  tab.click("OK")
+  tab.click("Pupils")
+  kept = tab.texts(css(".tiles strong"))
+  expect kept == ["Nina", "Rosa"]
+  for i, name in names { expect (notes[i] == "Made-up child") == not kept.has(name) }
+}
