@@ -45,6 +45,8 @@
   "site/src/home.Say.blank: Write your name first.": "Primero escribe tu nombre.",
   "site/src/home.Say.too_long: That name is too long. Use up to 30 letters.": "Ese nombre es muy largo. Usa hasta 30 letras.",
   "site/src/home.Say.taken: That name is here already. Tap it if it’s yours, or add your surname.": "Ese nombre ya está aquí. Tócalo si es el tuyo, o agrega tu apellido.",
+  "site/src/home.Say.made_up: Made-up child": "Estudiante de ejemplo",
+  "site/src/home.Say.taken_by_sample: A made-up child in the sample class has that name. Add your surname.": "Alguien de la clase de ejemplo tiene ese nombre. Agrega tu apellido.",
   "site/src/names.Say.difficulty: {difficulty, select, trial_guess {Trial guesses} subtraction {Subtraction} zero {Zeros} large_remainder {Remainders} other {Products}}": "{difficulty, select, trial_guess {Tanteo} subtraction {Restas} zero {Ceros} large_remainder {Residuos} other {Productos}}",
   "site/src/names.Say.standing: {standing, select, unseen {Not met yet} steady {Steady} practicing {Practicing} other {Needs help}}": "{standing, select, unseen {Por ver} steady {Va bien} practicing {Practica} other {Pide ayuda}}",
   "site/src/parts/fit_picture.Say.picture: {groups, plural, one {# group} other {# groups}} of {divisor}, measured against {partial}": "{groups, plural, one {# grupo} other {# grupos}} de {divisor}, frente a {partial}",

@@ -18,12 +18,14 @@ table Say            | text: Literal? {
   promise            | `Write each step as you do in your notebook. I’ll mark it, and make your next problem out of whatever trips you up.`
   who                | `Who’s practicing?`
   solved(count: Int) | `{count, plural, =0 {Just starting} one {# problem solved} other {# problems solved}}`
+  made_up            | `Made-up child`
   new_name           | `New here? Write your name`
   level              | `Where to start`
   start              | `Start dividing`
   blank              | `Write your name first.`
   too_long           | `That name is too long. Use up to 30 letters.`
   taken              | `That name is here already. Tap it if it’s yours, or add your surname.`
+  taken_by_sample    | `A made-up child in the sample class has that name. Add your surname.`
   how_to_write       | `Write a digit, multiply and subtract, right on the squares.`
   how_to_try         | `Try as many digits as you like. Fixing your own guess is never a mistake.`
   how_to_go_on       | `Bring down the next digit when you’re sure, and I’ll mark the step.`
@@ -70,10 +72,11 @@ view NameTiles() {
 
   <ul class="tiles">
     for (id, name, solved) in @sorted key id {
+      note = if school.room.sample_ids.has(id) { Say.made_up } else { :solved(solved) }
       <li>
         <a href="#pupil-{id}">
           <Avatar name={name} aria-hidden="true"/>
-          <span><strong>{name}</strong><small>{say(:solved(solved))}</small></span>
+          <span><strong>{name}</strong><small>{say(note)}</small></span>
         </a>
       </li>
     }
@@ -107,7 +110,8 @@ view JoinForm() {
 }
 
 table refusal_message(reason: BadName) -> Say {
-  :blank    => :blank
-  :too_long => :too_long
-  :taken    => :taken
+  :blank           => :blank
+  :too_long        => :too_long
+  :taken           => :taken
+  :taken_by_sample => :taken_by_sample
 }

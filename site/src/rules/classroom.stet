@@ -17,7 +17,7 @@ pub data Classroom is Json {
   direction: Direction = :from_left,
 }
 
-pub type BadName = blank | too_long | taken
+pub type BadName = blank | too_long | taken | taken_by_sample
 
 // Returns the new pupil's id.
 pub fn Classroom.enroll(edit self, typed: Str, level: Level, seed: Size) -> Int {
@@ -32,7 +32,10 @@ pub fn Classroom.enroll(edit self, typed: Str, level: Level, seed: Size) -> Int 
   look = as_it_looks(trimmed)
   if look.is_empty() { fail BadName.blank }
   name = Name.of(trimmed) else fail BadName.too_long
-  if @pupils.any((_, pupil) => as_it_looks(pupil.name) == look) { fail BadName.taken }
+  for other, pupil in @pupils {
+    if as_it_looks(pupil.name) != look { continue }
+    fail if @sample_ids.has(other) { BadName.taken_by_sample } else { BadName.taken }
+  }
 
   id = @next_id
   @pupils[id] = Pupil(name, level, seed)
