@@ -73,6 +73,14 @@ test "two children work at once in two tabs" {
   expect (quotient(sisa), quotient(inti)) == ("3", "1")
 }
 
+test "a name that's typed without spaces doesn't push the sheet off a phone" {
+  tab = open_tab("/")
+  tab.resize(360, 720)
+  tab.type("New here? Write your name", "MARIADELOSANGELESQUISPEMAMANI")
+  tab.click("Start dividing")
+  expect not tab.overflows_horizontally(css("html"))
+}
+
 test "a link to a child who isn't in the class opens the first screen" {
   expect open_class("/#pupil-9").is_visible("Who’s practicing?")
 }
