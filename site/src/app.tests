@@ -21,6 +21,34 @@ test "every screen fits a phone, and the class's table fits a laptop" {
   expect not tab.overflows_horizontally(css("html"))
 }
 
+test "the widest name fits a phone wherever it's shown" {
+  set_time_limit(120s)
+  tab = open_class("/#pupil-1")
+  name = "W".repeat(30)
+  saved = tab.stored(:unsent, "classroom") else panic("the class is saved")
+  tab.store(:unsent, "classroom", saved.replace("Sisa", name))
+  tab.resize(360, 720)
+
+  // Two slips put her on the short list, and the coach names her when she finishes.
+  press_keys(tab, "369 15 5 246 11 9 492 7 ")
+  var too_wide = List<Text>()
+  for steps in [
+    List<Text>(),
+    ["Pupils"],
+    ["Teacher"],
+    ["Build problems", "Give it to"],
+    [role(:option, name)],
+    ["Give 3 problems like this"],
+    ["Class"],
+  ] {
+    for step in steps { tab.click(step) }
+    expect tab.screen().contains(name)
+    if tab.overflows_horizontally(css("html")) { too_wide.push(steps.last() else "Practice") }
+  }
+
+  expect too_wide == []
+}
+
 test "removing the sample class leaves a real child who joined it" {
   tab = open_tab("/#teacher")
   tab.click("Look around with a sample class")
