@@ -8,7 +8,7 @@
 
 main { min-height: calc(100dvh - 4rem); outline: 0; }
 header { grid-area: name; }
-h1 { font-size: 1.3rem; }
+h1 { font-size: 1.3rem; overflow-wrap: anywhere; }
 .controls { grid-area: controls; }
 .desk { grid-area: desk; container-type: inline-size; --height: max(28rem, 100dvh - 18rem); }
 

@@ -1,1 +1,2 @@
-.assigned { margin: 0; font-size: 0.9rem; }
+.assigned { margin: 0; font-size: 0.9rem; overflow-wrap: anywhere; }
+label { overflow-wrap: anywhere; }
