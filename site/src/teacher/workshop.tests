@@ -115,3 +115,20 @@ test "the problems that are given out follow her difficulty, size and step" with
   tab.visit("/#pupil-1")
   expect has_hard_product_at_step_four(tab, ".desk")
 }
+
+// Inside Chromium's margins, A4 is 717 pixels wide, and letter paper is 979 high.
+fn prints_on_one_page(tab: BrowserTab) -> Bool {
+  tab.resize(717, 979)
+  tab.set_printing(true)
+  sheet = tab.bounding_box(css(".worksheet"))
+  tab.set_printing(false)
+  sheet.y + sheet.height <= 979.0
+}
+
+test "the tallest worksheet fits on letter paper" with test_tabs {
+  tab = open_class("/#teacher")
+  for step in ["Layout", "Quotient on top", "Build problems"] { tab.click(step) }
+  tab.type("Size of problem", "summit")
+  tab.click("Worksheet")
+  expect prints_on_one_page(tab)
+}
