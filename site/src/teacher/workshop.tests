@@ -132,3 +132,17 @@ test "the tallest worksheet fits on letter paper" with test_tabs {
   tab.click("Worksheet")
   expect prints_on_one_page(tab)
 }
+
+test "every layout and size of worksheet fits on A4 and on letter paper" with test_tabs {
+  set_time_limit(120s)
+  tab = open_class("/#teacher")
+  for layout in ["Quotient under the divisor", "Quotient on top", "On one line"] {
+    for step in ["Layout", layout, "Build problems"] { tab.click(step) }
+    for level in builder.Level.all {
+      tab.type("Size of problem", level.name)
+      tab.click("Worksheet")
+      expect prints_on_one_page(tab)
+      tab.click("Close")
+    }
+  }
+}
