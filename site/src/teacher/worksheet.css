@@ -22,7 +22,8 @@
 }
 
 .problems li :global(.sheet) {
-  --square: min(6.4mm, 48cqw / (var(--columns) + 1));
+  /* Three rows of problems and the answers have to fit on letter paper, which is shorter than A4. */
+  --square: min(6.4mm, 48cqw / (var(--columns) + 1), 65mm / (var(--rows) + 1));
   border: 1px solid var(--grid);
   box-shadow: none;
   print-color-adjust: exact;
