@@ -168,7 +168,11 @@ pub fn Pupil.go_on(edit self, seed: Size) {
   // The teacher's problems come first, and then those for a slip that she's still practicing.
   claim if old @work.is_finished() {
     if old @assignment is some(assigned) {
-      @reason == :teacher and @target == assigned.target
+      @reason == :teacher
+        and @target == assigned.target
+        and (@assignment is none) == (assigned.left <= 1)
+        and (@assignment is not some(rest)
+          or (rest.target == assigned.target and rest.left == assigned.left - 1))
     } else if any _, skill in @skills { skill.clean_problems_needed > 0 } {
       @reason == :own_slip and any _, skill in @skills { is_practice_for(skill, @target) }
     } else {
@@ -200,6 +204,13 @@ pub fn Pupil.note_explanation(edit self, difficulty: Difficulty) {
 pub fn Pupil.assign(edit self, target: Target, seed: Size) {
   claim @skills == old @skills
   claim if old @work.is_begun() { identical(@work, old @work) }
+
+  // She has three to do, of which the first may be in front of her at once.
+  claim if old @work.is_begun() {
+    @assignment == Assignment { target, left: 3 }
+  } else {
+    @reason == :teacher and @target == target and @assignment == Assignment { target, left: 2 }
+  }
 
   @assignment = Assignment { target, left: problems_in_an_assignment }
   if @work.is_untouched() { @start_next(seed) }
