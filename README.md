@@ -10,7 +10,7 @@ remainder, with the keypad or the keyboard, and changes them as often as she lik
 marked when she brings down the next digit.
 
 **The teacher** opens *Teacher*. It lists the children under each explanation that they need, with
-what they last wrote. There she can also build problems with a difficulty at a chosen step, give them
+each one's latest slip. There she can also build problems with a difficulty at a chosen step, give them
 out or print them, set levels, and pick the class's layout. An empty desk offers a sample class.
 
     stet run --watch    # serves it at http://127.0.0.1:8080
@@ -20,9 +20,27 @@ out or print them, set levels, and pick the class's layout. An empty desk offers
 
 ## Open questions
 
+- **Should a child who's stuck at one step be on the teacher's list?** She isn't. Ten wrong subtractions
+  at one step are one slip, so the desk says that nobody needs the teacher, and neither of them can
+  skip the problem. A third wrong try at a step could count as a second slip.
+- **Should Enter hand in a 0 that's alone?** It does. A child who writes a zero in full, and presses
+  Enter after each box, has her product taken as the next step's digit, and can be given a slip for it.
+  A lone 0 could take a second Enter.
+- **Is every wrong digit where a 0 belongs a skipped zero?** Only the quotient's next digit is. In
+  7028 ÷ 7, a child who skips the second 0 and writes 3, 21 and 7 is blamed for a trial guess. All of
+  them could go under Zeros, which would then take in a guess of 1 for 22 ÷ 23.
+- **Should a step with two slips count for both?** Only the first counts. For 55 ÷ 23, a child who writes
+  2, 47 and 12 is blamed for the product, and the problem is clean for Subtraction once she has redone it.
+- **Should the teacher's problems keep to each child's level?** They're the size that the teacher picks,
+  which starts at Highland, even for a child at Valley. A child can also lower her own level, and the
+  easier problems clear her slips.
 - **Does the class share one device?** The page assumes so. The class is saved in the browser, so the
-  teacher's list covers that device alone, and clearing the browser's data erases it.
-- **Should the teacher's desk be locked?** It isn't. It only asks before it removes a child.
+  teacher's list covers that device alone, and clearing the browser's data erases it. There's no backup
+  to download. If the class can't be read, its text is kept, but no screen brings it back.
+- **Should the teacher's desk be locked?** It isn't. It only asks before it removes a child, so anyone
+  can press *I've explained it*, which can't be undone.
+- **Should the page open in Spanish?** On a plain host, a first visit is in English even if the browser
+  asks for Spanish, unless it's to index.es.html. The choice is then remembered.
 - **Does the class subtract in its head?** All three layouts write the product down, as the brief does.
 - The Spanish hasn't been read by a native speaker, and there's no Quechua or Aymara.
 
@@ -49,26 +67,30 @@ The proofs of 1 to 6 are about the code in site/src/rules, and about calls that 
 5. **The teacher's counts are exact.** Each slip adds one, once for its kind and step
    (`Pupil.hand_in`). They're cleared by the third clean problem after the last slip, and no sooner
    (`it_takes_three_clean_problems`), or by an explanation of that kind to her group
-   (`Classroom.note_explanation`). A new problem, level or assignment changes none of them. A child is
-   on the short list for a difficulty exactly when she has two or more open slips of that kind. She's
-   under it once, nobody else is, and the largest group comes first (`Classroom.groups`).
+   (`Classroom.note_explanation`). A 0 that the coach had to lead her to earns nothing for Zeros. A new
+   problem, level or assignment changes no count. A child is on the short list for a difficulty exactly
+   when she has two or more open slips of that kind. She's under it once, nobody else is, and the
+   largest group comes first (`Classroom.groups`).
 6. **Her next problem** is the teacher's if one is waiting. Otherwise, while she's practicing any
-   difficulty, it's built around her latest slip at one of those (`Pupil.go_on`). An assignment or a
-   new level never takes away a problem that's begun. Only tested: which of several difficulties comes
-   first, that an assignment is three problems, and the turns of a child with nothing to mend.
-7. **No screen removes a child without a yes** in a dialog (the claim in app.stet, which relies on
-   Stet's experimental model of a page). That it removes the child who was asked about is only tested.
+   difficulty, it's built around her latest slip at one of those (`Pupil.go_on`). Practice that a
+   new level replaces is built around her slip too (`Pupil.start`). An assignment is three problems
+   (`Pupil.assign`). Neither it nor a new level takes away a problem that's begun. Only tested: which of
+   several difficulties comes first, and the turns of a child with nothing to mend.
+7. **`Classroom.remove` is never called without a yes** in a dialog (the claim in app.stet, which relies
+   on Stet's experimental model of a page). Only tested: that it removes the child who was asked about,
+   that no other code drops a child, and that a new child's id is free.
 
 **Where the proofs stop.** The table is written out as the spec functions `shows`, `is_blamed` and
 `contains`, and only a reader can check those against its words. As a second reading, a test tries the
 last column on all 49,490 steps that there are. Nothing proves that a screen passes the rules the right
-child or target, or shows their answers truly. That's only tested, as are the layouts, saving and work in
-two tabs. school_day.tests compares the counts with a plain diary over generated days.
+child or target, or shows their answers truly. That's only tested, as are the layouts, names, saving and
+work in two tabs. school_day.tests compares the counts with a plain diary over generated days.
 
 **Checked at run time.** A saved class is checked against its types' claims when it's read, and the page
 reports one that breaks them. Apart from building problems, nothing is proved free of panics.
 
-Opening without a network (which needs HTTPS and an earlier visit) and printing were only tried by hand.
+Opening without a network (which needs HTTPS and an earlier visit) and keeping the class when the browser
+is killed were only tried by hand. A test measures each worksheet against A4 and letter paper.
 
 ## How it decides
 
@@ -96,11 +118,16 @@ fifth, so that they aren't taken for one of the others.
 - The teacher's three problems come before the coach's own, and replace any that she gave earlier.
   Neither they nor a new level take away a problem that's begun.
 - A child with nothing to mend meets the five difficulties in turn.
+- Two names are the same if they differ only in case, in the size of their gaps, or in invisible
+  characters. The sample class's children are marked as made up, and a real child can't take their names.
 
 ## The code
 
 In site/src, rules/ has no vars or views, school.stet saves the class, practice/ and teacher/ are the
 screens, and parts/ is what they share. site/catalogs/es.json has the Spanish.
+
+The class is saved in Stet's `:unsent` area. One that an earlier release left in `:local` is carried
+over at the first change. A rollback finds that older copy, without the work that was done since.
 
 The page uses Stet's look, data table, dialogs, tabs, MultiSelect, avatars and icons. It leaves out
 widgets/shortcuts, since its keys write figures in a box and need no palette or help sheet, and

@@ -18,7 +18,7 @@ const config = site.Config {
   offline: site.Offline { routes: ["", "index.html", "index.es.html"] },
 }
 
-// No screen erases a child's work unless the teacher has just said yes.
+// This is how a screen erases a child's work, so the teacher has to have just said yes.
 claim before Classroom.remove(_, _) { dialog.confirm returned true }
 
 table Say    | text: Literal? {

@@ -41,7 +41,7 @@ pub fn build(target: Target, seed: Int) -> Problem {
   // Each targeted problem really contains its intended difficulty, at the chosen step.
   claim target.difficulty.is_at(result, target.index)
 
-  // No child is handed a problem that's longer or harder than her level.
+  // It's the size that the target's level calls for.
   claim result.step_count() == target.level.step_count
   claim target.level.lowest_divisor <= result.divisor <= target.level.highest_divisor
 

@@ -1,4 +1,4 @@
-// Who needs which explanation, with what each child last wrote and a way to explain it.
+// Who needs which explanation, with each child's latest slip and a way to explain it.
 import avatar { Avatar }
 import icons { Icon }
 import messages
