@@ -127,7 +127,8 @@ In site/src, rules/ has no vars or views, school.stet saves the class, practice/
 screens, and parts/ is what they share. site/catalogs/es.json has the Spanish.
 
 The class is saved in Stet's `:unsent` area. One that an earlier release left in `:local` is carried
-over at the first change. A rollback finds that older copy, without the work that was done since.
+over at the first change. A rollback finds that older copy, without the work that was done since,
+and the page starts again from it if the newer one can't be read.
 
 The page uses Stet's look, data table, dialogs, tabs, MultiSelect, avatars and icons. It leaves out
 widgets/shortcuts, since its keys write figures in a box and need no palette or help sheet, and
