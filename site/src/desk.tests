@@ -33,3 +33,11 @@ pub fn press_keys(tab: BrowserTab, keys: Str) {
 
   wait(1s)
 }
+
+// Each step is a digit, a product and a remainder, as in "3 69 5", and is written afresh.
+pub fn hand_in_steps(tab: BrowserTab, steps: [Str]) {
+  for step in steps {
+    (digit, working) = step.cut(' ')
+    press_keys(tab, "!{digit}{working else ""} ")
+  }
+}

@@ -1,5 +1,5 @@
 import test_tabs { css, open_tab, role }
-import ../desk { open_class, press_keys }
+import ../desk { hand_in_steps, open_class, press_keys }
 
 with test_tabs
 
@@ -9,6 +9,41 @@ test "a child who corrects a trial digit at every step isn't listed" {
   expect tab.is_visible("You corrected 3 digits by yourself.")
   tab.click("Teacher")
   expect tab.is_visible("Nobody needs you just now")
+}
+
+test "a child who's stuck at one step is listed at her third try, and again after an explanation" {
+  teacher = open_class("/#teacher")
+  sisa = open_tab("/#pupil-1")
+  hand_in_steps(sisa, ["3 69 15", "3 69 14"])
+  expect sisa.texts(css(".skills .badge"))[1] == "Practicing"
+  expect teacher.is_visible("Nobody needs you just now")
+
+  hand_in_steps(sisa, ["3 69 16"])
+  expect teacher.texts(css(".lesson h2")) == ["Subtracting and borrowing"]
+  expect teacher.texts(css(".evidence")) == ["Sisa 2 slips Wrote 74 − 69 = 16. 7459 ÷ 23, step 1"]
+
+  teacher.click("I’ve explained it")
+  expect teacher.is_visible("Nobody needs you just now")
+  hand_in_steps(sisa, ["3 69 6"])
+  expect teacher.is_visible("Nobody needs you just now")
+  hand_in_steps(sisa, ["3 69 7"])
+  expect teacher.texts(css(".evidence")) == ["Sisa 2 slips Wrote 74 − 69 = 7. 7459 ÷ 23, step 1"]
+}
+
+test "tries are counted by kind and through reloads, and the same numbers again aren't one" {
+  teacher = open_class("/#teacher")
+  sisa = open_tab("/#pupil-1")
+  hand_in_steps(sisa, ["3 69 15", "3 69 15", "3 69 15"])
+  sisa.reload()
+  hand_in_steps(sisa, ["3 68 6", "3 69 14"])
+  expect sisa.texts(css(".skills .badge"))
+    == ["Not met yet", "Practicing", "Not met yet", "Not met yet", "Practicing"]
+  expect teacher.is_visible("Nobody needs you just now")
+
+  sisa.reload()
+  hand_in_steps(sisa, ["3 69 16"])
+  expect teacher.texts(css(".lesson h2")) == ["Subtracting and borrowing"]
+  expect teacher.texts(css(".evidence")) == ["Sisa 2 slips Wrote 74 − 69 = 16. 7459 ÷ 23, step 1"]
 }
 
 test "each kind of slip is listed under its own explanation" {
