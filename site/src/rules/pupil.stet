@@ -3,7 +3,7 @@ import json { Json }
 import ./builder { Level, Target, build }
 import ./difficulty { Difficulty }
 import ./draft { Stroke }
-import ./marking { Mark, is_fair, is_right }
+import ./marking { Attempt, Mark, is_fair, is_right, mark }
 import ./skill { Skill }
 import ./work { Slip, Work, after_handing_in }
 
@@ -291,4 +291,37 @@ fn after_marking(take pupil: Pupil) -> Pupil {
 
   _ = pupil.hand_in()
   pupil
+}
+
+// A child who hands in three different wrong tries of one kind at a step is then on the teacher's
+// list for it, however she was doing before, and whatever else she hands in between them.
+pub proof fn a_stuck_child_is_heard(before: Pupil, turns: [List<Stroke>], difficulty: Difficulty) {
+  require not before.work.is_finished()
+
+  claim if struggle(before, turns, difficulty) returns (after, tries) {
+    tries.size < 3 or after.skill(difficulty).standing() == :needs_explanation
+  }
+}
+
+// At each turn she writes and hands in, for as long as the step is wrong. Also returns her different
+// tries of one kind, without the one that had been turned down before these turns.
+fn struggle(
+  take pupil: Pupil,
+  turns: [List<Stroke>],
+  difficulty: Difficulty,
+) -> (Pupil, Set<Attempt>) {
+  require not pupil.work.is_finished()
+
+  turned_down = copy pupil.work.flagged?.attempt
+  var tries = Set<Attempt>()
+  for strokes in turns {
+    for stroke in strokes { pupil.write(stroke) }
+    attempt = pupil.work.draft.attempt()
+    verdict = mark(pupil.work.problem, pupil.work.lines.size, attempt)
+    if verdict == :right { break }
+    _ = pupil.hand_in()
+    if verdict == :slip(difficulty) and turned_down != attempt { _ = tries.add(attempt) }
+  }
+
+  (pupil, tries)
 }

@@ -4,14 +4,16 @@ import json
 import ./builder { Level, Target }
 import ./classroom { Classroom }
 import ./difficulty { Difficulty }
+import ./division { Step }
 import ./draft { Stroke }
+import ./marking { Attempt }
 import ./pencil { hand_in, solve, solve_step }
 import ./pupil { Pupil }
 
 type Child = sisa | inti
 
 type Move =
-  | stumble(Difficulty)
+  | stumble(Difficulty, tries: Tries)
   | scribble(Stroke)
   | do_a_step
   | do_problems(Few)
@@ -19,49 +21,59 @@ type Move =
   | change_level(Level)
 
 type Few = Int where 1 <= it <= 3
+
+// How far off each of a run of tries is. With so few choices, she often repeats one.
+type Tries = List<Few> where it.size <= 4
 type Event = move(Child, Move) | explain(Difficulty) | reload
 type Day = List<Event> where it.size <= 40
 
-// A slip is at a step of a child's nth problem.
-type Entry = slipped(problem: Int, step: Int) | solved_cleanly | explained
+// A wrong try is at a step of a child's nth problem.
+type Entry = tried(problem: Int, step: Int, numbers: Attempt) | solved_cleanly | explained
 type Diary = List<(Child, Difficulty, Entry)>
 
 // Her open slips, and how many clean problems she has done since the last, if there was one.
 fn tally(diary: Diary, child: Child, difficulty: Difficulty) -> (Int, Int?) {
-  var open = Set<(Int, Int)>(), seen = Set<(Int, Int)>()
+  var open = 0, tries = Map<(Int, Int), Int>()
   var clean: Int? = none
+  var last_try: Entry? = none
   for (who, kind, entry) in diary {
-    if (who, kind) != (child, difficulty) { continue }
+    if who != child or last_try == entry { continue }
+    if entry is :tried(_, _, _) { last_try = entry }
+    if kind != difficulty { continue }
     match entry {
-      :slipped(problem, step) => if seen.add((problem, step)) {
-        _ = open.add((problem, step))
-        clean = 0
+      :tried(problem, step, _) => {
+        tries.get_or_insert((problem, step), 0) += 1
+        if tries.get((problem, step)) != 2 {
+          open += 1
+          clean = 0
+        }
       }
       :solved_cleanly => clean = clean.map(count => count + 1)
-      :explained => open = Set()
+      :explained => open = 0
     }
 
-    if clean == 3 { open = Set() }
+    if clean == 3 { open = 0 }
   }
 
-  (open.size, clean)
+  (open, clean)
 }
 
-fn keys_for(difficulty: Difficulty, digit: Int, partial: Int, divisor: Int) -> Text {
-  (high, low) = (min(digit + 1, 9), max(digit - 1, 0))
+fn keys_for(difficulty: Difficulty, step: Step, off_by: Few) -> Text {
+  (digit, partial, divisor) = (step.digit(), step.partial, step.divisor)
+  (high, low) = (min(digit + off_by, 9), max(digit - off_by, 0))
   match difficulty {
     :zero => ""
-    :product => "{digit}{digit * divisor + 1}r0"
+    :product => "{digit}{digit * divisor + off_by}r0"
     :trial_guess if high > digit => "{high}{high * divisor}r0"
     :large_remainder if low < digit => "{low}{low * divisor}r{partial - low * divisor}"
-    else => "{digit}{digit * divisor}r{partial - digit * divisor + 1}"
+    else => "{digit}{digit * divisor}r{partial - digit * divisor + off_by}"
   }
 }
 
 fn finish_problem(edit pupil: Pupil, child: Child, edit diary: Diary) {
   for difficulty in Difficulty.all {
     has_slipped = diary.any(((who, kind, entry)) => {
-      :slipped(problem, step) = entry else return false
+      :tried(problem, step, _) = entry else return false
       if (who, problem) != (child, pupil.solved) { return false }
       is_guess_at_zero = kind == :trial_guess and "{pupil.work.problem.quotient()}"[step] == '0'
       kind == difficulty or (difficulty == :zero and is_guess_at_zero)
@@ -79,10 +91,12 @@ fn play(edit pupil: Pupil, child: Child, move: Move, edit diary: Diary) {
   step = pupil.work.current_step() else panic("she goes on as soon as she has finished")
   index = pupil.work.lines.size
   match move {
-    :stumble(habit) => {
-      verdict = hand_in(edit pupil, keys_for(habit, step.digit(), step.partial, step.divisor))
+    :stumble(habit, tries) => for off_by in tries {
+      verdict = hand_in(edit pupil, keys_for(habit, step, off_by))
       expect verdict != :right
-      if verdict is :slip(kind) { diary.push((child, kind, :slipped(pupil.solved, index))) }
+      if verdict is :slip(kind) {
+        diary.push((child, kind, :tried(pupil.solved, index, pupil.work.draft.attempt())))
+      }
     }
     :scribble(stroke) => pupil.write(stroke)
     :do_a_step if pupil.work.problem.has_step(index + 1) => solve_step(edit pupil)
@@ -99,9 +113,9 @@ test "the teacher's desk agrees with a diary of the day" (day: Day, seed: Size) 
 
   // Both children begin on the short list, or a random day would seldom get them there.
   opening = Child.all.flat_map(child => [
-    Event.move(child, :stumble(:product)),
+    Event.move(child, :stumble(:product, [1])),
     :move(child, :do_a_step),
-    :move(child, :stumble(:product)),
+    :move(child, :stumble(:product, [1])),
   ])
   for event in opening + day {
     match event {
