@@ -20,9 +20,6 @@ out or print them, set levels, and pick the class's layout. An empty desk offers
 
 ## Open questions
 
-- **Should a child who's stuck at one step be on the teacher's list?** She isn't. Ten wrong subtractions
-  at one step are one slip, so the desk says that nobody needs the teacher, and neither of them can
-  skip the problem. A third wrong try at a step could count as a second slip.
 - **Should Enter hand in a 0 that's alone?** It does. A child who writes a zero in full, and presses
   Enter after each box, has her product taken as the next step's digit, and can be given a slip for it.
   A lone 0 could take a second Enter.
@@ -51,10 +48,10 @@ The proofs of 1 to 6 are about the code in site/src/rules, and about calls that 
 1. **Every finished problem checks out.** The divisor, times the quotient that the child wrote, plus
    her last remainder, is the dividend, and that remainder is smaller than the divisor
    (`Work.answer`). A step is accepted exactly when it's right (`Work.hand_in`).
-2. **A trial digit that she corrects herself is never an error.** Only what stands in the boxes is
-   marked (`Draft.attempt`), and writing changes no skill (`Pupil.write`). A step that ends up right
+2. **A trial digit that she corrects herself is never an error, or a try.** Only what stands in the boxes
+   is marked (`Draft.attempt`), and writing changes no skill or try (`Pupil.write`). A step that ends up right
    adds no slip (`correcting_herself_is_free`) and never sets her back (`Pupil.hand_in`). Two children
-   who hand in the same get the same slips, standings and credit, whatever they've rubbed out
+   who hand in the same get the same tries, slips, standings and credit, whatever they've rubbed out
    (`rubbing_out_is_never_judged`). Which figures land in the product's and the remainder's boxes as
    she types, and the count of her own fixes, are only tested.
 3. **Each targeted problem contains its difficulty,** at the chosen step and at its level's size
@@ -64,8 +61,9 @@ The proofs of 1 to 6 are about the code in site/src/rules, and about calls that 
    fewer than six only if thirty tries found no more. That they do find six is only tested.
 4. **A step is blamed for the first row of the table that fits,** and for nothing if none does
    (`mark`). She's never blamed for a part that she got right.
-5. **The teacher's counts are exact.** Each slip adds one, once for its kind and step
-   (`Pupil.hand_in`). They're cleared by the third clean problem after the last slip, and no sooner
+5. **The teacher's counts are exact.** Each wrong try adds one slip, but for her second of that kind at
+   that step (`Pupil.hand_in`). Three different wrong tries of one kind at a step put her on the list,
+   if it isn't explained meanwhile (`a_stuck_child_is_heard`). Slips are cleared by the third clean problem after the last slip, and no sooner
    (`it_takes_three_clean_problems`), or by an explanation of that kind to her group
    (`Classroom.note_explanation`). A 0 that the coach had to lead her to earns nothing for Zeros. A new
    problem, level or assignment changes no count. A child is on the short list for a difficulty exactly
@@ -108,7 +106,10 @@ fifth, so that they aren't taken for one of the others.
 - A half-written step isn't marked. Changing a digit or a product clears what followed from it.
 - A 0 can be written alone, or with its product and remainder.
 - A 0 that's alone where the divisor fits leaves the whole number over, so it's a slip in Remainders.
-- A kind of slip counts once for each step. After one, her problems have that difficulty at that
+- At one step, her first wrong try of a kind is a slip, her second of that kind is free, and each one from
+  the third on is another slip, which becomes her latest. The same numbers as her last wrong try at that
+  step aren't a new try. An explanation doesn't restart the count of tries.
+- After a slip, her problems have that difficulty at that
   step, or at the nearest that her level has. Her slips are cleared once she has done three problems
   that contain it without another. A problem doesn't count for Zeros if she was told to lower a trial
   guess where a 0 belongs.
@@ -128,7 +129,8 @@ screens, and parts/ is what they share. site/catalogs/es.json has the Spanish.
 
 The class is saved in Stet's `:unsent` area. One that an earlier release left in `:local` is carried
 over at the first change. A rollback finds that older copy, without the work that was done since,
-and the page starts again from it if the newer one can't be read.
+and the page starts again from it if the newer one can't be read. Earlier releases didn't count tries, so
+a step that they left unfinished starts from those that they kept: her first of each kind, and her last.
 
 The page uses Stet's look, data table, dialogs, tabs, MultiSelect, avatars and icons. It leaves out
 widgets/shortcuts, since its keys write figures in a box and need no palette or help sheet, and

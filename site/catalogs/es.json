@@ -102,7 +102,7 @@
   "site/src/teacher/settings.Say.which_direction: How do they write a product or a remainder?": "¿Cómo escriben un producto o un residuo?",
   "site/src/teacher/settings.Say.direction: {direction, select, from_left {From the left: 1, 3, 8 makes 138} other {From the units: 8, 3, 1 makes 138}}": "{direction, select, from_left {Desde la izquierda: 1, 3, 8 forma 138} other {Desde las unidades: 8, 3, 1 forma 138}}",
   "site/src/teacher/short_list.Say.nobody: Nobody needs you just now": "Por ahora nadie necesita ayuda",
-  "site/src/teacher/short_list.Say.when_listed: A child shows up here after the same kind of slip at two steps. A trial digit that she corrects herself never counts.": "Aquí aparece quien comete el mismo tipo de error en dos pasos. Una cifra de tanteo que corrige por su cuenta nunca se anota como error.",
+  "site/src/teacher/short_list.Say.when_listed: A child shows up here after two slips of one kind. At each step, her first wrong try of a kind is a slip, her second is free, and each later one is another slip. The same numbers twice in a row are one try. A trial digit that she corrects herself never counts.": "Aquí aparece quien tiene dos errores del mismo tipo. En cada paso, el primer intento fallido de un tipo cuenta como error, el segundo no, y desde el tercero cuenta cada uno. Los mismos números dos veces seguidas son un solo intento. Una cifra de tanteo que corrige por su cuenta nunca se anota como error.",
   "site/src/teacher/short_list.Say.sample: Look around with a sample class": "Explorar con una clase de ejemplo",
   "site/src/teacher/short_list.Say.explained: I’ve explained it": "Ya lo expliqué",
   "site/src/teacher/short_list.Say.at_the_board: At the board": "En la pizarra",

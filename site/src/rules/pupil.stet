@@ -3,7 +3,7 @@ import json { Json }
 import ./builder { Level, Target, build }
 import ./difficulty { Difficulty }
 import ./draft { Stroke }
-import ./marking { Attempt, Mark, is_fair, is_right, mark }
+import ./marking { Attempt, Mark, is_blamed, is_fair, is_right, mark }
 import ./skill { Skill }
 import ./work { Slip, Work, after_handing_in }
 
@@ -119,17 +119,16 @@ pub fn Pupil.hand_in(edit self) -> Mark {
     }
   }
 
-  // Her paper is marked by `Work.hand_in`, which remembers the slips that have been counted.
+  // Her paper is marked by `Work.hand_in`, which remembers her tries.
   claim identical(@work, after_handing_in(old @work))
   claim (result == :right) == is_right(asked, handed_in)
   claim @solved == old @solved + (if @work.is_finished() { 1 } else { 0 })
 
-  earlier_slips = @work.slips.size
-  verdict = @work.hand_in()
-  if @work.slips.get(earlier_slips) is some(slip) {
+  if @work.new_slip() is some(slip) {
     @skills[slip.difficulty] = @skill(slip.difficulty).after_slip(slip)
   }
 
+  verdict = @work.hand_in()
   if @work.is_finished() { @give_credit() }
   verdict
 }
@@ -275,6 +274,11 @@ pub proof fn rubbing_out_is_never_judged(tidy: Pupil, messy: Pupil) {
   claim if after_marking(tidy) returns one {
     if after_marking(messy) returns other { are_judged_alike(one, other) }
   }
+
+  prove every difficulty: Difficulty {
+    tidy.work.has_new_try(difficulty) == messy.work.has_new_try(difficulty)
+      and tidy.work.has_new_slip(difficulty) == messy.work.has_new_slip(difficulty)
+  }
 }
 
 // This leaves out the draft and the digits that were given up, which is all that writing changes.
@@ -282,8 +286,12 @@ spec fn are_judged_alike(one: Pupil, other: Pupil) -> Bool {
   one.work.problem == other.work.problem
     and one.work.lines.size == other.work.lines.size
     and one.work.slips == other.work.slips
+    and one.work.flagged?.attempt == other.work.flagged?.attempt
     and one.solved == other.solved
-    and every difficulty: Difficulty { one.skill(difficulty) == other.skill(difficulty) }
+    and every difficulty: Difficulty {
+      one.skill(difficulty) == other.skill(difficulty)
+        and one.work.tries_of(difficulty) == other.work.tries_of(difficulty)
+    }
 }
 
 fn after_marking(take pupil: Pupil) -> Pupil {
@@ -303,23 +311,50 @@ pub proof fn a_stuck_child_is_heard(before: Pupil, turns: [List<Stroke>], diffic
   }
 }
 
-// At each turn she writes and hands in, for as long as the step is wrong. Also returns her different
-// tries of one kind, without the one that had been turned down before these turns.
+// At each turn she writes and hands in, for as long as the step is wrong. Also returns her
+// different tries of one kind, without the one that had been turned down before these turns.
 fn struggle(
   take pupil: Pupil,
   turns: [List<Stroke>],
   difficulty: Difficulty,
 ) -> (Pupil, Set<Attempt>) {
   require not pupil.work.is_finished()
+  claim result.0.skill(difficulty).open_slips >= result.1.size - 1
 
   turned_down = copy pupil.work.flagged?.attempt
   var tries = Set<Attempt>()
   for strokes in turns {
+    invariant not pupil.work.is_finished()
+
+    // Only one of them is free.
+    invariant pupil.skill(difficulty).open_slips
+      >= tries.size - (if pupil.work.tries_of(difficulty) >= 2 { 1 } else { 0 })
+
+    // So a try that isn't among them yet is a new one.
+    invariant if pupil.work.flagged?.attempt is some(last) and turned_down != last {
+      tries.has(last) or not is_blamed(difficulty, pupil.work.problem, pupil.work.lines.size, last)
+    }
+
     for stroke in strokes { pupil.write(stroke) }
     attempt = pupil.work.draft.attempt()
     verdict = mark(pupil.work.problem, pupil.work.lines.size, attempt)
     if verdict == :right { break }
+    spec before = pupil
     _ = pupil.hand_in()
+    prove pupil.work.problem == before.work.problem
+      and pupil.work.lines.size == before.work.lines.size
+    prove pupil.work.tries_of(difficulty)
+      == before.work.tries_of(difficulty)
+        + (if before.work.has_new_try(difficulty) { 1 } else { 0 })
+    prove pupil.skill(difficulty).open_slips
+      == before.skill(difficulty).open_slips
+        + (if before.work.has_new_slip(difficulty) { 1 } else { 0 })
+    prove if verdict is :slip(_) {
+      pupil.work.flagged?.attempt == attempt
+    } else {
+      pupil.work.flagged == before.work.flagged
+    }
+
     if verdict == :slip(difficulty) and turned_down != attempt { _ = tries.add(attempt) }
   }
 

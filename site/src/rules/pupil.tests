@@ -25,7 +25,7 @@ test "a slip brings three problems with that difficulty at that step" (seed: Siz
   expect pupil.skill(:subtraction).standing() == :steady and pupil.reason == :variety
 }
 
-test "it takes slips at two steps to need an explanation, and the worst comes first" {
+test "it takes two slips to need an explanation, and the worst comes first" {
   var pupil = Pupil("Sisa", :valley, 1)
   subtract_wrongly(edit pupil)
   multiply_wrongly(edit pupil)

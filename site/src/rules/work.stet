@@ -33,10 +33,12 @@ pub type Work {
   pub readonly problem: Problem,
   pub readonly lines: List<Line> = [],
   pub readonly draft: Draft = Draft {},
-  // Each kind of slip is counted once for a step, however often it's handed in.
+  // Her first slip of each kind at each step.
   pub readonly slips: List<Slip> = [],
   // What was wrong with the current step when it was last handed in.
   pub readonly flagged: Slip? = none,
+  // Read this through `wrong_tries`, since an earlier release didn't save it.
+  tries: List<Difficulty> = [],
 }
   claim @lines.size <= @problem.step_count()
   claim every index in 0..@lines.size { solves(@lines[index], @problem.step(index)) }
@@ -58,7 +60,7 @@ spec fn solves(line: Line, step: Step) -> Bool {
 
 pub fn Work.new(problem: Problem) -> Work {
   claim result.problem == problem and result.lines.is_empty() and result.slips.is_empty()
-  claim result.draft.attempt().is_blank()
+  claim result.draft.attempt().is_blank() and result.flagged is none
 
   Work { problem }
 }
@@ -92,13 +94,49 @@ pub fn Work.write(edit self, stroke: Stroke) {
   if not @is_finished() { @draft.apply(stroke, @box_width()) }
 }
 
-// Whether handing the step in now would add a slip of this kind: it's the one to blame, and it
-// hasn't been counted at this step yet. Of her draft, this only looks at what stands in the boxes.
-pub spec fn Work.has_new_slip(self, difficulty: Difficulty) -> Bool {
+// The kind of each of her wrong tries at the current step.
+fn Work.wrong_tries(self) -> List<Difficulty> {
+  last = @flagged else return []
+  if not @tries.is_empty() { return @tries }
+
+  // An earlier release only kept her first try of each kind, and her last.
+  var known = @slips.filter(slip => slip.index == last.index)
+  if known.last() != last { known.push(last) }
+  known.map(slip => slip.difficulty)
+}
+
+pub fn Work.tries_of(self, difficulty: Difficulty) -> Int {
+  @wrong_tries().count(kind => kind == difficulty)
+}
+
+// Whether handing the step in now would be a wrong try of this kind: it's the one to blame, and the
+// numbers aren't those of her last. Of her draft, this only looks at what stands in the boxes.
+pub spec fn Work.has_new_try(self, difficulty: Difficulty) -> Bool {
   require not @is_finished()
 
   is_blamed(difficulty, @problem, @lines.size, @draft.attempt())
-    and every slip in @slips { slip.index != @lines.size or slip.difficulty != difficulty }
+    and @flagged?.attempt != @draft.attempt()
+}
+
+// Her first try of a kind at a step is a slip, her second is free, and each later one is a slip.
+pub spec fn Work.has_new_slip(self, difficulty: Difficulty) -> Bool {
+  require not @is_finished()
+
+  ordinal = @tries_of(difficulty) + 1
+  @has_new_try(difficulty) and (ordinal == 1 or ordinal >= 3)
+}
+
+// The slip that would be counted if she handed the step in now.
+pub fn Work.new_slip(self) -> Slip? {
+  require not @is_finished()
+  claim every difficulty: Difficulty {
+    (result?.difficulty == difficulty) == @has_new_slip(difficulty)
+  }
+
+  (index, attempt) = (@lines.size, @draft.attempt())
+  :slip(difficulty) = mark(@problem, index, attempt) else return none
+  if @unmended_slip() is not none or @tries_of(difficulty) == 1 { return none }
+  Slip { problem: @problem, index, difficulty, attempt }
 }
 
 // Marks the step as it stands, and goes on to the next if it's right.
@@ -116,9 +154,22 @@ pub fn Work.hand_in(edit self) -> Mark {
     (result == :slip(difficulty)) == is_blamed(difficulty, @problem, old @lines.size, handed_in)
   }
 
-  // Every slip is counted, and only once at a step.
+  // Every wrong try is remembered until the step is right, and nothing else is taken for one.
+  claim every difficulty: Difficulty {
+    added = if (old self).has_new_try(difficulty) { 1 } else { 0 }
+    @tries_of(difficulty)
+      == if result == :right { 0 } else { (old self).tries_of(difficulty) + added }
+  }
+
+  claim match result {
+    :right => @flagged is none
+    :unfinished => @flagged == old @flagged
+    :slip(_) => @flagged?.attempt == handed_in
+  }
+
+  // The first slip of each kind at a step is kept.
   claim if result is :slip(difficulty) {
-    if (old self).has_new_slip(difficulty) {
+    if every slip in old @slips { slip.index != @lines.size or slip.difficulty != difficulty } {
       @slips
         == old @slips
           + [Slip { problem: @problem, index: @lines.size, difficulty, attempt: handed_in }]
@@ -143,6 +194,7 @@ pub fn Work.hand_in(edit self) -> Mark {
       @lines.push(@drafted_line())
       @draft = Draft {}
       @flagged = none
+      @tries = []
     }
     :unfinished => if @draft.first_blank() is some(part) { @write(:move_to(part)) }
     :slip(difficulty) => @flag(Slip { problem: @problem, index, difficulty, attempt })
@@ -161,6 +213,8 @@ fn Work.drafted_line(self) -> Line {
 }
 
 fn Work.flag(edit self, slip: Slip) {
+  @tries = @wrong_tries()
+  if @unmended_slip() is none { @tries.push(slip.difficulty) }
   if not @has_slipped(slip.index, slip.difficulty) { @slips.push(slip) }
   @flagged = slip
   @write(:move_to(part_to_mend(slip.difficulty)))
@@ -212,13 +266,15 @@ pub fn Work.answer(self) -> Answer? {
 }
 
 // A trial digit that the child corrects herself is never counted as an error. Whatever she writes
-// and rubs out first, a step that ends up right adds no slip, and a right digit is never blamed.
+// and rubs out first isn't a try, a step that ends up right adds no slip, and a right digit is
+// never blamed.
 pub proof fn correcting_herself_is_free(before: Work, strokes: [Stroke]) {
   require not before.is_finished()
 
   spec asked = before.problem.step(before.lines.size)
   spec written = after_strokes(before, strokes)
   spec marked = after_handing_in(written)
+  claim written.wrong_tries() == before.wrong_tries()
   claim if is_right(asked, written.draft.attempt()) { marked.slips == before.slips }
   claim if written.draft.digit == asked.digit() {
     every slip in marked.slips {

@@ -35,9 +35,10 @@ test "a wrong product is counted, but not the trial digit that she then gives up
   expect work.self_corrections() == 1
 }
 
-test "the same slip counts once at a step, and again at the next" {
+test "the first slip of a kind is kept for each step, and the tries start again at the next" {
   work = worked(7459, 23, "369r15 r 6 5 246r11")
   expect slips_of(work) == [(0, :subtraction), (1, :subtraction)]
+  expect work.wrong_tries() == [:subtraction]
   expect work.flagged?.attempt == Attempt { digit: 2, product: 46, remainder: 11 }
 }
 
@@ -68,7 +69,27 @@ test "saved work with a wrong step isn't read" {
   expect json.try_decode<Work>(saved.replace("69", "68")) is none
 }
 
-test "a slip that comes back at the same step, after another kind, isn't counted again" {
+test "a slip that comes back at the same step, after another kind, isn't kept again" {
   work = worked(7459, 23, "369r15 !368r6 !369r4 !367r7")
   expect slips_of(work) == [(0, :subtraction), (0, :product)]
+}
+
+test "numbers that come back after other ones are a new try, and rubbing out makes none" {
+  work = worked(7459, 23, "369r15 !492r18!369r15 !36 !368r6 !369r15")
+  expect work.wrong_tries() == [:subtraction, :product, :subtraction]
+}
+
+test "work that an earlier release saved keeps the tries that it shows" {
+  (script, tries) = each(
+    ("369r15 r5", List<Difficulty>()),
+    ("369r15 r5 246r11", [:subtraction]),
+    ("369r15 r14", [:subtraction, :subtraction]),
+    ("369r15 !368r6 !369r15", [:subtraction, :product, :subtraction]),
+  )
+
+  saved = json.encode(worked(7459, 23, script)).cut_text(`,"tries"`).0 + "}"
+  var work = json.decode<Work>(saved)
+  expect work.tries.is_empty() and work.wrong_tries() == tries
+  work = after_handing_in(after_strokes(work, strokes("!11r1")))
+  expect work.wrong_tries() == tries + [:product]
 }

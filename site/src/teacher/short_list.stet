@@ -10,7 +10,7 @@ import ../school
 
 table Say                                        | text: Literal? {
   nobody                                         | `Nobody needs you just now`
-  when_listed                                    | `A child shows up here after the same kind of slip at two steps. A trial digit that she corrects herself never counts.`
+  when_listed                                    | `A child shows up here after two slips of one kind. At each step, her first wrong try of a kind is a slip, her second is free, and each later one is another slip. The same numbers twice in a row are one try. A trial digit that she corrects herself never counts.`
   sample                                         | `Look around with a sample class`
   explained                                      | `I’ve explained it`
   at_the_board                                   | `At the board`
