@@ -61,6 +61,34 @@ test "a second Enter doesn't carry her past her answer" {
   expect tab.is_visible("7 × 1004 + 0 = 7028")
 }
 
+test "zeros that are written in full, with Enter after every number, are no slip" {
+  tab = open_class("/#pupil-2")
+  press_keys(tab, "1 7 0 0 0 0 0 0 2 4 28 0 ")
+  expect tab.is_visible("7 × 1004 + 0 = 7028") and tab.is_visible("Well done, Inti!")
+}
+
+test "a 0 that's alone is handed in by a second Enter, or at once by bringing down" {
+  tab = open_class("/#pupil-2")
+  press_keys(tab, "17 0 0 ")
+  expect quotient(tab) == "1" and boxes(tab) == ["0", "", ""]
+  expect tab.is_visible("Press Enter again to go on with just the 0.")
+  press_keys(tab, " ")
+  expect quotient(tab) == "10"
+  press_keys(tab, "0")
+  tab.click("Bring down the 8")
+  expect quotient(tab) == "100"
+}
+
+test "a 0 where the divisor fits gets the same words, and is only marked at the second Enter" {
+  tab = open_class("/#pupil-1")
+  press_keys(tab, "0 ")
+  expect tab.texts(css(".skills .badge")).all(standing => standing == "Not met yet")
+  expect tab.is_visible("Press Enter again to go on with just the 0.")
+  press_keys(tab, " ")
+  expect tab.texts(css(".skills .badge"))
+    == ["Not met yet", "Not met yet", "Not met yet", "Practicing", "Not met yet"]
+}
+
 test "two children work at once in two tabs" {
   sisa = open_class("/#pupil-1")
   inti = open_tab("/#pupil-2")
