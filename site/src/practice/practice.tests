@@ -89,6 +89,38 @@ test "a 0 where the divisor fits gets the same words, and is only marked at the 
     == ["Not met yet", "Not met yet", "Not met yet", "Practicing", "Not met yet"]
 }
 
+type Habit = straight_on | enter_after_each | no_working_for_a_zero | written_twice
+
+test "correct work is never a slip, wherever he presses Enter" (habits: [Habit; 4]) {
+  tab = open_class("/#pupil-2")
+  for index, (digit, product, remainder) in [(1, 7, 0), (0, 0, 0), (0, 0, 2), (4, 28, 0)] {
+    match habits[index] {
+      :straight_on => press_keys(tab, "{digit}{product} {remainder} ")
+      :no_working_for_a_zero if digit == 0 => press_keys(tab, "0  ")
+      :written_twice => {
+        press_keys(tab, "{digit} {product} {remainder}")
+        tab.click("Quotient digit {digit}")
+        press_keys(tab, "{digit} {product} {remainder} ")
+      }
+      else => press_keys(tab, "{digit} {product} {remainder} ")
+    }
+
+    expect quotient(tab) == "1004"[..=index]
+  }
+
+  expect tab.is_visible("Well done, Inti!")
+}
+
+test "the Enter that follows a quotient digit hands nothing in, whatever is in the other boxes" {
+  (earlier, digit) = (each("3", "369", "369 5", "369 15", "0", "00 74"), each(0, 3, 4))
+  tab = open_class("/#pupil-1")
+  press_keys(tab, earlier)
+  tab.click(css(".place-digit .box"))
+  press_keys(tab, "{digit} ")
+  expect quotient(tab) == "" and tab.count(css(".wrong")) == 0
+  expect tab.is_focused(css(".place-product .box"))
+}
+
 test "two children work at once in two tabs" {
   sisa = open_class("/#pupil-1")
   inti = open_tab("/#pupil-2")
