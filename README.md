@@ -20,9 +20,6 @@ out or print them, set levels, and pick the class's layout. An empty desk offers
 
 ## Open questions
 
-- **Should Enter hand in a 0 that's alone?** It does. A child who writes a zero in full, and presses
-  Enter after each box, has her product taken as the next step's digit, and can be given a slip for it.
-  A lone 0 could take a second Enter.
 - **Is every wrong digit where a 0 belongs a skipped zero?** Only the quotient's next digit is. In
   7028 ÷ 7, a child who skips the second 0 and writes 3, 21 and 7 is blamed for a trial guess. All of
   them could go under Zeros, which would then take in a guess of 1 for 22 ÷ 23.
@@ -43,7 +40,7 @@ out or print them, set levels, and pick the class's layout. An empty desk offers
 
 ## The rules, and what's proved
 
-The proofs of 1 to 6 are about the code in site/src/rules, and about calls that return.
+The proofs of all but 7 are about the code in site/src/rules, and about calls that return.
 
 1. **Every finished problem checks out.** The divisor, times the quotient that the child wrote, plus
    her last remainder, is the dividend, and that remainder is smaller than the divisor
@@ -77,6 +74,8 @@ The proofs of 1 to 6 are about the code in site/src/rules, and about calls that 
 7. **`Classroom.remove` is never called without a yes** in a dialog (the claim in app.stet, which relies
    on Stet's experimental model of a page). Only tested: that it removes the child who was asked about,
    that no other code drops a child, and that a new child's id is free.
+8. **A step isn't ready for Enter to hand in straight after its quotient digit,** and a 0 that's alone is
+   only ready after one Enter (`Draft.apply`). That the screen's Enter key asks is only tested.
 
 **Where the proofs stop.** The table is written out as the spec functions `shows`, `is_blamed` and
 `contains`, and only a reader can check those against its words. As a second reading, a test tries the
@@ -105,6 +104,8 @@ fifth, so that they aren't taken for one of the others.
 
 - A half-written step isn't marked. Changing a digit or a product clears what followed from it.
 - A 0 can be written alone, or with its product and remainder.
+- An Enter straight after a quotient digit goes to the product's box, and never hands in. A second Enter
+  hands in a 0 that's still alone, and the llama says so. *Bring down* and *Finish* hand it in at once.
 - A 0 that's alone where the divisor fits leaves the whole number over, so it's a slip in Remainders.
 - At one step, her first wrong try of a kind is a slip, her second of that kind is free, and each one from
   the third on is another slip, which becomes her latest. The same numbers as her last wrong try at that

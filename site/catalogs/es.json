@@ -55,6 +55,7 @@
   "site/src/practice/coach.Say.ask_product: Multiply {digit} × {divisor}.": "Multiplica {digit} × {divisor}.",
   "site/src/practice/coach.Say.ask_remainder: Subtract {partial} − {product}.": "Resta {partial} − {product}.",
   "site/src/practice/coach.Say.ask_after_zero: After a 0, you can go straight on.": "Después de un 0, puedes seguir sin restar.",
+  "site/src/practice/coach.Say.ask_for_enter: Press Enter again to go on with just the 0.": "Presiona Enter otra vez para seguir solo con el 0.",
   "site/src/practice/coach.Say.ask_to_look: Look it over, then go on.": "Revísalo y sigue.",
   "site/src/practice/coach.Say.trying_is_free: If your digit doesn’t work, try another. That’s never a mistake.": "Si tu cifra no sirve, prueba otra. Eso nunca es un error.",
   "site/src/practice/coach.Say.tried: You’ve tried": "Ya probaste",

@@ -14,6 +14,7 @@ table Say                                     | text: Literal? {
   ask_product(digit: Int, divisor: Int)       | `Multiply {digit} × {divisor}.`
   ask_remainder(partial: Int, product: Int)   | `Subtract {partial} − {product}.`
   ask_after_zero                              | `After a 0, you can go straight on.`
+  ask_for_enter                               | `Press Enter again to go on with just the 0.`
   ask_to_look                                 | `Look it over, then go on.`
   trying_is_free                              | `If your digit doesn’t work, try another. That’s never a mistake.`
   tried                                       | `You’ve tried`
@@ -59,7 +60,10 @@ pub view Coach(pupil: Pupil) {
 
 fn question(step: Step, draft: Draft) -> Say {
   attempt = draft.attempt()
-  if attempt.is_lone_zero() { return :ask_after_zero }
+  if attempt.is_lone_zero() {
+    return if draft.is_ready_for_enter() { :ask_for_enter } else { :ask_after_zero }
+  }
+
   match (draft.pencil, attempt.digit, attempt.product, attempt.remainder) {
     (:remainder, _, some(product), none) => :ask_remainder(step.partial, product)
     (:remainder, _, some(_), some(_)) => :ask_to_look

@@ -65,7 +65,7 @@ test "a wrong product gets a hint, which stays while she mends it" {
   expect speech(tab) == ["Subtract 74 − 69.", "Work out 3 × 20 and 3 × 3, and add them."]
 
   tab.visit("/#pupil-2")
-  press_keys(tab, "17 0 0 0 424 4 ")
+  press_keys(tab, "17 0 0  0  424 4 ")
   expect speech(tab)[1] == "3 × 7 is 21. Add one more 7."
 }
 
@@ -74,7 +74,7 @@ test "a zero is skipped by bringing down too soon, or by writing the digit after
   press_keys(tab, "17 0 ")
   tab.click("Bring down the 2")
   expect speech(tab) == ["7 doesn’t fit in 0. Write 0 in the quotient before you go on."]
-  press_keys(tab, "0 428 0 ")
+  press_keys(tab, "0  428 0 ")
   expect speech(tab) == ["7 doesn’t fit in 2. Write 0 in the quotient before you go on."]
 }
 

@@ -44,8 +44,7 @@ pub view Practice(id: Int, pupil: Pupil) {
   }
 
   fn press_enter() {
-    draft = pupil.work.draft
-    if draft.attempt().is_complete() { hand_in() } else { write(:move_to(draft.next_box())) }
+    if pupil.work.draft.is_ready_for_enter() { hand_in() } else { write(:enter) }
   }
 
   fn press(key: KeyEvent) {

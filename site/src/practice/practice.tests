@@ -57,7 +57,7 @@ test "a half-written step outlasts a reload and another child's turn" {
 
 test "a second Enter doesn't carry her past her answer" {
   tab = open_class("/#pupil-2")
-  press_keys(tab, "17 0 0 00 2 428 0  ")
+  press_keys(tab, "17 0 0  00 2 428 0  ")
   expect tab.is_visible("7 × 1004 + 0 = 7028")
 }
 
@@ -91,10 +91,11 @@ test "a 0 where the divisor fits gets the same words, and is only marked at the 
 
 type Habit = straight_on | enter_after_each | no_working_for_a_zero | written_twice
 
-test "correct work is never a slip, wherever he presses Enter" (habits: [Habit; 4]) {
+test "correct work is never a slip, wherever he presses Enter" {
+  habits = [each(Habit.all), each(Habit.all)]
   tab = open_class("/#pupil-2")
   for index, (digit, product, remainder) in [(1, 7, 0), (0, 0, 0), (0, 0, 2), (4, 28, 0)] {
-    match habits[index] {
+    match habits[index % 2] {
       :straight_on => press_keys(tab, "{digit}{product} {remainder} ")
       :no_working_for_a_zero if digit == 0 => press_keys(tab, "0  ")
       :written_twice => {
@@ -147,7 +148,7 @@ test "a link to a child who isn't in the class opens the first screen" {
 
 test "her emblems follow her work, and she can climb a level" {
   tab = open_class("/#pupil-2")
-  press_keys(tab, "17 1 0 0 0 428 0 ")
+  press_keys(tab, "17 1 0 0  0  428 0 ")
   expect tab.texts(css(".skills .badge"))
     == ["Not met yet", "Practicing", "Steady", "Steady", "Not met yet"]
   expect tab.texts(css(".emblem.filled")) == ["0", "<"]

@@ -11,7 +11,11 @@ pub Part is Json
 pub type Direction = from_left | from_units
 pub Direction is Json
 
-pub type Stroke = write(Digit, Direction) | erase | move_to(Part) | start_over
+// `enter` is an Enter that doesn't hand the step in.
+pub type Stroke = write(Digit, Direction) | erase | move_to(Part) | start_over | enter
+
+pub type Key = quotient_digit | enter | other
+pub Key is Json
 
 // The figures are kept as they were written, since a child may write a remainder as 05.
 pub type Figures = List<Digit> where it.size <= 3
@@ -24,6 +28,8 @@ pub data Draft is Json {
   // The first figure that's written after moving to a box replaces what was in it.
   has_just_moved: Bool = false,
   rubbed_out: List<Digit> = [],
+  // Moving to a box doesn't count as a key.
+  last_key: Key = :other,
 }
 
 // `width` is how many figures fit in the boxes for the product and the remainder.
@@ -40,6 +46,14 @@ pub fn Draft.apply(edit self, stroke: Stroke, width: Int) {
     if old @pencil == :digit { @digit == figure } else { @digit == old @digit }
   }
 
+  // Enter never hands in straight after a quotient digit, and only an Enter readies a lone 0 for
+  // it.
+  claim if stroke is :write(_, _) and old @pencil == :digit { not @is_ready_for_enter() }
+  claim if stroke is :move_to(_) { @is_ready_for_enter() == (old self).is_ready_for_enter() }
+  claim if @attempt().is_lone_zero() and stroke is not :move_to(_) {
+    @is_ready_for_enter() == (stroke == :enter)
+  }
+
   was_at = @pencil
   match stroke {
     :write(figure, direction) => @write(figure, direction, width)
@@ -47,9 +61,27 @@ pub fn Draft.apply(edit self, stroke: Stroke, width: Int) {
     // The other boxes depend on the digit, so they wait for it.
     :move_to(part) => if @digit is not none { @pencil = part }
     :start_over => @change_digit(none)
+    :enter => if @digit is not none {
+      @pencil = if @last_key == :quotient_digit { :product } else { @next_box() }
+    }
   }
 
-  @has_just_moved = stroke is :move_to(_) or @pencil != was_at
+  @has_just_moved = stroke is :move_to(_) | :enter or @pencil != was_at
+  @last_key = match stroke {
+    :write(_, _) if was_at == :digit => :quotient_digit
+    :enter => :enter
+    :move_to(_) => @last_key
+    else => :other
+  }
+}
+
+// Whether Enter would hand the step in. A child who presses it after each box is only on her way to
+// the product when she has just written a digit, even if that's a 0.
+pub fn Draft.is_ready_for_enter(self) -> Bool {
+  claim if result { @attempt().is_complete() }
+
+  if @attempt().is_lone_zero() { return @last_key == :enter }
+  @attempt().is_complete() and @last_key != :quotient_digit
 }
 
 pub fn Draft.figures(self, part: Part) -> List<Digit> {

@@ -28,3 +28,16 @@ expect boxes("716d7161") == (7, 161, none)
 expect after("8!7<7!6").abandoned_digits() == [8, 7]
 expect after("6!6").abandoned_digits() == []
 expect after("6r1").first_blank() == :product
+
+expect boxes("7e161e5") == (7, 161, 5)
+expect boxes("e7161r5d7e14") == (7, 14, none)
+
+test "Enter hands in a step that's written in full, or a 0 that has had one Enter" {
+  for keys in ["0e", "0er", "0e0e2", "7161r5", "7161r5p", "7161r5d7e"] {
+    expect after(keys).is_ready_for_enter()
+  }
+
+  for keys in ["e", "e0", "0r", "00<", "0ed0", "0e0e", "7e", "7161r5d7", "7161r5d7r"] {
+    expect not after(keys).is_ready_for_enter()
+  }
+}

@@ -2,11 +2,12 @@ import ./draft { Direction, Stroke }
 import ./marking { Mark }
 import ./pupil { Pupil }
 
-// A figure is written, "<" erases, "!" starts over, and d, p and r move to a box.
+// A figure is written, "<" erases, "!" starts over, e is Enter, and d, p and r move to a box.
 pub fn strokes(keys: Str, direction: Direction = :from_left) -> List<Stroke> {
   keys.bytes.map(key => match key {
     '<' => Stroke.erase
     '!' => :start_over
+    'e' => :enter
     'd' => :move_to(:digit)
     'p' => :move_to(:product)
     'r' => :move_to(:remainder)

@@ -77,7 +77,7 @@ test "the list follows work in other tabs, and an explanation clears only its ow
   inti = open_tab("/#pupil-2")
   press_keys(inti, "17 0 428 0 ")
   expect teacher.texts(css(".lesson strong")) == ["Sisa"]
-  press_keys(inti, "0 428 0 ")
+  press_keys(inti, "0  428 0 ")
   expect teacher.texts(css(".evidence")) == [
     "Sisa 3 slips Wrote 99 − 92 = 8. 7459 ÷ 23, step 3",
     "Inti 2 slips Wrote no 0 when 7 didn’t fit in 2. 7028 ÷ 7, step 3",
