@@ -28,6 +28,17 @@ test "the coach asks for each part, and doesn't give a poor trial away" {
   ]
 }
 
+test "the coach has her compare before she subtracts, and a digit that she then changes is free" {
+  tab = open_class("/#pupil-1")
+  press_keys(tab, "492 ")
+  expect speech(tab)[0] == "Compare 92 with 74. Subtract only if 92 isn’t bigger."
+  press_keys(tab, "!369 ")
+  expect speech(tab)[0] == "Compare 69 with 74. Subtract only if 69 isn’t bigger."
+  press_keys(tab, "5 ")
+  expect speech(tab)[0] == "How many times does 23 fit in 55?"
+  expect tab.texts(css(".skills .badge")).all(standing => standing == "Not met yet")
+}
+
 test "a guess that's too high is drawn running past the end" {
   tab = open_class("/#pupil-1")
   press_keys(tab, "492 18 ")
