@@ -39,6 +39,21 @@ test "the coach has her compare before she subtracts, and a digit that she then 
   expect tab.texts(css(".skills .badge")).all(standing => standing == "Not met yet")
 }
 
+test "however she reaches the remainder's box, she's asked to compare, in words that tell nothing" {
+  (address, asked) = each(
+    ("/#pupil-1", "Compare # with 74. Subtract only if # isn’t bigger."),
+    ("/?lang=es#pupil-1", "Compara # con 74. Resta solo si # no es mayor."),
+  )
+
+  way = each("enter", "tab", ".place-remainder .box", ".tools button:last-child", ".hand-in")
+  tab = open_class(address)
+  for (digit, product) in [(0, 0), (2, 46), (3, 69), (3, 74), (3, 75), (4, 92), (9, 207)] {
+    press_keys(tab, "!{digit}{product}")
+    if way.starts_with(".") { tab.click(css(way)) } else { tab.press(way) }
+    expect speech(tab)[0] == asked.replace("#", "{product}") and tab.count(css(".wrong")) == 0
+  }
+}
+
 test "a guess that's too high is drawn running past the end" {
   tab = open_class("/#pupil-1")
   press_keys(tab, "492 18 ")
