@@ -103,6 +103,8 @@ fifth, so that they aren't taken for one of the others.
 | Remainders | The remainder is as big as the divisor, or bigger | The digit is 2 or more, and leaves at most a fifth of the divisor |
 
 - A half-written step isn't marked. Changing a digit or a product clears what followed from it.
+- Before a subtraction, the llama has the child compare the two numbers, and subtract only if the product
+  isn't the bigger. Until a step is handed in, her words don't depend on whether it's right.
 - A 0 can be written alone, or with its product and remainder.
 - An Enter straight after a quotient digit goes to the product's box, and never hands in. A second Enter
   hands in a 0 that's still alone, and the llama says so. *Bring down* and *Finish* hand it in at once.

@@ -53,7 +53,7 @@
   "site/src/practice/boxes.Say.box: {part, select, digit {Quotient digit} product {Product} other {Remainder}}": "{part, select, digit {Cifra del cociente} product {Producto} other {Residuo}}",
   "site/src/practice/coach.Say.ask_digit: How many times does {divisor} fit in {partial}?": "¿Cuántas veces cabe {divisor} en {partial}?",
   "site/src/practice/coach.Say.ask_product: Multiply {digit} × {divisor}.": "Multiplica {digit} × {divisor}.",
-  "site/src/practice/coach.Say.ask_remainder: Subtract {partial} − {product}.": "Resta {partial} − {product}.",
+  "site/src/practice/coach.Say.ask_remainder: Compare {product} with {partial}. Subtract only if {product} isn’t bigger.": "Compara {product} con {partial}. Resta solo si {product} no es mayor.",
   "site/src/practice/coach.Say.ask_after_zero: After a 0, you can go straight on.": "Después de un 0, puedes seguir sin restar.",
   "site/src/practice/coach.Say.ask_for_enter: Press Enter again to go on with just the 0.": "Presiona Enter otra vez para seguir solo con el 0.",
   "site/src/practice/coach.Say.ask_to_look: Look it over, then go on.": "Revísalo y sigue.",

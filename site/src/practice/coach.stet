@@ -12,7 +12,7 @@ import ../rules/work { Slip, part_to_mend }
 table Say                                     | text: Literal? {
   ask_digit(divisor: Int, partial: Int)       | `How many times does {divisor} fit in {partial}?`
   ask_product(digit: Int, divisor: Int)       | `Multiply {digit} × {divisor}.`
-  ask_remainder(partial: Int, product: Int)   | `Subtract {partial} − {product}.`
+  ask_remainder(partial: Int, product: Int)   | `Compare {product} with {partial}. Subtract only if {product} isn’t bigger.`
   ask_after_zero                              | `After a 0, you can go straight on.`
   ask_for_enter                               | `Press Enter again to go on with just the 0.`
   ask_to_look                                 | `Look it over, then go on.`

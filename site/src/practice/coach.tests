@@ -17,7 +17,8 @@ test "the coach asks for each part, and doesn't give a poor trial away" {
   expect speech(tab)[0] == "Multiply 4 × 23."
   press_keys(tab, "92")
   tab.click("Bring down the 5")
-  expect speech(tab)[0] == "Subtract 74 − 92." and tab.count(css(".wrong")) == 0
+  expect speech(tab)[0] == "Compare 92 with 74. Subtract only if 92 isn’t bigger."
+  expect tab.count(css(".wrong")) == 0
   press_keys(tab, "!369 5")
   expect speech(tab)[0] == "Look it over, then go on." and speech(tab)[2] == "You’ve tried 4"
   press_keys(tab, " 246 9 492 7 ")
@@ -88,7 +89,10 @@ test "a wrong product gets a hint, which stays while she mends it" {
   expect speech(tab)
     == ["3 × 23 isn’t 66. Multiply again.", "Work out 3 × 20 and 3 × 3, and add them."]
   press_keys(tab, "69 ")
-  expect speech(tab) == ["Subtract 74 − 69.", "Work out 3 × 20 and 3 × 3, and add them."]
+  expect speech(tab) == [
+    "Compare 69 with 74. Subtract only if 69 isn’t bigger.",
+    "Work out 3 × 20 and 3 × 3, and add them.",
+  ]
 
   tab.visit("/#pupil-2")
   press_keys(tab, "17 0 0  0  424 4 ")
