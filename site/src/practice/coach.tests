@@ -1,5 +1,5 @@
 import test_tabs { BrowserTab, css, wait }
-import ../desk { open_class, press_keys }
+import ../desk { hand_in_steps, open_class, press_keys }
 
 with test_tabs
 
@@ -106,6 +106,19 @@ test "a zero is skipped by bringing down too soon, or by writing the digit after
   expect speech(tab) == ["7 doesn’t fit in 0. Write 0 in the quotient before you go on."]
   press_keys(tab, "0  428 0 ")
   expect speech(tab) == ["7 doesn’t fit in 2. Write 0 in the quotient before you go on."]
+}
+
+test "a wrong digit where a 0 belongs is a skipped zero, and a wrong product beside a 0 isn't" {
+  tab = open_class("/#pupil-2")
+  hand_in_steps(tab, ["1 7 0", "0 0 0", "3 21 7"])
+  expect speech(tab) == ["7 doesn’t fit in 2. Write 0 in the quotient before you go on."]
+  expect tab.texts(css(".skills .badge"))
+    == ["Not met yet", "Not met yet", "Practicing", "Not met yet", "Not met yet"]
+
+  hand_in_steps(tab, ["0 7 2"])
+  expect speech(tab) == ["0 × 7 isn’t 7. Multiply again."]
+  expect tab.texts(css(".skills .badge"))
+    == ["Not met yet", "Not met yet", "Practicing", "Not met yet", "Practicing"]
 }
 
 test "a double tap or a stray Enter isn't a skipped zero" {
