@@ -22,6 +22,11 @@ pub fn mark(problem: Problem, index: Int, attempt: Attempt) -> Mark {
 
   claim if result is :slip(difficulty) { is_fair(difficulty, asked, attempt) }
 
+  // A child who hasn't written the 0 that belongs here is never sent to practice anything else.
+  claim if result is :slip(difficulty) and asked.partial < asked.divisor {
+    (difficulty == :zero) == (attempt.digit != 0)
+  }
+
   step = problem.step(index)
   if attempt.is_blank() and step.digit() == 0 { return :slip(:zero) }
   (digit, product, remainder) = attempt.in_full(step) else return :unfinished
