@@ -20,9 +20,6 @@ out or print them, set levels, and pick the class's layout. An empty desk offers
 
 ## Open questions
 
-- **Is every wrong digit where a 0 belongs a skipped zero?** Only the quotient's next digit is. In
-  7028 ÷ 7, a child who skips the second 0 and writes 3, 21 and 7 is blamed for a trial guess. All of
-  them could go under Zeros, which would then take in a guess of 1 for 22 ÷ 23.
 - **Should a step with two slips count for both?** Only the first counts. For 55 ÷ 23, a child who writes
   2, 47 and 12 is blamed for the product, and the problem is clean for Subtraction once she has redone it.
 - **Should the teacher's problems keep to each child's level?** They're the size that the teacher picks,
@@ -57,7 +54,7 @@ The proofs of all but 7 are about the code in site/src/rules, and about calls th
    problems all meet their target and are all different (`build_several`). There's at least one, and
    fewer than six only if thirty tries found no more. That they do find six is only tested.
 4. **A step is blamed for the first row of the table that fits,** and for nothing if none does
-   (`mark`). She's never blamed for a part that she got right.
+   (`mark`). She's never blamed for a part that she got right, and a missed 0 is blamed on nothing else.
 5. **The teacher's counts are exact.** Each wrong try adds one slip, but for her second of that kind at
    that step (`Pupil.hand_in`). Three different wrong tries of one kind at a step put her on the list,
    if it isn't explained meanwhile (`a_stuck_child_is_heard`). Slips are cleared by the third clean problem after the last slip, and no sooner
@@ -96,7 +93,7 @@ fifth, so that they aren't taken for one of the others.
 
 | Difficulty | The slip | A step contains it when |
 |-|-|-|
-| Zeros | Where a 0 belongs, she brings down with no digit, or writes the next digit that isn't 0 | The divisor doesn't fit |
+| Zeros | Where a 0 belongs, she brings down with no digit, or hands in any other digit, even 1 for 22 ÷ 23 | The divisor doesn't fit |
 | Products | The product isn't her digit times the divisor | The digit and the divisor's units are both 6 or more |
 | Trial guesses | Her product is too big, and she subtracts anyway | The digit isn't 0, and dividing the leading digits overshoots it, though nobody guesses above 9. With a one-digit divisor, the next multiple is just 1 too big |
 | Subtraction | The remainder isn't the difference | It needs borrowing |
@@ -114,8 +111,7 @@ fifth, so that they aren't taken for one of the others.
   step aren't a new try. An explanation doesn't restart the count of tries.
 - After a slip, her problems have that difficulty at that
   step, or at the nearest that her level has. Her slips are cleared once she has done three problems
-  that contain it without another. A problem doesn't count for Zeros if she was told to lower a trial
-  guess where a 0 belongs.
+  that contain it without another.
 - Of several difficulties, she first practices the one with the most open slips, and then the one that
   needs the most clean problems.
 - *I've explained it* clears the group's slips, and their practice goes on.

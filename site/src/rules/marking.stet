@@ -31,7 +31,7 @@ pub fn mark(problem: Problem, index: Int, attempt: Attempt) -> Mark {
   if attempt.is_blank() and step.digit() == 0 { return :slip(:zero) }
   (digit, product, remainder) = attempt.in_full(step) else return :unfinished
 
-  if step.digit() == 0 and digit_after_zeros(problem, index) == digit { return :slip(:zero) }
+  if step.digit() == 0 and digit != 0 { return :slip(:zero) }
   if product != digit * step.divisor { return :slip(:product) }
   if product > step.partial { return :slip(:trial_guess) }
   if remainder != step.partial - product { return :slip(:subtraction) }
@@ -59,22 +59,13 @@ pub spec fn shows(difficulty: Difficulty, problem: Problem, index: Int, attempt:
     // A 0 by itself leaves the whole number over.
     (some(0), none, none) => difficulty == :large_remainder and partial >= divisor
     (some(digit), some(product), some(remainder)) => match difficulty {
-      :zero => partial < divisor and is_next_after_zeros(digit, problem, index)
+      :zero => partial < divisor and digit != 0
       :product => product != digit * divisor
       :trial_guess => product > partial
       :subtraction => product + remainder != partial
       :large_remainder => remainder >= divisor
     }
     else => false
-  }
-}
-
-spec fn is_next_after_zeros(digit: Digit, problem: Problem, index: Int) -> Bool {
-  require problem.has_step(index)
-
-  digit != 0 and any later in index + 1..problem.step_count() {
-    problem.step(later).digit() == digit
-      and every between in index + 1..later { problem.step(between).digit() == 0 }
   }
 }
 
@@ -130,19 +121,4 @@ pub fn Attempt.is_complete(self) -> Bool {
 pub fn Attempt.in_full(self, step: Step) -> (Digit, Written, Written)? {
   if @is_lone_zero() { return (0, 0, step.partial) }
   (try @digit, try @product, try @remainder)
-}
-
-// The digit that a child would write here if she left the zeros out of the quotient.
-fn digit_after_zeros(problem: Problem, index: Int) -> Digit? {
-  require problem.has_step(index)
-  claim every digit: Digit {
-    (result == digit) == is_next_after_zeros(digit, problem, index)
-  }
-
-  for later in index + 1..problem.step_count() {
-    digit = problem.step(later).digit()
-    if digit != 0 { return digit }
-  }
-
-  none
 }

@@ -31,18 +31,23 @@ expect at_zero(0, 0, none) == :unfinished
 expect at_zero(0, 7, 0) == :slip(:product)
 expect at_zero(none, none, none) == :slip(:zero)
 expect at_zero(4, 28, 0) == :slip(:zero)
-expect at_zero(1, 7, 7) == :slip(:trial_guess)
+expect at_zero(1, 7, 7) == :slip(:zero)
+expect at_zero(1, 7, none) == :unfinished
 
 test "a remainder that equals the divisor is too large" {
   attempt = Attempt { digit: 3, product: 69, remainder: 23 }
   expect mark(Problem { dividend: 7452, divisor: 23 }, 2, attempt) == :slip(:large_remainder)
 }
 
-test "only the very next digit that isn't 0 looks like a skipped zero" {
+test "any digit but 0 is a skipped zero where the divisor doesn't fit" {
   // 7168 ÷ 7 is 1024, and its second step divides 1.
   problem = Problem { dividend: 7168, divisor: 7 }
   expect mark(problem, 1, Attempt { digit: 2, product: 14, remainder: 2 }) == :slip(:zero)
-  expect mark(problem, 1, Attempt { digit: 4, product: 28, remainder: 0 }) == :slip(:trial_guess)
+  expect mark(problem, 1, Attempt { digit: 4, product: 28, remainder: 0 }) == :slip(:zero)
+
+  // 4820 ÷ 23 is 209, and its second step divides 22.
+  near_miss = Problem { dividend: 4820, divisor: 23 }
+  expect mark(near_miss, 1, Attempt { digit: 1, product: 23, remainder: 1 }) == :slip(:zero)
 }
 
 test "a step with several slips is blamed for the first in the table" {

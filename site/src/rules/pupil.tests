@@ -164,16 +164,16 @@ test "a child who has to be told at every zero stays on the list for zeros" {
   for _ in 0..2 { solve_with_zeros_as(edit pupil, _ => "") }
   expect pupil.skill(:zero).standing() == :needs_explanation
 
-  // She now says that the divisor fits once, which is blamed on her trial guesses.
+  // She now says that the divisor fits once.
   pupil.assign(zeros, 2)
   for _ in 0..3 { solve_with_zeros_as(edit pupil, divisor => "1{divisor}r0") }
   expect pupil.skill(:zero).standing() == :needs_explanation
 }
 
-test "a wrong product at a zero doesn't spoil it, even beside a digit that she then corrects" {
-  digit = each(0, 9)
+test "a wrong product at a zero doesn't spoil it, but a wrong digit beside it does" {
+  (digit, standing) = each((0, skill.Standing.steady), (9, :practicing))
   var pupil = Pupil("Sisa", :valley, 1)
   pupil.assign(Target { level: :valley, difficulty: :zero, index: 2 }, 1)
   solve_with_zeros_as(edit pupil, _ => "{digit}1r0")
-  expect pupil.skill(:zero).standing() == :steady
+  expect pupil.skill(:zero).standing() == standing
 }

@@ -73,10 +73,8 @@ fn keys_for(difficulty: Difficulty, step: Step, off_by: Few) -> Text {
 fn finish_problem(edit pupil: Pupil, child: Child, edit diary: Diary) {
   for difficulty in Difficulty.all {
     has_slipped = diary.any(((who, kind, entry)) => {
-      :tried(problem, step, _) = entry else return false
-      if (who, problem) != (child, pupil.solved) { return false }
-      is_guess_at_zero = kind == :trial_guess and "{pupil.work.problem.quotient()}"[step] == '0'
-      kind == difficulty or (difficulty == :zero and is_guess_at_zero)
+      :tried(problem, _, _) = entry else return false
+      (who, problem, kind) == (child, pupil.solved, difficulty)
     })
 
     if difficulty.is_in(pupil.work.problem) and not has_slipped {

@@ -225,7 +225,8 @@ pub fn Work.unmended_slip(self) -> Slip? {
   if @flagged?.attempt == @draft.attempt() { @flagged } else { none }
 }
 
-// A wrong digit where a 0 belongs may be blamed on her guessing, but she has still missed the zero.
+// An earlier release blamed some wrong digits where a 0 belongs on her guessing. If it left the
+// problem unfinished, she has still missed the zero.
 pub fn Work.has_stumbled_on(self, difficulty: Difficulty) -> Bool {
   @slips.any(
     slip => slip.difficulty == difficulty or (difficulty == :zero and slip.misses_a_zero())

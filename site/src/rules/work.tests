@@ -93,3 +93,11 @@ test "work that an earlier release saved keeps the tries that it shows" {
   work = after_handing_in(after_strokes(work, strokes("!11r1")))
   expect work.wrong_tries() == tries + [:product]
 }
+
+test "a zero that an earlier release blamed on a guess is still missed, and isn't counted twice" {
+  saved = json.encode(worked(7028, 7, "17r0 0 321r7")).cut_text(`,"tries"`).0 + "}"
+  var work = json.decode<Work>(saved.replace(`"difficulty":"zero"`, `"difficulty":"trial_guess"`))
+  expect slips_of(work) == [(2, :trial_guess)] and work.has_stumbled_on(:zero)
+  expect work.new_slip() is none and work.hand_in() == :slip(:zero)
+  expect after_strokes(work, strokes("!214r0")).new_slip()?.difficulty == :zero
+}
