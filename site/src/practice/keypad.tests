@@ -1,5 +1,5 @@
-import test_tabs
-import ../desk { hand_in_steps, open_class }
+import test_tabs { css }
+import ../desk { hand_in_steps, open_class, press_keys }
 
 with test_tabs
 
@@ -12,4 +12,58 @@ test "on a small phone, the keys stay put as the advice comes and goes" {
     hand_in_steps(tab, [step])
     expect tab.bounding_box("1") == at_first
   }
+}
+
+// These bring out each thing that the llama says, at its longest, in 788888 ÷ 98, which is 8049.
+const longest_speeches: List<Str> = [
+  "1!2!3!4!5!6!7!0!9882 ",
+  "999 ",
+  "!8888 888 ",
+  "784 ",
+  "999 ",
+  "!7686 102 ",
+  "!0 ",
+  " ",
+  "!8784 4 ",
+  "9882 1 ",
+  "!0  ",
+  "4392 96 ",
+  "9882 8",
+]
+
+test "nothing that the llama says moves a key or is cut off, on any screen or in either language" {
+  set_time_limit(120s)
+  tab = open_class(each("/#teacher", "/?lang=es#teacher"))
+  (width, height, layout) = each(
+    (360, 640, "corner"),
+    (360, 640, "roof"),
+    (412, 732, "colon"),
+    (740, 640, "corner"),
+    (1280, 720, "roof"),
+  )
+
+  var saved = tab.stored(:unsent, "classroom") else panic("the class is saved")
+  saved = saved.replace(`7028, "divisor": 7`, `788888, "divisor": 98`).replace("hillside", "summit")
+  tab.store(
+    :unsent,
+    "classroom",
+    saved.replace(`"next_id"`, `"layout": "` + layout + `", "next_id"`),
+  )
+  tab.resize(width, height)
+  tab.click(css(`nav a[href="#home"]`))
+  tab.click(css(".tiles strong", text: "Inti"))
+
+  at_first = tab.bounding_boxes(css(".keypad button"))
+  expect at_first.size == 14 and at_first.all(key => key.y + key.height <= F64(height))
+  for keys in longest_speeches {
+    press_keys(tab, keys)
+    expect tab.bounding_boxes(css(".keypad button")) == at_first
+    speech = tab.bounding_box(css(".speech"))
+    expect speech.y + speech.height <= at_first[0].y
+    for line in tab.bounding_boxes(css(".speech > *")) {
+      expect line.y + line.height <= speech.y + speech.height
+    }
+  }
+
+  expect tab.texts(css(".writing-quotient")) == ["8", "0", "4"]
 }
