@@ -84,7 +84,8 @@ work in two tabs. school_day.tests compares the counts with a plain diary over g
 reports one that breaks them. Apart from building problems, nothing is proved free of panics.
 
 Opening without a network (which needs HTTPS and an earlier visit) and keeping the class when the browser
-is killed were only tried by hand. A test measures each worksheet against A4 and letter paper.
+is killed were only tried by hand. A test measures each worksheet against A4 and letter paper, and another
+that the keys stay put, on five screens.
 
 ## How it decides
 
@@ -102,6 +103,8 @@ fifth, so that they aren't taken for one of the others.
 - A half-written step isn't marked. Changing a digit or a product clears what followed from it.
 - Before a subtraction, the llama has the child compare the two numbers, and subtract only if the product
   isn't the bigger. Until a step is handed in, her words don't depend on whether it's right.
+- The keys stay put while she works a problem. On a phone of 360 × 640 or more, the sheet shrinks so that
+  they're all on the screen.
 - A 0 can be written alone, or with its product and remainder.
 - An Enter straight after a quotient digit goes to the product's box, and never hands in. A second Enter
   hands in a 0 that's still alone, and the llama says so. *Bring down* and *Finish* hand it in at once.

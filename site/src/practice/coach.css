@@ -1,14 +1,18 @@
+/* She takes the room that she's given, whatever she says. In a larger font, her words scroll. */
 .coach {
   grid-area: coach;
+  contain: size;
+  position: relative;
   display: grid;
-  grid-template-columns: 4.2rem 1fr;
+  grid-template: 100% / 4.2rem 1fr;
   align-items: start;
   gap: 0.7rem;
 }
 
 .speech {
   --fill: var(--card);
-  position: relative;
+  max-height: 100%;
+  overflow-y: auto;
   display: grid;
   align-content: start;
   gap: 0.4rem;
@@ -21,6 +25,7 @@
 .speech::before {
   content: "";
   position: absolute;
+  grid-column: 2;
   top: 0.9rem;
   right: 100%;
   border: 0.5rem solid transparent;
