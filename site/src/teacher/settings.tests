@@ -26,6 +26,20 @@ test "a problem that's under way moves to the class's layout" {
     == "grid-area: {product_row} / 3 / auto / span 3;"
 }
 
+test "a child who joins after the layout is changed takes nobody's place" {
+  tab = open_class("/#teacher")
+  for step in ["Layout", "Quotient on top", "Pupils"] { tab.click(step) }
+  tab.type("New here? Write your name", "Killa")
+  tab.click("Start dividing")
+  tab.click("Pupils")
+  expect tab.texts(css(".tiles strong")) == ["Inti", "Killa", "Sisa"]
+  for (name, problem) in [("Sisa", "7459 ÷ 23"), ("Inti", "7028 ÷ 7")] {
+    tab.click(css(".tiles strong", text: name))
+    expect tab.attribute(css(".sheet"), "aria-label") == problem
+    tab.back()
+  }
+}
+
 test "a class can write from the units" {
   tab = open_class("/#teacher")
   tab.click("Layout")
