@@ -21,6 +21,25 @@ const config = site.Config {
 // This is how a screen erases a child's work, so the teacher has to have just said yes.
 claim before Classroom.remove(_, _) { dialog.confirm returned true }
 
+// Whatever else a screen saves, each child is still there under her id, with what she has solved.
+claim before school.replace_class(was, now) {
+  every id, pupil in was.pupils {
+    if now.pupils.get(id) is some(kept) {
+      kept.name == pupil.name and kept.solved >= pupil.solved
+    } else {
+      any Classroom.remove(_, ids) returned _ { ids.has(id) }
+    }
+  }
+}
+
+// Nor is her loss put off until later, by giving her id out again, or by calling her made up.
+claim before school.replace_class(was, now) {
+  now.next_id >= was.next_id
+    and every id in now.sample_ids { was.sample_ids.has(id) or not was.pupils.has(id) }
+}
+
+claim never uses Storage.set except [school.change, school.remove_from_earlier]
+
 table Say    | text: Literal? {
   title      | `Long Division Step Coach`
   pupils     | `Pupils`

@@ -18,20 +18,32 @@ live saved = storage.slot("classroom", @earlier.value, area: :unsent)
 pub live room = @saved.value
 pub live is_unreadable = @saved.is_unreadable or (@saved.found is none and @earlier.is_unreadable)
 
+// Every change to the class is made here, where the claims in app.stet can see it.
+fn change<R: Owned, E>(make_change: pure fn(edit Classroom) -> R fails E) -> R fails E {
+  @saved.change(it => {
+    var changed = copy it
+    answer = make_change(edit changed)
+    replace_class(edit it, changed)
+    answer
+  })
+}
+
+fn replace_class(edit was: Classroom, take now: Classroom) { was = now }
+
 pub fn new_seed() -> Size { Random.below(1_000_000_000) }
 
 pub fn enroll(name: Str, level: Level) -> Int {
   seed = new_seed()
-  @saved.change(it => it.enroll(name, level, seed))
+  change(it => it.enroll(name, level, seed))
 }
 
 pub fn write(id: Int, stroke: Stroke) {
-  @saved.change(it => if edit it.pupils.get(id) is some(pupil) { pupil.write(stroke) })
+  change(it => if edit it.pupils.get(id) is some(pupil) { pupil.write(stroke) })
 }
 
 // Returns none if another tab has just finished the problem or removed the pupil.
 pub fn hand_in(id: Int) -> Mark? {
-  @saved.change(it => {
+  change(it => {
     edit pupil = it.pupils.get(id) else return none
     if pupil.work.is_finished() { none } else { some(pupil.hand_in()) }
   })
@@ -39,31 +51,33 @@ pub fn hand_in(id: Int) -> Mark? {
 
 pub fn go_on(id: Int) {
   seed = new_seed()
-  @saved.change(it => if edit it.pupils.get(id) is some(pupil) { pupil.go_on(seed) })
+  change(it => if edit it.pupils.get(id) is some(pupil) { pupil.go_on(seed) })
 }
 
 pub fn set_level(id: Int, level: Level) {
   seed = new_seed()
-  @saved.change(it => if edit it.pupils.get(id) is some(pupil) { pupil.set_level(level, seed) })
+  change(it => if edit it.pupils.get(id) is some(pupil) { pupil.set_level(level, seed) })
 }
 
-pub fn note_explanation(group: Group) { @saved.change(it => it.note_explanation(group)) }
+pub fn note_explanation(group: Group) { change(it => it.note_explanation(group)) }
 
 pub fn remove(ids: [Int]) {
-  @saved.change(it => it.remove(ids))
-  if @earlier.found is not none { @earlier.change(it => it.remove(ids)) }
+  change(it => it.remove(ids))
+  if @earlier.found is not none { remove_from_earlier(ids) }
 }
+
+fn remove_from_earlier(ids: [Int]) { @earlier.change(it => it.remove(ids)) }
 
 // Each child gets problems of her own, so neighbors can't copy.
 pub fn assign(ids: [Int], target: Target) {
   for id in ids {
     seed = new_seed()
-    @saved.change(it => if edit it.pupils.get(id) is some(pupil) { pupil.assign(target, seed) })
+    change(it => if edit it.pupils.get(id) is some(pupil) { pupil.assign(target, seed) })
   }
 }
 
-pub fn set_layout(layout: Layout) { @saved.change(it => it.layout = layout) }
+pub fn set_layout(layout: Layout) { change(it => it.layout = layout) }
 
-pub fn set_direction(direction: Direction) { @saved.change(it => it.direction = direction) }
+pub fn set_direction(direction: Direction) { change(it => it.direction = direction) }
 
-pub fn show_sample_class() { @saved.change(it => add_sample_class(edit it)) }
+pub fn show_sample_class() { change(it => add_sample_class(edit it)) }

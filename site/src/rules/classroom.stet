@@ -105,7 +105,12 @@ fn Classroom.who_needs(self, difficulty: Difficulty) -> List<Int> {
 
 pub fn Classroom.note_explanation(edit self, group: Group) {
   // It clears the group's slips of that kind, and no other child's or kind's.
+  claim identical(self, Classroom { ..old self, pupils: @pupils })
   claim every id: Int { @pupils.has(id) == (old @pupils).has(id) }
+  claim every id, pupil in @pupils {
+    pupil.name == (old @pupils)[id].name and pupil.solved == (old @pupils)[id].solved
+  }
+
   claim every id, pupil in @pupils {
     every difficulty: Difficulty {
       before = (old @pupils)[id].skill(difficulty)

@@ -85,6 +85,14 @@ test "a new child never takes over a removed child's id, or anyone's slips" {
   expect room.groups() == [Group { difficulty: :subtraction, ids: [1] }]
 }
 
+test "a new child takes nobody's place, even in a class that was saved with the wrong next id" {
+  var room = Classroom {}
+  for name in ["Sisa", "Inti"] { _ = room.enroll(name, :summit, 1) }
+  room.next_id = 1
+  expect room.enroll("Killa", :summit, 1) == 3
+  expect room.pupils.map((_, pupil) => pupil.name) == ["Sisa", "Inti", "Killa"]
+}
+
 test "an explanation leaves a child who joined the group after the teacher looked" {
   var room = Classroom {}
   for name in ["Sisa", "Inti", "Killa"] { _ = room.enroll(name, :summit, 1) }

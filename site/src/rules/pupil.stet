@@ -37,6 +37,8 @@ pub type Pupil {
     (skill.open_slips == 0 and skill.clean_problems_needed == 0)
       or skill.latest_slip?.difficulty == difficulty
   }
+  // Nothing that she or the teacher does makes her another child, or takes a solved problem away.
+  claim every pub method { @name == old @name and @solved >= old @solved }
 
 pub Pupil is Json
 

@@ -18,6 +18,9 @@ table Child | called: Str | level: Level | habit: Difficulty | clean: Int | slip
 
 // Does nothing to a class that has pupils, so that it can't add strangers to a real one.
 pub fn add_sample_class(edit room: Classroom) {
+  claim if not old room.pupils.is_empty() { identical(room, old room) }
+  claim room.next_id >= old room.next_id
+
   if not room.pupils.is_empty() { return }
   for seed, child in Child.all {
     id = room.enroll(child.called, child.level, seed) catch _ { panic("the names are all good") }
