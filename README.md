@@ -68,9 +68,13 @@ The proofs of all but 7 are about the code in site/src/rules, and about calls th
    new level replaces is built around her slip too (`Pupil.start`). An assignment is three problems
    (`Pupil.assign`). Neither it nor a new level takes away a problem that's begun. Only tested: which of
    several difficulties comes first, and the turns of a child with nothing to mend.
-7. **`Classroom.remove` is never called without a yes** in a dialog (the claim in app.stet, which relies
-   on Stet's experimental model of a page). Only tested: that it removes the child who was asked about,
-   that no other code drops a child, and that a new child's id is free.
+7. **No child is dropped or overwritten without a yes** in a dialog. After any change from any screen, each
+   child is still under her id, with her name and no fewer problems solved, unless `Classroom.remove` took
+   her out after a yes. No change lowers the next id or marks a child who's there as made up, and a new
+   child's id is free (`Classroom.enroll`). These are the claims in app.stet, which rely on Stet's
+   experimental model of a page. They also leave just two functions that can write storage,
+   `school.change` and `school.remove_from_earlier`, whose few lines are only tested. So is that the
+   child who's removed is the one who was asked about.
 8. **A step isn't ready for Enter to hand in straight after its quotient digit,** and a 0 that's alone is
    only ready after one Enter (`Draft.apply`). That the screen's Enter key asks is only tested.
 

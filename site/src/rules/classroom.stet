@@ -21,11 +21,13 @@ pub type BadName = blank | too_long | taken | taken_by_sample
 
 // Returns the new pupil's id.
 pub fn Classroom.enroll(edit self, typed: Str, level: Level, seed: Size) -> Int {
-  claim if fails { identical(self, old self) } else { result == old @next_id and @next_id > result }
+  claim if fails { identical(self, old self) } else { old @next_id <= result < @next_id }
+  claim if succeeds and not (old @pupils).has(old @next_id) { result == old @next_id }
 
-  // Ids are only given out here, so the next one is free, and she takes no other child's place.
-  claim every id: Int {
-    id == old @next_id or @pupils.get(id) == (old @pupils).get(id)
+  // She takes no other child's place, whatever `next_id` was saved as.
+  claim if succeeds { not (old @pupils).has(result) and @pupils.has(result) }
+  claim if succeeds {
+    every id: Int { id == result or @pupils.get(id) == (old @pupils).get(id) }
   }
 
   trimmed = unicode.trim(typed)
@@ -37,6 +39,7 @@ pub fn Classroom.enroll(edit self, typed: Str, level: Level, seed: Size) -> Int 
     fail if @sample_ids.has(other) { BadName.taken_by_sample } else { BadName.taken }
   }
 
+  while @pupils.has(@next_id) { @next_id += 1 }
   id = @next_id
   @pupils[id] = Pupil(name, level, seed)
   @next_id += 1
