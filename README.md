@@ -18,22 +18,17 @@ out or print them, set levels, and pick the class's layout. An empty desk offers
     stet test           # runs the tests
     stet release        # writes the site to site/dist, for any folder of a static host
 
-## Open questions
+## Limits
 
-- **Should a step with two slips count for both?** Only the first counts. For 55 ÷ 23, a child who writes
-  2, 47 and 12 is blamed for the product, and the problem is clean for Subtraction once she has redone it.
-- **Should the teacher's problems keep to each child's level?** They're the size that the teacher picks,
-  which starts at Highland, even for a child at Valley. A child can also lower her own level, and the
-  easier problems clear her slips.
-- **Does the class share one device?** The page assumes so. The class is saved in the browser, so the
-  teacher's list covers that device alone, and clearing the browser's data erases it. There's no backup
-  to download. If the class can't be read, its text is kept, but no screen brings it back.
-- **Should the teacher's desk be locked?** It isn't. It only asks before it removes a child, so anyone
-  can press *I've explained it*, which can't be undone.
-- **Should the page open in Spanish?** On a plain host, a first visit is in English even if the browser
-  asks for Spanish, unless it's to index.es.html. The choice is then remembered.
-- **Does the class subtract in its head?** All three layouts write the product down, as the brief does.
-- The Spanish hasn't been read by a native speaker, and there's no Quechua or Aymara.
+- **For now, the class shares one device.** It's saved in the browser, so the teacher's list covers that
+  device alone, and clearing the browser's data erases it. There's no backup. If the class can't be read,
+  its text is kept, but no screen brings it back.
+- **The desk has no lock.** It only asks before it removes a child. Anyone can press *I've explained it*,
+  which for now can't be undone.
+- **Every layout writes the product down,** so none suits a class that subtracts in its head.
+- **A school that wants Spanish first opens the Spanish page,** index.es.html. On a plain host, any other
+  first visit is in English. The choice is then remembered. No native speaker has read the Spanish, and
+  there's no Quechua or Aymara.
 
 ## The rules, and what's proved
 
@@ -43,11 +38,11 @@ The proofs of all but 7 are about the code in site/src/rules, and about calls th
    her last remainder, is the dividend, and that remainder is smaller than the divisor
    (`Work.answer`). A step is accepted exactly when it's right (`Work.hand_in`).
 2. **A trial digit that she corrects herself is never an error, or a try.** Only what stands in the boxes
-   is marked (`Draft.attempt`), and writing changes no skill or try (`Pupil.write`). A step that ends up right
-   adds no slip (`correcting_herself_is_free`) and never sets her back (`Pupil.hand_in`). Two children
-   who hand in the same get the same tries, slips, standings and credit, whatever they've rubbed out
-   (`rubbing_out_is_never_judged`). Which figures land in the product's and the remainder's boxes as
-   she types, and the count of her own fixes, are only tested.
+   is marked (`Draft.attempt`), and writing changes no skill and no count of tries (`Pupil.write`). A step
+   that ends up right adds no slip (`correcting_herself_is_free`) and never sets her back
+   (`Pupil.hand_in`). Two children who hand in the same get the same tries, slips, standings and credit,
+   whatever they've rubbed out (`rubbing_out_is_never_judged`). Which figures land in the product's and
+   the remainder's boxes as she types, and the count of her own fixes, are only tested.
 3. **Each targeted problem contains its difficulty,** at the chosen step and at its level's size
    (`build`, and the claims on `Pupil`). "Contains" is the last column of the table below
    (`Difficulty.is_in_step`). `build` always ends with a problem, for every target. A worksheet's
@@ -55,9 +50,10 @@ The proofs of all but 7 are about the code in site/src/rules, and about calls th
    fewer than six only if thirty tries found no more. That they do find six is only tested.
 4. **A step is blamed for the first row of the table that fits,** and for nothing if none does
    (`mark`). She's never blamed for a part that she got right, and a missed 0 is blamed on nothing else.
-5. **The teacher's counts are exact.** Each wrong try adds one slip, but for her second of that kind at
+5. **The teacher's counts are exact.** Each new wrong try adds one slip, except her second of that kind at
    that step (`Pupil.hand_in`). Three different wrong tries of one kind at a step put her on the list,
-   if it isn't explained meanwhile (`a_stuck_child_is_heard`). Slips are cleared by the third clean problem after the last slip, and no sooner
+   whatever wrong tries come between them (`a_stuck_child_is_heard`). That a reload keeps her tries is
+   only tested. Slips are cleared by the third clean problem after the last slip, and no sooner
    (`it_takes_three_clean_problems`), or by an explanation of that kind to her group
    (`Classroom.note_explanation`). A 0 that the coach had to lead her to earns nothing for Zeros. A new
    problem, level or assignment changes no count. A child is on the short list for a difficulty exactly
@@ -76,7 +72,8 @@ The proofs of all but 7 are about the code in site/src/rules, and about calls th
    `school.change` and `school.remove_from_earlier`, whose few lines are only tested. So is that the
    child who's removed is the one who was asked about.
 8. **A step isn't ready for Enter to hand in straight after its quotient digit,** and a 0 that's alone is
-   only ready after one Enter (`Draft.apply`). That the screen's Enter key asks is only tested.
+   only ready after one Enter (`Draft.apply`). That the Enter key goes by this, and what the llama says, are
+   only tested.
 
 **Where the proofs stop.** The table is written out as the spec functions `shows`, `is_blamed` and
 `contains`, and only a reader can check those against its words. As a second reading, a test tries the
@@ -104,26 +101,28 @@ fifth, so that they aren't taken for one of the others.
 | Subtraction | The remainder isn't the difference | It needs borrowing |
 | Remainders | The remainder is as big as the divisor, or bigger | The digit is 2 or more, and leaves at most a fifth of the divisor |
 
+- A step with two slips counts only for the first. For 55 ÷ 23, a child who hands in 2, 47 and 12 is blamed
+  for the product, and not for the subtraction.
 - A half-written step isn't marked. Changing a digit or a product clears what followed from it.
-- Before a subtraction, the llama has the child compare the two numbers, and subtract only if the product
+- At the remainder's box, the llama has the child compare the two numbers, and subtract only if the product
   isn't the bigger. Until a step is handed in, her words don't depend on whether it's right.
-- The keys stay put while she works a problem. On a phone of 360 × 640 or more, the sheet shrinks so that
-  they're all on the screen.
 - A 0 can be written alone, or with its product and remainder.
 - An Enter straight after a quotient digit goes to the product's box, and never hands in. A second Enter
   hands in a 0 that's still alone, and the llama says so. *Bring down* and *Finish* hand it in at once.
 - A 0 that's alone where the divisor fits leaves the whole number over, so it's a slip in Remainders.
+- The keys stay put while she works a problem. On a short phone, the sheet shrinks to leave room for them.
 - At one step, her first wrong try of a kind is a slip, her second of that kind is free, and each one from
   the third on is another slip, which becomes her latest. The same numbers as her last wrong try at that
   step aren't a new try. An explanation doesn't restart the count of tries.
-- After a slip, her problems have that difficulty at that
-  step, or at the nearest that her level has. Her slips are cleared once she has done three problems
-  that contain it without another.
+- After a slip, her problems have that difficulty at that step, or at the nearest that her level has. Her
+  slips are cleared once she has done three problems that contain it without another.
 - Of several difficulties, she first practices the one with the most open slips, and then the one that
   needs the most clean problems.
 - *I've explained it* clears the group's slips, and their practice goes on.
 - The teacher's three problems come before the coach's own, and replace any that she gave earlier.
   Neither they nor a new level take away a problem that's begun.
+- The teacher's problems are the size that she picks, whatever a child's level. A child may change her own
+  level, and easier problems clear her slips too.
 - A child with nothing to mend meets the five difficulties in turn.
 - Two names are the same if they differ only in case, in the size of their gaps, or in invisible
   characters. The sample class's children are marked as made up, and a real child can't take their names.
