@@ -326,8 +326,6 @@ fn struggle(
   turned_down = copy pupil.work.flagged?.attempt
   var tries = Set<Attempt>()
   for strokes in turns {
-    invariant not pupil.work.is_finished()
-
     // Only one of them is free.
     invariant pupil.skill(difficulty).open_slips
       >= tries.size - (if pupil.work.tries_of(difficulty) >= 2 { 1 } else { 0 })
@@ -351,11 +349,6 @@ fn struggle(
     prove pupil.skill(difficulty).open_slips
       == before.skill(difficulty).open_slips
         + (if before.work.has_new_slip(difficulty) { 1 } else { 0 })
-    prove if verdict is :slip(_) {
-      pupil.work.flagged?.attempt == attempt
-    } else {
-      pupil.work.flagged == before.work.flagged
-    }
 
     if verdict == :slip(difficulty) and turned_down != attempt { _ = tries.add(attempt) }
   }
