@@ -46,6 +46,15 @@ test "tries are counted by kind and through reloads, and the same numbers again 
   expect teacher.texts(css(".evidence")) == ["Sisa 2 slips Wrote 74 − 69 = 16. 7459 ÷ 23, step 1"]
 }
 
+test "the desk's note says which tries are slips, in both languages" {
+  (address, rule) = each(
+    ("/#teacher", "her second is free, and each later one is another slip"),
+    ("/?lang=es#teacher", "el segundo no, y desde el tercero cuenta cada uno"),
+  )
+
+  expect open_class(address).has_text(css(".empty p"), rule)
+}
+
 test "each kind of slip is listed under its own explanation" {
   (keys, topic, wrote, board) = each(
     (
