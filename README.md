@@ -11,7 +11,8 @@ marked when she brings down the next digit.
 
 **The teacher** opens *Teacher*. It lists the children under each explanation that they need, with
 each one's latest slip. There she can also build problems with a difficulty at a chosen step, give them
-out or print them, set levels, and pick the class's layout. An empty desk offers a sample class.
+out or print them, set levels, and pick the class's layout. An empty desk offers a sample class. Under
+*Devices*, she saves the class to a file, and brings in the files of other devices.
 
     stet run --watch    # serves it at http://127.0.0.1:8080
     stet prove          # proves the claims
@@ -20,9 +21,11 @@ out or print them, set levels, and pick the class's layout. An empty desk offers
 
 ## Limits
 
-- **For now, the class shares one device.** It's saved in the browser, so the teacher's list covers that
-  device alone, and clearing the browser's data erases it. There's no backup. If the class can't be read,
-  its text is kept, but no screen brings it back.
+- **The class only travels by file.** It's saved in the browser, so the teacher's list covers this device
+  and the files that she has brought in. Clearing the browser's data erases it, and a file is its only
+  backup. If the class can't be read, its text is kept, but no screen brings it back.
+- **A file can't tell namesakes apart.** Two children with one name become one.
+- **A file can't remove anyone.** A child who was removed here joins again from a file that has her.
 - **The desk has no lock.** It only asks before it removes a child. Anyone can press *I've explained it*,
   which for now can't be undone.
 - **Every layout writes the product down,** so none suits a class that subtracts in its head.
@@ -110,7 +113,8 @@ fifth, so that they aren't taken for one of the others.
 - An Enter straight after a quotient digit goes to the product's box, and never hands in. A second Enter
   hands in a 0 that's still alone, and the llama says so. *Bring down* and *Finish* hand it in at once.
 - A 0 that's alone where the divisor fits leaves the whole number over, so it's a slip in Remainders.
-- The keys stay put while she works a problem. On a short phone, the sheet shrinks to leave room for them.
+- The keys stay put while she works a problem. On a short phone, the sheet shrinks to leave room for them,
+  and a box's edge stays clear of its figures.
 - At one step, her first wrong try of a kind is a slip, her second of that kind is free, and each one from
   the third on is another slip, which becomes her latest. The same numbers as her last wrong try at that
   step aren't a new try. An explanation doesn't restart the count of tries.
@@ -126,6 +130,34 @@ fifth, so that they aren't taken for one of the others.
 - A child with nothing to mend meets the five difficulties in turn.
 - Two names are the same if they differ only in case, in the size of their gaps, or in invisible
   characters. The sample class's children are marked as made up, and a real child can't take their names.
+
+## Several devices
+
+*Save to a file* downloads the class, without the sample class's children. *Bring in a file* names who
+would join and whose record would change, and waits for a yes, or says "Nothing new". The clock only names
+the file. Nothing can be brought in while the sample class is there. A file that isn't a class, is cut
+short or holds work that breaks a rule is refused whole.
+
+Children are matched by the rule for names, and keep this device's spelling. One who's only in the file
+joins as she's there, and one who's only here is untouched. The layout and the writing direction are the
+file's only if this device has no children. For a child who's in both:
+
+- **Her work adds up.** Solved problems, own fixes and slips from both count, and what the two share counts
+  once. So does work that an earlier release saved. A difficulty that's met in either is met.
+- **A cleared slip stays cleared.** Clearing covers only the slips that the device then knew of.
+- **Her practice** of a difficulty, and its latest slip, follow the copy that has slips of that kind which
+  the other lacks. If both have, she needs the larger number of clean problems, and the file's slip is her
+  latest. If neither has, she needs the smaller number.
+- **She goes on from the file's problem,** level and assignment if it carried on from her last marked step
+  here, or has marked steps where she has none. Otherwise she keeps this device's, so working on two
+  devices between files leaves her a problem on each.
+- **The teacher's choices travel.** If the other copy has an unfinished assignment or a change of level that
+  hers has never had, it's applied as if made now. No device applies one twice, or one that it knows was
+  replaced.
+
+However files are passed around, each solved problem and each slip counts once, and a file that this device
+has saved or brought in changes nothing, unless a child was removed since. A file never removes a child,
+loses a solved problem, reopens a cleared slip, or clears one that nobody cleared.
 
 ## The code
 
