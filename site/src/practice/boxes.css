@@ -34,24 +34,34 @@
 
 .place-digit .box { color: var(--primary-text); }
 
-.box::before {
-  content: "";
+/* The edge is drawn around the room for the figures. On small squares it's thinner and further out,
+   so that the room is still taller than they are. */
+.room {
+  --edge: clamp(2px, var(--square) / 12, 3px);
+  --margin: clamp(0px, (var(--square) - 20px) / 6, 3px);
   position: absolute;
-  inset: 3px 1px 4px;
+  inset: calc(var(--margin) + var(--edge)) calc(1px + var(--edge)) calc(var(--margin) + 1px + var(--edge));
   z-index: -1;
-  border: 2px dashed var(--input);
-  border-radius: 0.22em;
+  outline: calc(var(--edge) - 1px) dashed var(--input);
+  outline-offset: 1px;
+  border-radius: 0.1em;
 }
 
-.box[aria-current="true"]::before {
-  border: 3px solid var(--pencil);
+.box[aria-current="true"] .room {
+  outline: var(--edge) solid var(--pencil);
+  outline-offset: 0;
   background: color-mix(in srgb, var(--pencil) 10%, transparent);
 }
 
-.box:focus-visible::before {
-  box-shadow: 0 0 0 3px color-mix(in srgb, var(--pencil) 30%, transparent);
+.box:focus-visible .room {
+  box-shadow: 0 0 0 calc(2 * var(--edge)) color-mix(in srgb, var(--pencil) 30%, transparent);
 }
 
-.box.wrong::before { border: 3px solid var(--warning-mark); background: var(--warning-soft); }
+.box.wrong .room {
+  outline: var(--edge) solid var(--warning-mark);
+  outline-offset: 0;
+  background: var(--warning-soft);
+}
+
 .wrong { animation: wobble 0.12s 4 alternate; }
 @keyframes wobble { to { translate: 3px 0; } }

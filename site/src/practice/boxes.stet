@@ -33,6 +33,7 @@ pub view Boxes(layout: Layout, work: Work, on.choose: Part, on.enter) {
         on.focus={if not has_pencil and work.draft.digit is not none { on.choose(part) }}
         on.keydown.enter.prevent={if not event.repeat { on.enter() }}
       >
+        <span class="room"></span>
         <Figures text={figures}/>
       </button>
     </OnSquares>
