@@ -1,5 +1,6 @@
 // How one child is doing with one difficulty.
 import json { Json }
+import ./tally { Source, Tally }
 import ./work { Slip }
 
 // One slip may be an accident, so it takes a second to call the teacher over.
@@ -14,6 +15,11 @@ pub data Skill is Json {
   open_slips: Size = 0,
   clean_problems_needed: Size = 0,
   has_been_met: Bool = false,
+  // Her slips on every device, and those of them that were cleared, as of the last `signed`.
+  slips: Tally = Tally(),
+  cleared: Tally = Tally(),
+  // The slips that she has made here since then, whether or not they're still open.
+  unsigned_slips: Size = 0,
 } where open_slips == 0 or latest_slip is not none
 
 pub fn Skill.standing(self) -> Standing {
@@ -29,12 +35,15 @@ pub fn Skill.standing(self) -> Standing {
 pub fn Skill.after_slip(self, slip: Slip) -> Skill {
   claim result.open_slips == @open_slips + 1 and result.latest_slip == slip
   claim result.clean_problems_needed == 3 and result.has_been_met
+  claim result.unsigned_slips == @unsigned_slips + 1
 
   Skill {
+    ..self,
     latest_slip: slip,
     open_slips: @open_slips + 1,
     clean_problems_needed: clean_problems_to_recover,
     has_been_met: true,
+    unsigned_slips: @unsigned_slips + 1,
   }
 }
 
@@ -54,6 +63,62 @@ pub fn Skill.after_clean_problem(self) -> Skill {
 
 // She leaves the teacher's list, but goes on practicing.
 pub fn Skill.after_explanation(self) -> Skill { Skill { ..self, open_slips: 0 } }
+
+fn Skill.open_when_signed(self) -> Int { @slips.total() - @cleared.total() }
+
+// Whether the tallies account for all of her slips.
+pub fn Skill.is_signed(self) -> Bool {
+  @unsigned_slips == 0
+    and @open_slips == @open_when_signed()
+    and (@latest_slip is none or @slips.total() > 0)
+}
+
+// Enters what has happened here in the tallies, under this copy's name.
+pub fn Skill.signed(self, source: Source) -> Skill {
+  claim result.is_signed()
+  claim identical(result, Skill {
+    ..self,
+    slips: result.slips,
+    cleared: result.cleared,
+    unsigned_slips: 0,
+  })
+
+  claim if @is_signed() { identical(result, self) }
+
+  // An earlier release didn't count the slips that were cleared, but kept the latest.
+  is_uncounted = @latest_slip is not none and @slips.total() == 0
+  recent = if is_uncounted { max(1, @unsigned_slips) } else { @unsigned_slips }
+  var skill = Skill { ..self, unsigned_slips: 0 }
+
+  // If any have been cleared, then so were all that this copy knew of before them.
+  if @open_slips < @open_when_signed() + recent {
+    skill.slips = @slips.plus(source, recent - @open_slips)
+    skill.cleared = skill.slips
+  }
+
+  skill.slips = skill.slips.plus(source, @open_slips - skill.open_when_signed())
+  skill
+}
+
+// Her skill here, together with the one in a file.
+pub fn Skill.merged(self, filed: Skill) -> Skill {
+  (slips, cleared) = (@slips.merged(filed.slips), @cleared.merged(filed.cleared))
+  (has_more_here, has_more_there) = (not filed.slips.covers(@slips), not @slips.covers(filed.slips))
+  Skill {
+    ..self,
+    latest_slip: if has_more_there { filed.latest_slip } else { @latest_slip },
+    open_slips: slips.total() - cleared.total(),
+    clean_problems_needed: match (has_more_here, has_more_there) {
+      (true, true) => max(@clean_problems_needed, filed.clean_problems_needed)
+      (true, false) => @clean_problems_needed
+      (false, true) => filed.clean_problems_needed
+      (false, false) => min(@clean_problems_needed, filed.clean_problems_needed)
+    },
+    has_been_met: @has_been_met or filed.has_been_met,
+    slips,
+    cleared,
+  }
+}
 
 // However she was doing before, a slip stays open through two clean problems, and the third clears
 // it.

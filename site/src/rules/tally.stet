@@ -1,0 +1,48 @@
+// A count that several copies of a child add to. Each copy numbers what it adds from 1, so a copy
+// that has heard of its third has heard of the first two, and nothing is ever counted twice.
+import json { Json }
+
+// Names one copy of a child, on one device.
+pub type Source = Text
+
+pub type Tally { shares: Map<Source, Size> = Map() }
+
+pub Tally is Json { omits_defaults = true }
+
+pub fn Tally.new() -> Tally { Tally {} }
+
+pub fn Tally.share(self, source: Str) -> Size { @shares.get(source) else 0 }
+
+pub fn Tally.total(self) -> Int { @shares.values().sum() }
+
+// Whether it has all that the other has.
+pub fn Tally.covers(self, other: Tally) -> Bool {
+  claim result == every source: Source { @share(source) >= other.share(source) }
+
+  other.shares.all((source, share) => @share(source) >= share)
+}
+
+pub fn Tally.plus(take self, source: Str, count: Size) -> Tally {
+  claim result.total() == old @total() + count
+  claim every other: Source {
+    result.share(other) == (old self).share(other) + (if other == source { count } else { 0 })
+  }
+
+  claim if count == 0 { identical(result, old self) }
+
+  if count > 0 { @shares[source] = @share(source) + count }
+  self
+}
+
+pub fn Tally.merged(self, other: Tally) -> Tally {
+  claim every source: Source { result.share(source) == max(@share(source), other.share(source)) }
+  claim result.total() >= @total()
+  claim if @covers(other) { identical(result, self) }
+
+  var both = self
+  for source, share in other.shares {
+    if share > both.share(source) { both.shares[source] = share }
+  }
+
+  both
+}
