@@ -3,8 +3,10 @@ import json { Json }
 import ./builder { Level, Target, build }
 import ./difficulty { Difficulty }
 import ./draft { Stroke }
+import ./history { History }
 import ./marking { Attempt, Mark, is_blamed, is_fair, is_right, mark }
 import ./skill { Skill }
+import ./tally { Source }
 import ./work { Slip, Work, after_handing_in }
 
 pub type Name = Text where 1 <= it.char_count() <= 30
@@ -26,6 +28,7 @@ pub type Pupil {
   pub readonly solved: Size = 0,
   pub readonly self_corrections: Size = 0,
   skills: Map<Difficulty, Skill> = Map(),
+  pub readonly history: History = History {},
 }
   // The problem in front of a child always contains the difficulty that it's said to.
   claim @target.difficulty.is_at(@work.problem, @target.index)
@@ -130,7 +133,9 @@ pub fn Pupil.hand_in(edit self) -> Mark {
     @skills[slip.difficulty] = @skill(slip.difficulty).after_slip(slip)
   }
 
+  is_repeat = @work.unmended_slip() is not none
   verdict = @work.hand_in()
+  if verdict != :unfinished and not is_repeat { @history.has_unsigned_step = true }
   if @work.is_finished() { @give_credit() }
   verdict
 }
@@ -265,6 +270,50 @@ fn Pupil.weakest_skill(self) -> Skill? {
 // A child with nothing to mend meets each difficulty in turn.
 fn varied_target(level: Level, solved: Size, seed: Size) -> Target {
   Target.near(level, Difficulty.all[solved % Difficulty.all.size], seed % level.step_count)
+}
+
+// An earlier release didn't note her marked steps, but they leave their traces.
+fn Pupil.has_unsigned_step(self) -> Bool {
+  has_traces = @solved > 0
+    or not @work.lines.is_empty()
+    or @skills.any((_, skill) => skill.latest_slip is not none)
+  @history.has_unsigned_step or (has_traces and @history.path.total() == 0)
+}
+
+// Whether her history accounts for all that she has done.
+pub fn Pupil.is_signed(self) -> Bool {
+  @history.solved.total() == @solved
+    and @history.self_corrections.total() == @self_corrections
+    and not @has_unsigned_step()
+    and @skills.all((_, skill) => skill.is_signed())
+}
+
+// Enters what has happened to her here in her history, under this copy's name.
+pub fn Pupil.sign(edit self, source: Source) {
+  @history.solved.add(source, @solved - @history.solved.total())
+  @history.self_corrections.add(source, @self_corrections - @history.self_corrections.total())
+  if @has_unsigned_step() { @history.path.add(source, 1) }
+  @history.has_unsigned_step = false
+  for _, edit skill in @skills { skill = skill.signed(source) }
+}
+
+// Takes in her copy from a file.
+pub fn Pupil.merge(edit self, filed: Pupil) {
+  require @is_signed() and filed.is_signed()
+
+  var skills = @skills
+  for difficulty in Difficulty.all {
+    skill = @skill(difficulty).merged(filed.skill(difficulty))
+    if skill != @skill(difficulty) { skills[difficulty] = skill }
+  }
+
+  // From here on, self is the copy that she goes on from.
+  var other = Pupil { ..filed, name: @name }
+  if other.history.carries_on_from(@history) { other = replace(edit self, other) }
+  @skills = skills
+  @history.merge(other.history)
+  @solved = @history.solved.total()
+  @self_corrections = @history.self_corrections.total()
 }
 
 // Two children who have handed in the same are judged the same, whatever each of them has rubbed

@@ -74,30 +74,30 @@ pub fn Skill.is_signed(self) -> Bool {
 }
 
 // Enters what has happened here in the tallies, under this copy's name.
-pub fn Skill.signed(self, source: Source) -> Skill {
+pub fn Skill.signed(take self, source: Source) -> Skill {
   claim result.is_signed()
   claim identical(result, Skill {
-    ..self,
+    ..old self,
     slips: result.slips,
     cleared: result.cleared,
     unsigned_slips: 0,
   })
 
-  claim if @is_signed() { identical(result, self) }
+  claim if (old self).is_signed() { identical(result, old self) }
 
   // An earlier release didn't count the slips that were cleared, but kept the latest.
   is_uncounted = @latest_slip is not none and @slips.total() == 0
   recent = if is_uncounted { max(1, @unsigned_slips) } else { @unsigned_slips }
-  var skill = Skill { ..self, unsigned_slips: 0 }
 
   // If any have been cleared, then so were all that this copy knew of before them.
   if @open_slips < @open_when_signed() + recent {
-    skill.slips = @slips.plus(source, recent - @open_slips)
-    skill.cleared = skill.slips
+    @slips.add(source, recent - @open_slips)
+    @cleared = @slips
   }
 
-  skill.slips = skill.slips.plus(source, @open_slips - skill.open_when_signed())
-  skill
+  @slips.add(source, @open_slips - @open_when_signed())
+  @unsigned_slips = 0
+  self
 }
 
 // Her skill here, together with the one in a file.

@@ -22,16 +22,15 @@ pub fn Tally.covers(self, other: Tally) -> Bool {
   other.shares.all((source, share) => @share(source) >= share)
 }
 
-pub fn Tally.plus(take self, source: Str, count: Size) -> Tally {
-  claim result.total() == old @total() + count
+pub fn Tally.add(edit self, source: Str, count: Size) {
+  claim @total() == old @total() + count
   claim every other: Source {
-    result.share(other) == (old self).share(other) + (if other == source { count } else { 0 })
+    @share(other) == (old self).share(other) + (if other == source { count } else { 0 })
   }
 
-  claim if count == 0 { identical(result, old self) }
+  claim if count == 0 { identical(self, old self) }
 
   if count > 0 { @shares[source] = @share(source) + count }
-  self
 }
 
 pub fn Tally.merged(self, other: Tally) -> Tally {
