@@ -1,6 +1,7 @@
 // What lets two copies of a child be put together, with no help from a clock. Work is only entered
 // here when it's signed, which is when a file is saved or brought in.
 import json { Json }
+import ./choices { Choices }
 import ./tally { Tally }
 
 pub data History {
@@ -10,6 +11,8 @@ pub data History {
   // that she didn't go on from.
   path: Tally = Tally(),
   has_unsigned_step: Bool = false,
+  levels: Choices = Choices {},
+  assignments: Choices = Choices {},
 }
 
 pub History is Json { omits_defaults = true }
@@ -17,10 +20,4 @@ pub History is Json { omits_defaults = true }
 // Whether it has marked steps beyond all of the other's.
 pub fn History.carries_on_from(self, other: History) -> Bool {
   @path.covers(other.path) and not other.path.covers(@path)
-}
-
-// Self is the copy that she goes on from.
-pub fn History.merge(edit self, other: History) {
-  @solved = @solved.merged(other.solved)
-  @self_corrections = @self_corrections.merged(other.self_corrections)
 }

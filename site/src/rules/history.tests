@@ -1,6 +1,7 @@
 import json
+import ./builder { Level, Target }
 import ./pencil { hand_in, solve, solve_step, strokes, subtract_wrongly }
-import ./pupil { Pupil }
+import ./pupil { Assignment, Pupil }
 
 // One copy of a child, and the name that it signs with.
 data Copy { source: Text, pupil: Pupil }
@@ -15,7 +16,7 @@ fn saved(edit from: Copy) -> Pupil {
 // Returns whether anything changed.
 fn bring_in(edit to: Copy, filed: Pupil) -> Bool {
   before = saved(edit to)
-  to.pupil.merge(filed)
+  to.pupil.merge(filed, 7)
   to.pupil != before
 }
 
@@ -84,4 +85,84 @@ test "the same counts from an earlier release on two devices are different work"
   solve(edit tablet.pupil)
   for _ in 0..2 { carry(edit tablet, edit phone) }
   expect phone.pupil.solved == 11 and phone.pupil.work == kept
+}
+
+const zeros = Target { level: :valley, difficulty: :zero, index: 1 }
+const products = Target { level: :summit, difficulty: :product, index: 0 }
+
+// She has had a step marked on each, so neither will go on from the other.
+fn apart(source: Str) -> Copy {
+  var side = sisa(source)
+  solve_step(edit side.pupil)
+  side
+}
+
+test "the teacher's choices outlast each file that she goes on from, until it has had them" {
+  var phone = sisa("phone"), tablet = sisa("tablet")
+  phone.pupil.set_level(:summit, 1)
+  phone.pupil.assign(zeros, 1)
+  for _ in 0..2 {
+    solve_step(edit tablet.pupil)
+    carry(edit tablet, edit phone)
+    expect phone.pupil.work == tablet.pupil.work and phone.pupil.level == :summit
+    expect phone.pupil.assigned_work() == Assignment { target: zeros, left: 3 }
+  }
+
+  carry(edit phone, edit tablet)
+  for _ in 0..2 { solve(edit tablet.pupil) }
+  tablet.pupil.set_level(:valley, 1)
+  carry(edit tablet, edit phone)
+  expect phone.pupil.level == :valley and phone.pupil.assigned_work()?.left == 2
+}
+
+test "an older file doesn't bring back a choice that was replaced or finished" {
+  var phone = apart("phone"), tablet = apart("tablet")
+  phone.pupil.set_level(:summit, 1)
+  phone.pupil.assign(zeros, 1)
+  older = saved(edit phone)
+  phone.pupil.set_level(:valley, 1)
+  is_replaced = each(true, false)
+  if is_replaced {
+    phone.pupil.assign(products, 1)
+  } else {
+    for _ in 0..4 { solve(edit phone.pupil) }
+  }
+
+  carry(edit phone, edit tablet)
+  expect not bring_in(edit tablet, older) and tablet.pupil.level == :valley
+  expect tablet.pupil.assigned_work()?.target == (if is_replaced { some(products) } else { none })
+}
+
+test "an assignment that's known to be replaced isn't passed on by a copy that still has it" {
+  var phone = apart("phone"), tablet = apart("tablet"), third = apart("third")
+  phone.pupil.assign(zeros, 1)
+  carry(edit phone, edit tablet)
+  phone.pupil.assign(products, 1)
+  for _ in 0..4 { solve(edit phone.pupil) }
+  carry(edit phone, edit tablet)
+  carry(edit tablet, edit third)
+  expect tablet.pupil.assigned_work()?.target == zeros and third.pupil.assigned_work() is none
+}
+
+test "of two levels that were set apart, the one that's carried first stands on both" {
+  var phone = sisa("phone"), tablet = sisa("tablet")
+  phone.pupil.set_level(:summit, 1)
+  tablet.pupil.set_level(:valley, 1)
+  older = saved(edit tablet)
+  carry(edit phone, edit tablet)
+  carry(edit tablet, edit phone)
+  expect not bring_in(edit phone, older)
+  expect (phone.pupil.level, tablet.pupil.level) == (Level.summit, Level.summit)
+}
+
+test "an assignment that an earlier release left half done travels as three problems, once" {
+  var given = sisa("").pupil
+  given.assign(zeros, 1)
+  solve(edit given)
+  text = json.encode(given).replace(`"history"`, `"unknown"`)
+  var phone = Copy { source: "phone", pupil: json.decode<Pupil>(text) }, tablet = apart("tablet")
+  carry(edit phone, edit tablet)
+  expect tablet.pupil.assigned_work() == Assignment { target: zeros, left: 3 }
+  for _ in 0..2 { solve(edit tablet.pupil) }
+  expect not bring_in(edit tablet, saved(edit phone))
 }

@@ -219,6 +219,7 @@ pub fn Pupil.assign(edit self, target: Target, seed: Size) {
   }
 
   @assignment = Assignment { target, left: problems_in_an_assignment }
+  @history.assignments.has_unsigned = true
   if @work.is_untouched() { @start_next(seed) }
 }
 
@@ -234,6 +235,7 @@ pub fn Pupil.set_level(edit self, level: Level, seed: Size) {
   claim if old @work.is_begun() or old @reason == :teacher { identical(@work, old @work) }
 
   @level = level
+  @history.levels.has_unsigned = true
   if @work.is_untouched() and @reason != :teacher { @start_next(seed) }
 }
 
@@ -280,11 +282,17 @@ fn Pupil.has_unsigned_step(self) -> Bool {
   @history.has_unsigned_step or (has_traces and @history.path.total() == 0)
 }
 
+// Nor did it note an assignment, though one may still be waiting.
+fn Pupil.has_unsigned_assignment(self) -> Bool {
+  @history.assignments.has_unsigned
+    or (@assigned_work() is not none and @history.assignments.latest is none)
+}
+
 // Whether her history accounts for all that she has done.
 pub fn Pupil.is_signed(self) -> Bool {
   @history.solved.total() == @solved
     and @history.self_corrections.total() == @self_corrections
-    and not @has_unsigned_step()
+    and not (@has_unsigned_step() or @has_unsigned_assignment() or @history.levels.has_unsigned)
     and @skills.all((_, skill) => skill.is_signed())
 }
 
@@ -294,11 +302,13 @@ pub fn Pupil.sign(edit self, source: Source) {
   @history.self_corrections.add(source, @self_corrections - @history.self_corrections.total())
   if @has_unsigned_step() { @history.path.add(source, 1) }
   @history.has_unsigned_step = false
+  if @history.levels.has_unsigned { @history.levels.sign(source) }
+  if @has_unsigned_assignment() { @history.assignments.sign(source) }
   for _, edit skill in @skills { skill = skill.signed(source) }
 }
 
 // Takes in her copy from a file.
-pub fn Pupil.merge(edit self, filed: Pupil) {
+pub fn Pupil.merge(edit self, filed: Pupil, seed: Size) {
   require @is_signed() and filed.is_signed()
 
   var skills = @skills
@@ -311,9 +321,24 @@ pub fn Pupil.merge(edit self, filed: Pupil) {
   var other = Pupil { ..filed, name: @name }
   if other.history.carries_on_from(@history) { other = replace(edit self, other) }
   @skills = skills
-  @history.merge(other.history)
+  @history.solved = @history.solved.merged(other.history.solved)
+  @history.self_corrections = @history.self_corrections.merged(other.history.self_corrections)
   @solved = @history.solved.total()
   @self_corrections = @history.self_corrections.total()
+  @follow_choices(other, seed)
+}
+
+// A choice is applied as if it were made now, but keeps its name, so that it can't come back as
+// new.
+fn Pupil.follow_choices(edit self, other: Pupil, seed: Size) {
+  var history = copy @history
+  due = other.assigned_work()
+  if history.levels.merge(other.history.levels, true) { @set_level(other.level, seed) }
+  if history.assignments.merge(other.history.assignments, due is not none) and due is some(given) {
+    @assign(given.target, seed)
+  }
+
+  @history = history
 }
 
 // Two children who have handed in the same are judged the same, whatever each of them has rubbed

@@ -1,0 +1,45 @@
+// The choices of one kind that have been made for a child: her assignments, or her changes of level.
+import json { Json }
+import ./tally { Source, Tally }
+
+// The nth that one copy signed.
+pub data Choice is Json { source: Source, number: Size }
+
+pub data Choices {
+  // Those that this copy has had, and those that it heard of when they were already over.
+  known: Tally = Tally(),
+  // Those that a copy knew of when another was made there.
+  replaced: Tally = Tally(),
+  // The last that was applied to this copy.
+  latest: Choice? = none,
+  has_unsigned: Bool = false,
+} where latest is not some(choice) or choice.is_in(known)
+
+pub Choices is Json { omits_defaults = true }
+
+pub fn Choice.is_in(self, tally: Tally) -> Bool { @number <= tally.share(@source) }
+
+// Enters a choice that was made here, under this copy's name.
+pub fn Choices.sign(edit self, source: Source) {
+  var known = @known
+  known.add(source, 1)
+  latest = Choice { source, number: known.share(source) }
+  self = Choices { known, replaced: @known, latest }
+}
+
+// Self is the copy that she goes on from. Returns whether to apply the other's latest choice.
+pub fn Choices.merge(edit self, other: Choices, is_unfinished: Bool) -> Bool {
+  replaced = @replaced.merged(other.replaced)
+  is_due = is_unfinished
+    and other.latest is some(choice)
+    and not choice.is_in(@known)
+    and not choice.is_in(replaced)
+  self = Choices {
+    ..self,
+    known: @known.merged(other.known),
+    replaced,
+    latest: if is_due { other.latest } else { @latest },
+  }
+
+  is_due
+}
