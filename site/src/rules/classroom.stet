@@ -15,6 +15,8 @@ pub data Classroom is Json {
   sample_ids: List<Int> = [],
   layout: Layout = :corner,
   direction: Direction = :from_left,
+  // A random name, which the class takes with its first file.
+  device: Text? = none,
 }
 
 pub type BadName = blank | too_long | taken | taken_by_sample
@@ -65,6 +67,14 @@ pub fn Classroom.remove(edit self, ids: [Int]) {
 
   @pupils.retain((id, _) => not ids.has(id))
   @sample_ids.retain(id => not ids.has(id))
+}
+
+// Signs each child's work here. Her id is part of the name, so one who's removed and joins again is
+// a new copy.
+pub fn Classroom.sign(edit self, new_name: Str) {
+  device = @device else "{new_name}"
+  for id, edit pupil in @pupils { pupil.sign("{device}-{id}") }
+  @device = device
 }
 
 // The children who need the same explanation.

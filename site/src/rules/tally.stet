@@ -5,15 +5,16 @@ import json { Json }
 // Names one copy of a child, on one device.
 pub type Source = Text
 
-pub type Tally { shares: Map<Source, Size> = Map() }
+// A share is small enough that no file can make a total overflow.
+pub type Tally { shares: Map<Source, u32> = Map() }
 
 pub Tally is Json { omits_defaults = true }
 
 pub fn Tally.new() -> Tally { Tally {} }
 
-pub fn Tally.share(self, source: Str) -> Size { @shares.get(source) else 0 }
+pub fn Tally.share(self, source: Str) -> u32 { @shares.get(source) else 0 }
 
-pub fn Tally.total(self) -> Int { @shares.values().sum() }
+pub fn Tally.total(self) -> Int { @shares.values().sum(share => Int(share)) }
 
 // Whether it has all that the other has.
 pub fn Tally.covers(self, other: Tally) -> Bool {
@@ -30,7 +31,7 @@ pub fn Tally.add(edit self, source: Str, count: Size) {
 
   claim if count == 0 { identical(self, old self) }
 
-  if count > 0 { @shares[source] = @share(source) + count }
+  if count > 0 { @shares[source] = u32(@share(source) + count) }
 }
 
 pub fn Tally.merged(self, other: Tally) -> Tally {

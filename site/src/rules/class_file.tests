@@ -1,0 +1,116 @@
+import ./builder { Target }
+import ./pencil { hand_in, solve, solve_step, strokes }
+import ./sample_class { add_sample_class }
+
+const first_release: [u8] = embed "first_release.json"
+
+// Sisa has solved one problem. In 7459 ÷ 23, she wrote 74 − 69 = 15, mended it, and is at step 2.
+fn good_file() -> Text {
+  var room = json.decode<Classroom>(
+    `{"pupils": [[1, {"name": "Sisa Ñusta", "level": "highland", "solved": 1,`
+      + `"work": {"problem": {"dividend": 7459, "divisor": 23}},`
+      + `"target": {"level": "highland", "difficulty": "subtraction", "index": 1}}]]}`
+  )
+
+  edit sisa = room.pupils.get(1) else panic("she was saved")
+  _ = hand_in(edit sisa, "369r15")
+  solve_step(edit sisa)
+  _ = hand_in(edit sisa, "247r8")
+  sisa.assign(Target { level: :valley, difficulty: :zero, index: 1 }, 1)
+  json.encode(save(edit room, "tablet"))
+}
+
+test "a file reads back as the class was, and saving it again signs nothing twice" {
+  var room = Classroom { layout: :roof, direction: :from_units }
+  id = room.enroll("Nina", :summit, 1)
+  edit nina = room.pupils.get(id) else panic("she has joined")
+  solve(edit nina)
+  for stroke in strokes("47") { nina.write(stroke) }
+
+  file = save(edit room, "first")
+  expect read_file(json.encode(file)) == file and file.pupils == room.pupils.values()
+  expect (file.layout, file.direction) == (Layout.roof, Direction.from_units)
+  expect save(edit room, "second").pupils == file.pupils
+}
+
+test "the sample class is left out of a file" {
+  var room = Classroom {}
+  add_sample_class(edit room)
+  _ = room.enroll("Nina", :valley, 1)
+  expect save(edit room, "tablet").pupils.map(pupil => pupil.name) == ["Nina"]
+}
+
+test "a class that the first release saved makes a good file" {
+  var room = Classroom { ..json.decode<Classroom>(first_release), sample_ids: [] }
+  expect read_file(json.encode(save(edit room, "tablet"))).pupils.size == 2
+}
+
+test "a slip keeps the blame that an earlier release gave it" {
+  var room = json.decode<Classroom>(
+    first_release
+      .replace(`"zero",{"latest`, `"trial_guess",{"latest`)
+      .replace(
+        `["trial_guess",{"open_slips":0,"clean_problems_needed":0,"has_been_met":true}],`,
+        "",
+      )
+      .replace(
+        `"zero","attempt":{}`,
+        `"trial_guess","attempt":{"digit":1,"product":22,"remainder":10}`,
+      )
+  )
+
+  room.sample_ids = []
+  expect read_file(json.encode(save(edit room, "tablet"))).pupils[0].skill(:trial_guess).open_slips
+    == 3
+}
+
+test "other files aren't taken for a class" {
+  for bytes in ["".bytes, "\{}".bytes, [0xff, 0xd8, 0xff, 0xe0], first_release] {
+    expect read_file(bytes) fails BadFile.not_a_class
+  }
+}
+
+test "a file is refused wherever it's cut, even inside a letter" {
+  whole = good_file()
+  expect read_file(whole) succeeds
+  for size in 0..whole.size {
+    reason = if size < `{"app":"long-division-step-coach"`.size {
+      BadFile.not_a_class
+    } else {
+      :cut_short
+    }
+
+    _ = read_file(whole.bytes[..size]) catch found {
+      expect found == reason
+      continue
+    }
+
+    panic("a part was read")
+  }
+}
+
+test "a file whose work breaks a rule is refused" {
+  (was, now) = each(
+    (`"remainder":5,`, `"remainder":6,`),
+    (`"is_lone_zero":false`, `"is_lone_zero":true`),
+    (`"difficulty":"subtraction","index":1`, `"difficulty":"zero","index":1`),
+    (`"remainder":15`, `"remainder":5`),
+    (`"product":47`, `"product":46`),
+    (`"solved":1,`, `"solved":2,`),
+    (`"open_slips":1`, `"open_slips":0`),
+    (`"cleared":{}`, `"cleared":{"shares":{"phone-1":1}}`),
+    (
+      `"slips":{"shares":{"tablet-1":1}},"cleared":{}`,
+      `"slips":{"shares":{"tablet-1":2}},"cleared":{"shares":{"phone-1":1}}`,
+    ),
+    (`"clean_problems_needed":3`, `"clean_problems_needed":4`),
+    (`"left":3`, `"left":4`),
+    (`"left":3`, `"left":0`),
+    (`"number":1`, `"number":2`),
+    (`"tablet-1":1`, `"tablet-1":9007199254740991`),
+    ("Sisa Ñusta", " "),
+  )
+
+  expect good_file().contains(was)
+  expect read_file(good_file().replace(was, now)) fails BadFile.breaks_a_rule
+}
