@@ -34,6 +34,7 @@ pub fn save(edit room: Classroom, new_id: Str) -> ClassFile {
     if not room.sample_ids.has(id) { pupils.push(pupil) }
   }
 
+  if pupils.is_empty() { room.empty_files.push(new_id) }
   ClassFile { app: app_name, id: new_id, layout: room.layout, direction: room.direction, pupils }
 }
 

@@ -17,6 +17,9 @@ pub data Classroom is Json {
   direction: Direction = :from_left,
   // A random name, which the class takes with its first file.
   device: Text? = none,
+  // The files with no children that were saved or brought in here. Nothing else shows that such a
+  // file is old, and it mustn't undo a layout that was picked since.
+  empty_files: List<Text> = [],
 }
 
 pub type BadName = blank | too_long | taken | taken_by_sample
@@ -33,19 +36,36 @@ pub fn Classroom.enroll(edit self, typed: Str, level: Level, seed: Size) -> Int 
   }
 
   trimmed = unicode.trim(typed)
-  look = as_it_looks(trimmed)
-  if look.is_empty() { fail BadName.blank }
+  if as_it_looks(trimmed).is_empty() { fail BadName.blank }
   name = Name.of(trimmed) else fail BadName.too_long
-  for other, pupil in @pupils {
-    if as_it_looks(pupil.name) != look { continue }
+  if @find(name) is some(other) {
     fail if @sample_ids.has(other) { BadName.taken_by_sample } else { BadName.taken }
   }
 
+  @seat(Pupil(name, level, seed))
+}
+
+fn Classroom.seat(edit self, take pupil: Pupil) -> Int {
   while @pupils.has(@next_id) { @next_id += 1 }
   id = @next_id
-  @pupils[id] = Pupil(name, level, seed)
+  @pupils[id] = pupil
   @next_id += 1
   id
+}
+
+// The child who has this name. An earlier release let in names that look alike, so the very same
+// spelling comes first.
+fn Classroom.find(self, name: Str) -> Int? {
+  for id, pupil in @pupils {
+    if pupil.name == name { return id }
+  }
+
+  look = as_it_looks(name)
+  for id, pupil in @pupils {
+    if as_it_looks(pupil.name) == look { return id }
+  }
+
+  none
 }
 
 // A page draws a run of spaces as one, and some characters not at all.
@@ -75,6 +95,11 @@ pub fn Classroom.sign(edit self, new_name: Str) {
   device = @device else "{new_name}"
   for id, edit pupil in @pupils { pupil.sign("{device}-{id}") }
   @device = device
+}
+
+// A child from a file joins, or is merged with the one who has her name.
+pub fn Classroom.take_in(edit self, filed: Pupil, seed: Size) {
+  if @find(filed.name) is some(id) { @pupils[id].merge(filed, seed) } else { _ = @seat(filed) }
 }
 
 // The children who need the same explanation.

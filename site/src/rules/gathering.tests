@@ -1,0 +1,84 @@
+import json
+import ./class_file { save }
+import ./draft { Direction }
+import ./layout { Layout }
+import ./pencil { solve }
+import ./sample_class { add_sample_class }
+
+fn class_of(children: [(Str, Int)]) -> Classroom {
+  var room = Classroom {}
+  for (name, solved) in children {
+    id = room.enroll(name, :valley, 1)
+    for _ in 0..solved { solve(edit room.pupils[id]) }
+  }
+
+  room
+}
+
+fn roll(room: Classroom) -> List<Text> {
+  room.pupils.map((id, pupil) => "{id} {pupil.name} {pupil.solved}")
+}
+
+test "children are matched by name, keep this spelling, and join under ids of their own" {
+  var phone = class_of([("Inti", 1), ("Ana María", 2), ("Killa", 0)])
+  var tablet = class_of([("Nina", 1), ("ANA  maría", 3), ("Killa", 0)])
+  file = save(edit tablet, "tablet")
+  expect news_in(phone, file, "phone") == News { joining: ["Nina"], changing: ["Ana María"] }
+  bring_in(edit phone, file, "phone", 1)
+  expect roll(phone) == ["1 Inti 1", "2 Ana María 5", "3 Killa 0", "4 Nina 1"]
+  expect phone.pupils[4] == tablet.pupils[1] and news_in(phone, file, "unused") == News {}
+}
+
+test "a child who was removed joins again, and her later work adds to what other files have" {
+  var phone = class_of([("Nina", 1)])
+  first = save(edit phone, "phone")
+  solve(edit phone.pupils[1])
+  second = save(edit phone, "second")
+  phone.remove([1])
+  bring_in(edit phone, first, "unused", 1)
+  solve(edit phone.pupils[2])
+  bring_in(edit phone, second, "unused", 1)
+  expect roll(phone) == ["2 Nina 3"]
+}
+
+test "look-alikes that an earlier release let in stay two here, and become one elsewhere" {
+  text = json.encode(class_of([("Ana María", 1), ("Other", 2)])).replace("Other", "Ana  María")
+  var tablet = json.decode<Classroom>(text), phone = Classroom {}
+  file = save(edit tablet, "tablet")
+  bring_in(edit phone, file, "phone", 1)
+  expect roll(phone) == ["1 Ana María 3"]
+  for room in [phone, tablet] { expect news_in(room, file, "unused") == News {} }
+}
+
+test "the layout and the direction are the file's only where there are no children" {
+  var tablet = Classroom { ..class_of([("Nina", 0)]), layout: :roof, direction: :from_units }
+  file = save(edit tablet, "tablet")
+  var empty = Classroom {}, phone = class_of([("Inti", 0)])
+  expect news_in(empty, file, "empty").changes_layout
+    and not news_in(phone, file, "phone").changes_layout
+  bring_in(edit empty, file, "empty", 1)
+  bring_in(edit phone, file, "phone", 1)
+  expect (empty.layout, empty.direction) == (Layout.roof, Direction.from_units)
+  expect (phone.layout, phone.direction) == (Layout.corner, Direction.from_left)
+}
+
+test "a file with no children carries a layout, but never undoes one that was picked since" {
+  var phone = Classroom { layout: :roof }, tablet = Classroom {}
+  file = save(edit phone, "phone")
+  expect news_in(tablet, file, "tablet") == News { changes_layout: true }
+  bring_in(edit tablet, file, "tablet", 1)
+  expect tablet.layout == :roof
+  for room in [phone, tablet] {
+    expect news_in(Classroom { ..room, layout: :colon }, file, "unused") == News {}
+  }
+}
+
+test "nothing comes in beside the sample class" {
+  var tablet = class_of([("Sisa", 1)]), phone = Classroom {}
+  file = save(edit tablet, "tablet")
+  add_sample_class(edit phone)
+  before = copy phone
+  expect news_in(phone, file, "phone") fails SampleClassIsHere {}
+  expect bring_in(edit phone, file, "phone", 1) fails SampleClassIsHere {}
+  expect phone == before
+}
