@@ -81,6 +81,26 @@
   "site/src/practice/keypad.Say.finish: Finish": "Terminar",
   "site/src/practice/keypad.Say.keys: You can type too. Enter goes on, Backspace rubs out, and Esc tries another digit.": "También puedes usar el teclado. Enter sigue, Retroceso borra y Esc prueba otra cifra.",
   "site/src/practice/practice.Say.tally: {count, plural, one {# problem solved} other {# problems solved}}": "{count, plural, one {# división resuelta} other {# divisiones resueltas}}",
+  "site/src/teacher/devices.Say.how: Save the class on one device, and bring that file in on another. Each child’s work adds up, and nothing counts twice. A file is also your backup.": "Guarde la clase en un dispositivo, y traiga ese archivo a otro. El trabajo de cada estudiante se suma, y nada se cuenta dos veces. El archivo también le sirve de respaldo.",
+  "site/src/teacher/devices.Say.limits: Two children with one name become one. A child who was removed here joins again from a file that has her.": "Dos estudiantes con el mismo nombre pasan a ser uno solo. Quien se quitó de aquí vuelve a entrar si está en el archivo.",
+  "site/src/teacher/devices.Say.save: Save to a file": "Guardar en un archivo",
+  "site/src/teacher/devices.Say.bring_in: Bring in a file": "Traer un archivo",
+  "site/src/teacher/devices.Say.file_name: class-{moment}.json": "clase-{moment}.json",
+  "site/src/teacher/devices.Say.saved: Saved as {name}.": "Se guardó como {name}.",
+  "site/src/teacher/devices.Say.no_room: No file was saved, because this device can’t store the class just now. Free some space, and try again.": "No se guardó ningún archivo, porque este dispositivo no puede almacenar la clase ahora. Libere espacio e inténtelo de nuevo.",
+  "site/src/teacher/devices.Say.question: Bring in this file?": "¿Traer este archivo?",
+  "site/src/teacher/devices.Say.joining: {count, plural, one {{names} would join.} other {{names} would join.}}": "{count, plural, one {{names} entraría a la clase.} other {{names} entrarían a la clase.}}",
+  "site/src/teacher/devices.Say.changing: {count, plural, one {The record of {names}} other {The records of {names}}} would change.": "{count, plural, one {Cambiaría el registro} other {Cambiarían los registros}} de {names}.",
+  "site/src/teacher/devices.Say.layout: The layout and the writing direction would be the file’s.": "El formato y el sentido de escritura serían los del archivo.",
+  "site/src/teacher/devices.Say.yes: Yes, bring it in": "Sí, traerlo",
+  "site/src/teacher/devices.Say.no: No": "No",
+  "site/src/teacher/devices.Say.brought_in: The file was brought in.": "Se trajo el archivo.",
+  "site/src/teacher/devices.Say.nothing_new: Nothing new": "Nada nuevo",
+  "site/src/teacher/devices.Say.unopened: That file couldn’t be opened. Nothing was changed.": "No se pudo abrir ese archivo. No se cambió nada.",
+  "site/src/teacher/devices.Say.not_a_class: That file isn’t a class that was saved from this page. Nothing was changed.": "Ese archivo no es una clase guardada desde esta página. No se cambió nada.",
+  "site/src/teacher/devices.Say.cut_short: That file is cut short or damaged. Save it again on the other device. Nothing was changed.": "Ese archivo está incompleto o dañado. Guárdelo de nuevo en el otro dispositivo. No se cambió nada.",
+  "site/src/teacher/devices.Say.breaks_a_rule: That file holds work that breaks a rule, so it can’t be trusted. Nothing was changed.": "Ese archivo tiene trabajo que no cumple las reglas, así que no es confiable. No se cambió nada.",
+  "site/src/teacher/devices.Say.sample_is_here: Remove the sample class first, and then bring the file in.": "Primero quite la clase de ejemplo, y después traiga el archivo.",
   "site/src/teacher/handout.Say.give_to: Give it to": "Asignar a",
   "site/src/teacher/handout.Say.type_a_name: Type or pick a name": "Escriba o elija un nombre",
   "site/src/teacher/handout.Say.no_match: No pupil has that name.": "Nadie tiene ese nombre.",
@@ -121,7 +141,7 @@
   "site/src/teacher/short_list.Say.left_too_much: Left {remainder} over when dividing by {divisor}.": "Dejó {remainder} de residuo al dividir entre {divisor}.",
   "site/src/teacher/short_list.Say.multiplied: Wrote {digit} × {divisor} = {product}.": "Escribió {digit} × {divisor} = {product}.",
   "site/src/teacher/teacher.Say.heading: Teacher’s desk": "Mesa docente",
-  "site/src/teacher/teacher.Say.section: {section, select, needs {Who needs what} workshop {Build problems} roster {Class} other {Layout}}": "{section, select, needs {Quién necesita qué} workshop {Crear divisiones} roster {Clase} other {Formato}}",
+  "site/src/teacher/teacher.Say.section: {section, select, needs {Who needs what} workshop {Build problems} roster {Class} settings {Layout} other {Devices}}": "{section, select, needs {Quién necesita qué} workshop {Crear divisiones} roster {Clase} settings {Formato} other {Dispositivos}}",
   "site/src/teacher/teacher.Say.remove_sample: Remove the sample class": "Quitar la clase de ejemplo",
   "site/src/teacher/teacher.Say.sample_warning: The made-up children will go, along with any work that was done under their names.": "Se borrarán los estudiantes de ejemplo y todo lo que se haya hecho con sus nombres.",
   "site/src/teacher/worksheet.Say.worksheet: Worksheet": "Ficha de práctica",

@@ -21,6 +21,9 @@ const config = site.Config {
 // This is how a screen erases a child's work, so the teacher has to have just said yes.
 claim before Classroom.remove(_, _) { dialog.confirm returned true }
 
+// Nor does a file come in without one.
+claim before school.bring_in(_) { dialog.confirm returned true }
+
 // Whatever else a screen saves, each child is still there under her id, with what she has solved.
 claim before school.replace_class(was, now) {
   every id, pupil in was.pupils {

@@ -11,7 +11,9 @@ test "every screen fits a phone, and the class's table fits a laptop" {
   expect not tab.overflows_horizontally(css(".roster"))
 
   tab.resize(360, 720)
-  for screen in ["Who needs what", "Build problems", "Class", "Layout", "On one line", "Pupils"] {
+  for screen in [
+    "Who needs what", "Build problems", "Class", "Layout", "On one line", "Devices", "Pupils",
+  ] {
     tab.click(screen)
     expect not tab.overflows_horizontally(css("html"))
   }

@@ -13,8 +13,12 @@ const inti = `{"name": "Inti", "level": "hillside",`
   + `"work": {"problem": {"dividend": 7028, "divisor": 7}},`
   + `"target": {"level": "hillside", "difficulty": "zero", "index": 1}}`
 
-pub fn open_class(address: Str, area: TabStorageArea = :unsent) -> BrowserTab {
-  tab = open_tab(address)
+pub fn open_class(
+  address: Str,
+  area: TabStorageArea = :unsent,
+  browser: Str = "tab",
+) -> BrowserTab {
+  tab = open_tab(address, browser)
   tab.store(area, "classroom", saved_class)
   tab.reload()
   tab

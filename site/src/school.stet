@@ -1,9 +1,12 @@
 // The class as this browser has saved it. Every change is made to the newest copy, so that a
 // child's tab and the teacher's don't undo each other's work.
+import codec
 import storage
 import ./rules/builder { Level, Target }
+import ./rules/class_file { ClassFile }
 import ./rules/classroom { Classroom, Group }
 import ./rules/draft { Direction, Stroke }
+import ./rules/gathering { News }
 import ./rules/layout { Layout }
 import ./rules/marking { Mark }
 import ./rules/sample_class { add_sample_class }
@@ -81,3 +84,20 @@ pub fn set_layout(layout: Layout) { change(it => it.layout = layout) }
 pub fn set_direction(direction: Direction) { change(it => it.direction = direction) }
 
 pub fn show_sample_class() { change(it => add_sample_class(edit it)) }
+
+fn new_name() -> Text { codec.hex(Random.bytes(8)) }
+
+// Returns none if the class couldn't be stored. After a reload, its work would be signed again, and
+// would count twice with the file's.
+pub fn save_to_file() -> ClassFile? {
+  name = new_name()
+  file = change(it => class_file.save(edit it, name))
+  if @saved.has_failed { none } else { file }
+}
+
+pub fn news_in(file: ClassFile) -> News { gathering.news_in(@room, file, new_name()) }
+
+pub fn bring_in(file: ClassFile) {
+  (name, seed) = (new_name(), new_seed())
+  change(it => gathering.bring_in(edit it, file, name, seed))
+}

@@ -1,4 +1,4 @@
-// The choices of one kind that have been made for a child: her assignments, or her changes of level.
+// The choices of one kind that were made for a child: her assignments, or her changes of level.
 import json { Json }
 import ./tally { Source, Tally }
 
@@ -29,17 +29,13 @@ pub fn Choices.sign(edit self, source: Source) {
 
 // Self is the copy that she goes on from. Returns whether to apply the other's latest choice.
 pub fn Choices.merge(edit self, other: Choices, is_unfinished: Bool) -> Bool {
-  replaced = @replaced.merged(other.replaced)
+  @replaced.merge(other.replaced)
   is_due = is_unfinished
     and other.latest is some(choice)
     and not choice.is_in(@known)
-    and not choice.is_in(replaced)
-  self = Choices {
-    ..self,
-    known: @known.merged(other.known),
-    replaced,
-    latest: if is_due { other.latest } else { @latest },
-  }
+    and not choice.is_in(@replaced)
 
+  @known.merge(other.known)
+  if is_due { @latest = other.latest }
   is_due
 }

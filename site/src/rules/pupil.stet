@@ -321,8 +321,8 @@ pub fn Pupil.merge(edit self, filed: Pupil, seed: Size) {
   var other = Pupil { ..filed, name: @name }
   if other.history.carries_on_from(@history) { other = replace(edit self, other) }
   @skills = skills
-  @history.solved = @history.solved.merged(other.history.solved)
-  @history.self_corrections = @history.self_corrections.merged(other.history.self_corrections)
+  @history.solved.merge(other.history.solved)
+  @history.self_corrections.merge(other.history.self_corrections)
   @solved = @history.solved.total()
   @self_corrections = @history.self_corrections.total()
   @follow_choices(other, seed)

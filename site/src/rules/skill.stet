@@ -102,7 +102,9 @@ pub fn Skill.signed(take self, source: Source) -> Skill {
 
 // Her skill here, together with the one in a file.
 pub fn Skill.merged(self, filed: Skill) -> Skill {
-  (slips, cleared) = (@slips.merged(filed.slips), @cleared.merged(filed.cleared))
+  var slips = @slips, cleared = @cleared
+  slips.merge(filed.slips)
+  cleared.merge(filed.cleared)
   (has_more_here, has_more_there) = (not filed.slips.covers(@slips), not @slips.covers(filed.slips))
   Skill {
     ..self,

@@ -34,15 +34,15 @@ pub fn Tally.add(edit self, source: Str, count: Size) {
   if count > 0 { @shares[source] = u32(@share(source) + count) }
 }
 
-pub fn Tally.merged(self, other: Tally) -> Tally {
-  claim every source: Source { result.share(source) == max(@share(source), other.share(source)) }
-  claim result.total() >= @total()
-  claim if @covers(other) { identical(result, self) }
-
-  var both = self
-  for source, share in other.shares {
-    if share > both.share(source) { both.shares[source] = share }
+pub fn Tally.merge(edit self, other: Tally) {
+  claim every source: Source {
+    @share(source) == max((old self).share(source), other.share(source))
   }
 
-  both
+  claim @total() >= old @total()
+  claim if (old self).covers(other) { identical(self, old self) }
+
+  for source, share in other.shares {
+    if share > @share(source) { @shares[source] = share }
+  }
 }

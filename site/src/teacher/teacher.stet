@@ -3,16 +3,17 @@ import messages
 import widgets/dialog
 import widgets/tabs
 import ../school
+import ./devices { Devices }
 import ./roster { Roster }
 import ./settings { Settings }
 import ./short_list { ShortList }
 import ./workshop { Workshop }
 
-type Section = needs | workshop | roster | settings
+type Section = needs | workshop | roster | settings | devices
 
 table Say                   | text: Literal? {
   heading                   | `Teacher’s desk`
-  section(section: Section) | `{section, select, needs {Who needs what} workshop {Build problems} roster {Class} other {Layout}}`
+  section(section: Section) | `{section, select, needs {Who needs what} workshop {Build problems} roster {Class} settings {Layout} other {Devices}}`
   remove_sample             | `Remove the sample class`
   sample_warning            | `The made-up children will go, along with any work that was done under their names.`
 }
@@ -44,6 +45,7 @@ pub view Teacher() {
         :workshop => <Workshop/>
         :roster => <Roster/>
         :settings => <Settings/>
+        :devices => <Devices/>
       }
     </tabs.Panel>
   </main>

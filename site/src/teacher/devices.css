@@ -1,0 +1,1 @@
+.devices { max-width: 40rem; overflow-wrap: anywhere; }

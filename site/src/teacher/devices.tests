@@ -1,0 +1,111 @@
+import test_tabs { css, open_blank_tab, open_tab, role }
+import ../desk { press_keys }
+import ./carrying {
+  choose_file, join, offer_file, open_desk, open_device, roll, save_file, say_yes, short_list,
+  sit_down, solve_problems, try_remainders,
+}
+
+with test_tabs
+
+test "a device with no children takes the whole class, but only after a yes" {
+  (tablet, empty) = (open_device("tablet"), open_tab("/", browser: "empty"))
+  open_desk(tablet, "Layout")
+  tablet.click("Quotient on top")
+  sit_down(tablet, "Inti")
+  solve_problems(tablet, 1)
+  try_remainders(tablet, [15, 14])
+  press_keys(tablet, "16")
+  file = save_file(tablet)
+
+  expect offer_file(empty, file.body)
+    == "Inti and Sisa would join. The layout and the writing direction would be the file’s."
+  empty.click("No")
+  expect empty.stored(:unsent, "classroom") is none
+
+  _ = offer_file(empty, file.body)
+  say_yes(empty)
+  expect roll(empty) == ["Inti 1", "Sisa 0"]
+  sit_down(empty, "Sisa")
+  expect empty.count(css(".sheet-roof")) == 1 and empty.texts(css(".box")) == ["3", "69", "16"]
+  press_keys(empty, " ")
+  expect short_list(empty) == ["Sisa 2 slips Wrote 74 − 69 = 16. 7459 ÷ 23, step 1"]
+  expect empty.texts(css(".lesson h2")) == ["Subtracting and borrowing"]
+}
+
+test "a bad file is refused with its reason, and changes nothing" {
+  (phone, tablet) = (open_device("phone"), open_device("tablet"))
+  try_remainders(tablet, [5])
+  good = save_file(tablet).text()
+  before = phone.stored(:unsent, "classroom")
+  photograph: List<u8> = [0xff, 0xd8, 0xff, 0xe0, 0, 0x10, 'J', 'F', 'I', 'F', 0]
+  expect offer_file(phone, "").starts_with("That file isn’t a class")
+  expect offer_file(phone, good[..good.size / 2]).starts_with("That file is cut short")
+  expect offer_file(phone, photograph).starts_with("That file isn’t a class")
+  expect offer_file(phone, good.replace(`"remainder":5`, `"remainder":6`))
+    .starts_with("That file holds work that breaks a rule")
+  expect phone.count(role(:alert)) == 1 and phone.stored(:unsent, "classroom") == before
+  expect offer_file(phone, good) == "The record of Sisa would change."
+}
+
+test "the sample class stays out of a file, and has to go before one comes in" {
+  (tablet, sampled) = (open_device("tablet"), open_tab("/#teacher", browser: "sampled"))
+  sampled.click("Look around with a sample class")
+  join(sampled, "Nina")
+  expect offer_file(tablet, save_file(sampled).body) == "Nina would join."
+  tablet.click("No")
+
+  file = save_file(tablet)
+  expect offer_file(sampled, file.body)
+    == "Remove the sample class first, and then bring the file in."
+  sampled.click("Remove the sample class")
+  sampled.click("OK")
+  expect offer_file(sampled, file.body) == "Inti and Sisa would join."
+  say_yes(sampled)
+  expect roll(sampled) == ["Inti 0", "Nina 0", "Sisa 0"]
+}
+
+test "a file is named by the device's own date and time, even with no children" {
+  tab = open_blank_tab()
+  tab.set_time_zone("America/Lima")
+  tab.visit("/")
+  file = save_file(tab)
+  expect file.name.starts_with("class-2027-03-01-04-00-") and file.name.ends_with(".json")
+  expect tab.texts(css(".devices .alert")) == ["Saved as {file.name}."]
+  expect offer_file(tab, file.body) == "Nothing new"
+}
+
+test "no file is saved of a class that the device can't store" {
+  tab = open_device("tablet")
+  tab.set_storage_full(true)
+  tab.click("Devices")
+  tab.click("Save to a file")
+  expect tab.has_text(css(".devices .alert"), "No file was saved") and tab.downloads().is_empty()
+  tab.set_storage_full(false)
+  file = save_file(tab)
+  tab.reload()
+  expect offer_file(tab, file.body) == "Nothing new"
+}
+
+test "what a child does in another tab while the teacher decides is kept" {
+  (phone, tablet) = (open_device("phone"), open_device("tablet"))
+  try_remainders(tablet, [15])
+  _ = offer_file(phone, save_file(tablet).body)
+  sisa = open_tab("/", browser: "phone")
+  try_remainders(sisa, [14, 5])
+  say_yes(phone)
+  expect sisa.texts(css(".writing-quotient")) == ["3"]
+  expect short_list(phone) == ["Sisa 2 slips Wrote 74 − 69 = 15. 7459 ÷ 23, step 1"]
+}
+
+test "a class is carried in Spanish" {
+  file = save_file(open_device("tablet"))
+  phone = open_tab("/?lang=es#teacher", browser: "phone")
+  phone.click("Dispositivos")
+  choose_file(phone, file.body)
+  expect phone.texts(css("dialog p")) == ["Inti y Sisa entrarían a la clase."]
+  phone.click("Sí, traerlo")
+  choose_file(phone, file.body)
+  expect phone.is_visible("Nada nuevo") and phone.is_visible("Traer un archivo")
+  phone.click("Guardar en un archivo")
+  expect phone.downloads()[0].name.starts_with("clase-2027-03-01-")
+}
