@@ -1,8 +1,8 @@
-import test_tabs { css, open_blank_tab, open_tab, role }
-import ../desk { press_keys }
+import test_tabs { BrowserTab, TestFile, css, open_blank_tab, open_tab, role }
+import ../desk { hand_in_steps, press_keys }
 import ./carrying {
-  choose_file, join, offer_file, open_desk, open_device, roll, save_file, say_yes, short_list,
-  sit_down, solve_problems, try_remainders,
+  carry, choose_file, join, number, offer_file, open_desk, open_device, roll, save_file, say_yes,
+  short_list, sit_down, solve_problems, try_remainders,
 }
 
 with test_tabs
@@ -30,6 +30,126 @@ test "a device with no children takes the whole class, but only after a yes" {
   press_keys(empty, " ")
   expect short_list(empty) == ["Sisa 2 slips Wrote 74 − 69 = 16. 7459 ÷ 23, step 1"]
   expect empty.texts(css(".lesson h2")) == ["Subtracting and borrowing"]
+}
+
+test "an explanation on one device clears the slips that it knew of, on both" {
+  (phone, tablet) = (open_device("phone"), open_device("tablet"))
+  try_remainders(tablet, [15, 14, 16])
+  first = carry(tablet, phone)
+  expect short_list(phone) == ["Sisa 2 slips Wrote 74 − 69 = 16. 7459 ÷ 23, step 1"]
+  phone.click("I’ve explained it")
+
+  try_remainders(tablet, [6])
+  _ = carry(tablet, phone)
+  expect short_list(phone) == [] and offer_file(phone, first.body) == "Nothing new"
+
+  try_remainders(tablet, [7])
+  expect short_list(tablet) == ["Sisa 4 slips Wrote 74 − 69 = 7. 7459 ÷ 23, step 1"]
+  for (from, to) in [(tablet, phone), (phone, tablet)] {
+    _ = carry(from, to)
+    expect short_list(to) == ["Sisa 2 slips Wrote 74 − 69 = 7. 7459 ÷ 23, step 1"]
+  }
+}
+
+test "a slip on each device puts her on the list, and leaves her a problem on each" {
+  (phone, tablet) = (open_device("phone"), open_device("tablet"))
+  try_remainders(tablet, [15, 5])
+  try_remainders(phone, [14])
+  expect short_list(tablet) == [] and short_list(phone) == []
+  _ = carry(tablet, phone)
+  _ = carry(phone, tablet)
+  for (tab, steps_done) in [(phone, 0), (tablet, 1)] {
+    expect short_list(tab) == ["Sisa 2 slips Wrote 74 − 69 = 15. 7459 ÷ 23, step 1"]
+    sit_down(tab, "Sisa")
+    expect tab.count(css(".writing-quotient")) == steps_done
+  }
+}
+
+test "an explanation doesn't clear the slips that she made on another device" {
+  (phone, tablet) = (open_device("phone"), open_device("tablet"))
+  try_remainders(phone, [15, 14, 16])
+  open_desk(phone, "Who needs what")
+  phone.click("I’ve explained it")
+  try_remainders(tablet, [6, 7, 8])
+  _ = carry(tablet, phone)
+  expect short_list(phone) == ["Sisa 2 slips Wrote 74 − 69 = 8. 7459 ÷ 23, step 1"]
+}
+
+fn assigned(tab: BrowserTab) -> List<Text> {
+  open_desk(tab, "Build problems")
+  tab.texts(css(".assigned"))
+}
+
+test "an assignment and a level travel, and are applied once" {
+  set_time_limit(120s)
+  (phone, tablet) = (open_device("phone"), open_device("tablet"))
+  sit_down(tablet, "Inti")
+  hand_in_steps(tablet, ["1 7 0"])
+  open_desk(phone, "Build problems")
+  phone.type("Give it to", "Inti")
+  phone.click(role(:option, "Inti"))
+  phone.click("Give 3 problems like this")
+  open_desk(phone, "Class")
+  phone.type("Level of Sisa", "summit")
+
+  file = save_file(phone)
+  expect offer_file(tablet, file.body) == "The records of Inti and Sisa would change."
+  say_yes(tablet)
+  expect assigned(tablet) == ["Inti has 3 to do: Zeros, step 2"]
+  sit_down(tablet, "Sisa")
+  divisor = number(tablet, ".writing-divisor")
+  expect divisor >= 23 and 1000 <= number(tablet, ".writing-dividend") / divisor <= 9999
+  sit_down(tablet, "Inti")
+  expect number(tablet, ".writing-dividend") == 7028 and number(tablet, ".writing-quotient") == 1
+
+  solve_problems(tablet, 4)
+  expect offer_file(tablet, file.body) == "Nothing new"
+  _ = carry(tablet, phone)
+  expect roll(phone) == ["Inti 4", "Sisa 0"] and assigned(phone) == []
+}
+
+test "work counts once by way of a third device, and a child who joins again adds to it" {
+  set_time_limit(120s)
+  (phone, tablet) = (open_device("phone"), open_device("tablet"))
+  third = open_tab("/", browser: "third")
+  for (name, count) in [("SISA", 2), ("Nina", 1)] {
+    join(third, name)
+    solve_problems(third, count)
+  }
+
+  sit_down(tablet, "Sisa")
+  solve_problems(tablet, 1)
+  file = carry(third, tablet)
+  _ = carry(tablet, phone)
+  expect roll(phone) == ["Inti 0", "Nina 1", "Sisa 3"]
+  expect offer_file(phone, file.body) == "Nothing new"
+
+  open_desk(third, "Class")
+  third.click("Remove Nina")
+  third.click(css("dialog button", text: "Remove"))
+  join(third, "Nina")
+  solve_problems(third, 1)
+  _ = carry(third, phone)
+  expect roll(phone) == ["Inti 0", "Nina 2", "Sisa 3"]
+}
+
+test "clean problems on one device end her practice on the other" {
+  set_time_limit(120s)
+  (phone, tablet) = (open_device("phone"), open_device("tablet"))
+  sit_down(tablet, "Inti")
+  press_keys(tablet, "17 0 ")
+  tablet.click("Bring down the 2")
+
+  var files = List<TestFile>()
+  for (count, standing) in [(1, "Practicing"), (2, "Practicing"), (1, "Steady")] {
+    sit_down(tablet, "Inti")
+    solve_problems(tablet, count)
+    files.push(carry(tablet, phone))
+    sit_down(phone, "Inti")
+    expect phone.texts(css(".skills .badge"))[2] == standing
+  }
+
+  expect offer_file(phone, files[0].body) == "Nothing new"
 }
 
 test "a bad file is refused with its reason, and changes nothing" {
