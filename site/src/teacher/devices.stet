@@ -55,10 +55,12 @@ pub view Devices() {
         <Icon name={icons.upload}/>{say(:bring_in)}
       </uploads.FileButton>
     </div>
-    <div role="status">
-      if @outcome is :done(words) { <p class="alert success">{say(words)}</p> }
+    <div>
+      <div role="status">
+        if @outcome is :done(words) { <p class="alert success">{say(words)}</p> }
+      </div>
+      if @outcome is :refused(reason) { <p class="alert warning" role="alert">{say(reason)}</p> }
     </div>
-    if @outcome is :refused(reason) { <p class="alert warning" role="alert">{say(reason)}</p> }
     <small class="muted">{say(:limits)}</small>
   </div>
 }

@@ -1,5 +1,9 @@
+import json
 import test_tabs { BrowserTab, TestFile, css, open_blank_tab, open_tab, role }
 import ../desk { hand_in_steps, press_keys }
+import ../rules/class_file
+import ../rules/classroom { Classroom }
+import ../rules/pencil { solve, subtract_wrongly }
 import ./carrying {
   carry, choose_file, join, number, offer_file, open_desk, open_device, roll, save_file, say_yes,
   short_list, sit_down, solve_problems, try_remainders,
@@ -228,4 +232,31 @@ test "a class is carried in Spanish" {
   expect phone.is_visible("Nada nuevo") and phone.is_visible("Traer un archivo")
   phone.click("Guardar en un archivo")
   expect phone.downloads()[0].name.starts_with("clase-2027-03-01-")
+}
+
+// Each of sixty children has slipped once, and solved two problems.
+fn large_file(device: Str) -> Text {
+  var room = Classroom {}
+  for child in 1..=60 {
+    id = room.enroll("María Quispe Huamán {child.zero_pad(2)}", :summit, child)
+    subtract_wrongly(edit room.pupils[id])
+    for _ in 0..2 { solve(edit room.pupils[id]) }
+  }
+
+  json.encode(class_file.save(edit room, device))
+}
+
+test "sixty children come in on a small phone, and each is named first" {
+  set_time_limit(120s)
+  phone = open_tab("/", browser: "phone")
+  phone.resize(360, 640)
+  for device in ["first", "second"] {
+    expect offer_file(phone, large_file(device)).split_text("Huamán").list().size == 61
+    expect not phone.overflows_horizontally(css("dialog"))
+    say_yes(phone)
+  }
+
+  phone.click("Pupils")
+  expect phone.texts(css(".tiles small")) == List.filled(60, "4 problems solved")
+  expect short_list(phone).size == 60
 }
