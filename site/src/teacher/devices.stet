@@ -38,20 +38,25 @@ Say is translated
 type Outcome = silent | done(Say) | refused(Say)
 
 pub view Devices() {
+  var chosen: File? = none
   var outcome = Outcome.silent
 
-  action choose(file: File) {
-    skip if running
+  // This isn't the button's handler, since the button replaces its field after each choice, and a
+  // question that's asked from there would be taken for stale, and declined.
+  task open_chosen {
+    run while @chosen is not none
 
+    file = @chosen else return
     @outcome = :silent
     @outcome = await bring_in(file)
+    @chosen = none
   }
 
   <div class="devices stack">
     <p>{say(:how)}</p>
     <div class="row">
       <button on.click={@outcome = save()}><Icon name={icons.download}/>{say(:save)}</button>
-      <uploads.FileButton multiple={false} on.files={for file in value { choose(file) }}>
+      <uploads.FileButton multiple={false} on.files={@chosen = value.first()}>
         <Icon name={icons.upload}/>{say(:bring_in)}
       </uploads.FileButton>
     </div>
