@@ -27,8 +27,23 @@ pub fn Choices.sign(edit self, source: Source) {
   self = Choices { known, replaced: @known, latest }
 }
 
+pub spec fn Choices.has_heard(self, other: Choices) -> Bool {
+  @known.covers(other.known) and @replaced.covers(other.replaced)
+}
+
 // Self is the copy that she goes on from. Returns whether to apply the other's latest choice.
 pub fn Choices.merge(edit self, other: Choices, is_unfinished: Bool) -> Bool {
+  claim result
+    == (is_unfinished
+      and other.latest is some(choice)
+      and not choice.is_in(old @known)
+      and not choice.is_in(old @replaced)
+      and not choice.is_in(other.replaced))
+
+  // Once it has been heard of, it's never applied again.
+  claim @has_heard(other) and @has_heard(old self)
+  claim if (old self).has_heard(other) { not result and identical(self, old self) }
+
   @replaced.merge(other.replaced)
   is_due = is_unfinished
     and other.latest is some(choice)

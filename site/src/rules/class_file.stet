@@ -28,6 +28,12 @@ pub type BadFile = not_a_class | cut_short | breaks_a_rule
 
 // `new_id` is random. The class has to be kept as this leaves it, or its work could count twice.
 pub fn save(edit room: Classroom, new_id: Str) -> ClassFile {
+  // The file has every real child as she's here, and no other.
+  claim every id, pupil in room.pupils { room.sample_ids.has(id) or result.pupils.has(pupil) }
+  claim every filed in result.pupils {
+    any id, pupil in room.pupils { pupil == filed and not room.sample_ids.has(id) }
+  }
+
   room.sign(new_id)
   var pupils = List<Pupil>()
   for id, pupil in room.pupils {
@@ -74,7 +80,7 @@ fn is_slip_in(work: Work, slip: Slip) -> Bool {
 
 fn is_true_skill(skill: Skill, difficulty: Difficulty) -> Bool {
   if not skill.slips.covers(skill.cleared) { return false }
-  slip = skill.latest_slip else return skill.slips.total() == 0
+  slip = skill.latest_slip else return skill.slips.is_empty()
   slip.difficulty == difficulty
     and is_true_slip(slip)
     and skill.clean_problems_needed <= clean_problems_to_recover

@@ -89,9 +89,18 @@ pub fn Classroom.remove(edit self, ids: [Int]) {
   @sample_ids.retain(id => not ids.has(id))
 }
 
+pub spec fn Classroom.keeps_the_children_of(self, before: Classroom) -> Bool {
+  every id, pupil in before.pupils {
+    @pupils.get(id) is some(kept) and kept.name == pupil.name and kept.solved >= pupil.solved
+  }
+}
+
 // Signs each child's work here. Her id is part of the name, so one who's removed and joins again is
 // a new copy.
 pub fn Classroom.sign(edit self, new_name: Str) {
+  claim identical(self, Classroom { ..old self, pupils: @pupils, device: @device })
+  claim @keeps_the_children_of(old self) and @pupils.size == (old @pupils).size
+
   device = @device else "{new_name}"
   for id, edit pupil in @pupils { pupil.sign("{device}-{id}") }
   @device = device
@@ -99,6 +108,9 @@ pub fn Classroom.sign(edit self, new_name: Str) {
 
 // A child from a file joins, or is merged with the one who has her name.
 pub fn Classroom.take_in(edit self, filed: Pupil, seed: Size) {
+  claim identical(self, Classroom { ..old self, pupils: @pupils, next_id: @next_id })
+  claim @keeps_the_children_of(old self) and @next_id >= old @next_id
+
   if @find(filed.name) is some(id) { @pupils[id].merge(filed, seed) } else { _ = @seat(filed) }
 }
 
@@ -153,8 +165,10 @@ pub fn Classroom.note_explanation(edit self, group: Group) {
     every difficulty: Difficulty {
       before = (old @pupils)[id].skill(difficulty)
       is_explained = difficulty == group.difficulty and group.ids.has(id)
-      pupil.skill(difficulty)
-        == if is_explained { Skill { ..before, open_slips: 0 } } else { before }
+      identical(
+        pupil.skill(difficulty),
+        if is_explained { Skill { ..before, open_slips: 0 } } else { before },
+      )
     }
   }
 

@@ -9,6 +9,14 @@ pub data News { joining: List<Text> = [], changing: List<Text> = [], changes_lay
 
 // `new_name` is random, as for `Classroom.sign`.
 pub fn bring_in(edit room: Classroom, file: ClassFile, new_name: Str, seed: Size) {
+  claim fails == (not old room.sample_ids.is_empty())
+  claim if fails { identical(room, old room) }
+  claim room.keeps_the_children_of(old room)
+  claim room.next_id >= old room.next_id and room.sample_ids == old room.sample_ids
+  claim if not old room.pupils.is_empty() {
+    room.layout == old room.layout and room.direction == old room.direction
+  }
+
   if not room.sample_ids.is_empty() { fail SampleClassIsHere {} }
   room.sign(new_name)
   if room.pupils.is_empty() and not room.empty_files.has(file.id) {

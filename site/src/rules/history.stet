@@ -21,3 +21,7 @@ pub History is Json { omits_defaults = true }
 pub fn History.carries_on_from(self, other: History) -> Bool {
   @path.covers(other.path) and not other.path.covers(@path)
 }
+
+pub spec fn History.has_heard_choices(self, other: History) -> Bool {
+  @levels.has_heard(other.levels) and @assignments.has_heard(other.assignments)
+}

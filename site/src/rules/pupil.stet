@@ -116,11 +116,11 @@ pub fn Pupil.hand_in(edit self) -> Mark {
         attempt: handed_in,
       }
 
-      @skill(difficulty) == before.after_slip(slip)
+      identical(@skill(difficulty), before.after_slip(slip))
     } else if ends_a_clean_problem(old @work, difficulty) {
-      @skill(difficulty) == before.after_clean_problem()
+      identical(@skill(difficulty), before.after_clean_problem())
     } else {
-      @skill(difficulty) == before
+      identical(@skill(difficulty), before)
     }
   }
 
@@ -144,7 +144,7 @@ fn Pupil.give_credit(edit self) {
   claim every difficulty: Difficulty {
     before = (old self).skill(difficulty)
     is_clean = difficulty.is_in(@work.problem) and not @work.has_stumbled_on(difficulty)
-    @skill(difficulty) == if is_clean { before.after_clean_problem() } else { before }
+    identical(@skill(difficulty), if is_clean { before.after_clean_problem() } else { before })
   }
 
   claim identical(@work, old @work) and @solved == old @solved + 1
@@ -156,7 +156,7 @@ fn Pupil.give_credit(edit self) {
       before = (old self).skill(other)
       is_credited =
         Int(other) < done and other.is_in(@work.problem) and not @work.has_stumbled_on(other)
-      @skill(other) == if is_credited { before.after_clean_problem() } else { before }
+      identical(@skill(other), if is_credited { before.after_clean_problem() } else { before })
     }
 
     if difficulty.is_in(@work.problem) and not @work.has_stumbled_on(difficulty) {
@@ -201,7 +201,10 @@ pub fn Pupil.note_explanation(edit self, difficulty: Difficulty) {
   claim identical(self, Pupil { ..old self, skills: @skills })
   claim every other: Difficulty {
     before = (old self).skill(other)
-    @skill(other) == if other == difficulty { Skill { ..before, open_slips: 0 } } else { before }
+    identical(
+      @skill(other),
+      if other == difficulty { Skill { ..before, open_slips: 0 } } else { before },
+    )
   }
 
   @skills[difficulty] = @skill(difficulty).after_explanation()
@@ -298,6 +301,24 @@ pub fn Pupil.is_signed(self) -> Bool {
 
 // Enters what has happened to her here in her history, under this copy's name.
 pub fn Pupil.sign(edit self, source: Source) {
+  claim @history.solved.total() == @solved
+    and @history.self_corrections.total() == @self_corrections
+  claim identical(self, Pupil { ..old self, skills: @skills, history: @history })
+  claim every difficulty: Difficulty {
+    (before, after) = ((old self).skill(difficulty), @skill(difficulty))
+    identical(after, Skill {
+      ..before,
+      slips: after.slips,
+      cleared: after.cleared,
+      unsigned_slips: 0,
+    })
+  }
+
+  // It gives no other copy's work to this one, or this one's to another.
+  claim every other: Source {
+    other == source or @history.solved.share(other) == (old @history).solved.share(other)
+  }
+
   @history.solved.add(source, @solved - @history.solved.total())
   @history.self_corrections.add(source, @self_corrections - @history.self_corrections.total())
   if @has_unsigned_step() { @history.path.add(source, 1) }
@@ -307,30 +328,141 @@ pub fn Pupil.sign(edit self, source: Source) {
   for _, edit skill in @skills { skill = skill.signed(source) }
 }
 
-// Takes in her copy from a file.
-pub fn Pupil.merge(edit self, filed: Pupil, seed: Size) {
-  require @is_signed() and filed.is_signed()
-
-  var skills = @skills
-  for difficulty in Difficulty.all {
-    skill = @skill(difficulty).merged(filed.skill(difficulty))
-    if skill != @skill(difficulty) { skills[difficulty] = skill }
-  }
-
-  // From here on, self is the copy that she goes on from.
-  var other = Pupil { ..filed, name: @name }
-  if other.history.carries_on_from(@history) { other = replace(edit self, other) }
-  @skills = skills
-  @history.solved.merge(other.history.solved)
-  @history.self_corrections.merge(other.history.self_corrections)
-  @solved = @history.solved.total()
-  @self_corrections = @history.self_corrections.total()
-  @follow_choices(other, seed)
+pub spec fn Pupil.has_heard(self, filed: Pupil) -> Bool {
+  @history.solved.covers(filed.history.solved)
+    and @history.self_corrections.covers(filed.history.self_corrections)
+    and not filed.history.carries_on_from(@history)
+    and @history.has_heard_choices(filed.history)
+    and @has_heard_skills(filed)
 }
 
-// A choice is applied as if it were made now, but keeps its name, so that it can't come back as
-// new.
+spec fn Pupil.has_heard_skills(self, filed: Pupil) -> Bool {
+  every difficulty, skill in filed.skills {
+    @skills.get(difficulty) is some(mine) and mine.has_heard(skill)
+  }
+}
+
+// Takes in her copy from a file.
+pub fn Pupil.merge(edit self, filed: Pupil, seed: Size) {
+  require @is_signed() and filed.is_signed() and filed.has_a_latest_slip_of_each_kind()
+  spec hers = if filed.history.carries_on_from(old @history) { filed } else { old self }
+
+  // Each solved problem and each own fix counts once.
+  claim @solved == @history.solved.total()
+    and @self_corrections == @history.self_corrections.total()
+  claim every source: Source {
+    (here, there) = (old @history, filed.history)
+    @history.solved.share(source) == max(here.solved.share(source), there.solved.share(source))
+      and @history.self_corrections.share(source)
+        == max(here.self_corrections.share(source), there.self_corrections.share(source))
+  }
+
+  claim has_skills_of_both(self, old self, filed)
+
+  // The teacher's choices don't take away a problem that's begun.
+  claim if hers.work.is_begun() { identical(@work, hers.work) }
+
+  // The same copy again changes nothing.
+  claim @has_heard(filed)
+  claim if (old self).has_heard(filed) {
+    identical(self, Pupil { ..old self, skills: @skills }) and @has_the_skills_of(old self)
+  }
+
+  @merge_skills(filed)
+  @history.solved.merge(filed.history.solved)
+  @history.self_corrections.merge(filed.history.self_corrections)
+  @solved = @history.solved.total()
+  @self_corrections = @history.self_corrections.total()
+
+  if filed.history.carries_on_from(@history) {
+    left_behind = copy self
+    @go_on_from(filed)
+    @follow_choices(left_behind, seed)
+  } else {
+    @follow_choices(filed, seed)
+  }
+}
+
+fn Pupil.has_a_latest_slip_of_each_kind(self) -> Bool {
+  @skills.all((kind, skill) => skill.slips.is_empty() or skill.latest_slip?.difficulty == kind)
+}
+
+spec fn Pupil.has_the_skills_of(self, other: Pupil) -> Bool {
+  every difficulty: Difficulty {
+    identical(@skills.get(difficulty), other.skills.get(difficulty))
+  }
+}
+
+spec fn has_skills_of_both(both: Pupil, here: Pupil, filed: Pupil) -> Bool {
+  every difficulty: Difficulty {
+    if filed.skills.get(difficulty) is some(skill) {
+      identical(both.skills.get(difficulty), some(here.skill(difficulty).merged(skill)))
+    } else {
+      identical(both.skills.get(difficulty), here.skills.get(difficulty))
+    }
+  }
+}
+
+fn Pupil.merge_skills(edit self, filed: Pupil) {
+  proved require every _, skill in @skills { skill.is_signed() }
+  proved require filed.has_a_latest_slip_of_each_kind()
+  claim identical(self, Pupil { ..old self, skills: @skills })
+  claim has_skills_of_both(self, old self, filed) and @has_heard_skills(filed)
+  claim if (old self).has_heard(filed) { @has_the_skills_of(old self) }
+
+  for difficulty, skill in filed.skills {
+    invariant every kind: Difficulty {
+      if filed.skills.get(kind) is some(done) and not _rest.has(kind) {
+        identical(@skills.get(kind), some((old self).skill(kind).merged(done)))
+      } else {
+        identical(@skills.get(kind), (old @skills).get(kind))
+      }
+    }
+
+    invariant every kind, done in filed.skills {
+      _rest.has(kind) or (@skills.get(kind) is some(mine) and mine.has_heard(done))
+    }
+
+    invariant if (old self).has_heard(filed) { @has_the_skills_of(old self) }
+
+    prove skill.slips.is_empty() or skill.latest_slip?.difficulty == difficulty
+    prove @skill(difficulty).slips.covers(skill.slips)
+      or skill.latest_slip?.difficulty == difficulty
+    @skills[difficulty] = @skill(difficulty).merged(skill)
+  }
+}
+
+fn Pupil.go_on_from(edit self, filed: Pupil) {
+  there = filed.history
+  self = Pupil {
+    ..filed,
+    name: @name,
+    solved: @solved,
+    self_corrections: @self_corrections,
+    skills: @skills,
+    history: History {
+      ..@history,
+      path: there.path,
+      levels: there.levels,
+      assignments: there.assignments,
+    },
+  }
+}
+
+// A choice is applied as if it were made now, but keeps its name, so it can't come back as new.
 fn Pupil.follow_choices(edit self, other: Pupil, seed: Size) {
+  claim identical(@skills, old @skills) and @name == old @name
+  claim @solved == old @solved and @self_corrections == old @self_corrections
+  claim identical(@history, History {
+    ..old @history,
+    levels: @history.levels,
+    assignments: @history.assignments,
+  })
+
+  claim if old @work.is_begun() { identical(@work, old @work) }
+  claim @history.has_heard_choices(other.history) and @history.has_heard_choices(old @history)
+  claim if (old @history).has_heard_choices(other.history) { identical(self, old self) }
+
   var history = copy @history
   due = other.assigned_work()
   if history.levels.merge(other.history.levels, true) { @set_level(other.level, seed) }
@@ -365,7 +497,7 @@ spec fn are_judged_alike(one: Pupil, other: Pupil) -> Bool {
     and one.work.flagged?.attempt == other.work.flagged?.attempt
     and one.solved == other.solved
     and every difficulty: Difficulty {
-      one.skill(difficulty) == other.skill(difficulty)
+      identical(one.skill(difficulty), other.skill(difficulty))
         and one.work.tries_of(difficulty) == other.work.tries_of(difficulty)
     }
 }

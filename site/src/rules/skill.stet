@@ -84,6 +84,9 @@ pub fn Skill.signed(take self, source: Source) -> Skill {
   })
 
   claim if (old self).is_signed() { identical(result, old self) }
+  claim every other: Source {
+    other == source or result.slips.share(other) == (old @slips).share(other)
+  }
 
   // An earlier release didn't count the slips that were cleared, but kept the latest.
   is_uncounted = @latest_slip is not none and @slips.total() == 0
@@ -100,8 +103,59 @@ pub fn Skill.signed(take self, source: Source) -> Skill {
   self
 }
 
+// A slip is the nth that one copy signed.
+spec fn Skill.is_cleared(self, source: Source, nth: Size) -> Bool { nth <= @cleared.share(source) }
+
+spec fn Skill.is_open(self, source: Source, nth: Size) -> Bool {
+  nth <= @slips.share(source) and not @is_cleared(source, nth)
+}
+
+pub spec fn Skill.has_heard(self, filed: Skill) -> Bool {
+  @slips.covers(filed.slips)
+    and @cleared.covers(filed.cleared)
+    and (@has_been_met or not filed.has_been_met)
+    and (@clean_problems_needed <= filed.clean_problems_needed or not filed.slips.covers(@slips))
+}
+
 // Her skill here, together with the one in a file.
 pub fn Skill.merged(self, filed: Skill) -> Skill {
+  // Each slip counts once.
+  claim every source: Source {
+    result.slips.share(source) == max(@slips.share(source), filed.slips.share(source))
+      and result.cleared.share(source) == max(@cleared.share(source), filed.cleared.share(source))
+  }
+
+  claim result.open_slips == result.slips.total() - result.cleared.total()
+  claim result.has_been_met == (@has_been_met or filed.has_been_met)
+
+  // It reopens no slip that's cleared, and clears none that nobody cleared.
+  claim every source: Source {
+    every nth: Size {
+      if @is_cleared(source, nth) or filed.is_cleared(source, nth) {
+        not result.is_open(source, nth)
+      } else {
+        result.is_open(source, nth) == (@is_open(source, nth) or filed.is_open(source, nth))
+      }
+    }
+  }
+
+  // Her practice follows the copy with slips that the other lacks.
+  spec mine = @clean_problems_needed
+  spec theirs = filed.clean_problems_needed
+  spec is_ahead = any source: Source { @slips.share(source) > filed.slips.share(source) }
+  claim if any source: Source { filed.slips.share(source) > @slips.share(source) } {
+    result.latest_slip == filed.latest_slip
+      and result.clean_problems_needed == (if is_ahead { max(mine, theirs) } else { theirs })
+  } else {
+    result.latest_slip == @latest_slip
+      and result.clean_problems_needed == (if is_ahead { mine } else { min(mine, theirs) })
+  }
+
+  claim if @is_signed() and @slips.covers(filed.slips) { result.open_slips <= @open_slips }
+  claim result.has_heard(filed)
+  claim if @is_signed() and @has_heard(filed) { identical(result, self) }
+  claim if @is_signed() and filed.is_signed() { result.is_signed() }
+
   var slips = @slips, cleared = @cleared
   slips.merge(filed.slips)
   cleared.merge(filed.cleared)
@@ -125,7 +179,7 @@ pub fn Skill.merged(self, filed: Skill) -> Skill {
 // However she was doing before, a slip stays open through two clean problems, and the third clears
 // it.
 pub proof fn it_takes_three_clean_problems(before: Skill, slip: Slip) {
-  require before.open_slips < Size.largest()
+  require max(before.open_slips, before.unsigned_slips) < Size.largest()
 
   spec after_two = before.after_slip(slip).after_clean_problem().after_clean_problem()
   claim after_two.open_slips == before.open_slips + 1 and after_two.standing() != :steady

@@ -14,7 +14,16 @@ pub fn Tally.new() -> Tally { Tally {} }
 
 pub fn Tally.share(self, source: Str) -> u32 { @shares.get(source) else 0 }
 
-pub fn Tally.total(self) -> Int { @shares.values().sum(share => Int(share)) }
+// The total, for claims, where it can't overflow.
+spec fn Tally.sum(self) -> Int { @shares.values().sum(share => Int(share)) }
+
+pub fn Tally.total(self) -> Int {
+  claim result == @sum()
+
+  @shares.values().sum(share => Int(share))
+}
+
+pub fn Tally.is_empty(self) -> Bool { Tally().covers(self) }
 
 // Whether it has all that the other has.
 pub fn Tally.covers(self, other: Tally) -> Bool {
@@ -24,7 +33,7 @@ pub fn Tally.covers(self, other: Tally) -> Bool {
 }
 
 pub fn Tally.add(edit self, source: Str, count: Size) {
-  claim @total() == old @total() + count
+  claim @sum() == (old self).sum() + count
   claim every other: Source {
     @share(other) == (old self).share(other) + (if other == source { count } else { 0 })
   }
@@ -39,10 +48,12 @@ pub fn Tally.merge(edit self, other: Tally) {
     @share(source) == max((old self).share(source), other.share(source))
   }
 
-  claim @total() >= old @total()
+  claim @sum() >= (old self).sum()
   claim if (old self).covers(other) { identical(self, old self) }
 
   for source, share in other.shares {
+    invariant @sum() >= (old self).sum()
+
     if share > @share(source) { @shares[source] = share }
   }
 }
