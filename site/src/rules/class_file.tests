@@ -1,4 +1,5 @@
 import ./builder { Target }
+import ./gathering { News, bring_in, news_in }
 import ./pencil { hand_in, solve, solve_step, strokes }
 import ./sample_class { add_sample_class }
 
@@ -113,4 +114,23 @@ test "a file whose work breaks a rule is refused" {
 
   expect good_file().contains(was)
   expect read_file(good_file().replace(was, now)) fails BadFile.breaks_a_rule
+}
+
+test "whichever figure of a file is changed, it's refused, or comes in once and can be passed on" {
+  good = good_file()
+  var taken = 0
+  for at in 0..good.size {
+    if not good[at].is_digit() { continue }
+    for figures in ["0", "2", "9", "-1", "4294967295"] {
+      file = read_file(good[..at] + figures + good[at + 1..]) catch _ { continue }
+      var room = Classroom {}
+      for next in [read_file(good), file] { bring_in(edit room, next, "phone", 1) }
+      expect news_in(room, file, "unused") == News {}
+      for _ in 0..2 { solve(edit room.pupils[1]) }
+      expect read_file(json.encode(save(edit room, "phone"))) succeeds
+      taken += 1
+    }
+  }
+
+  expect taken > 0
 }

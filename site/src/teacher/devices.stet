@@ -44,7 +44,7 @@ pub view Devices() {
   // This isn't the button's handler, since the button replaces its field after each choice, and a
   // question that's asked from there would be taken for stale, and declined.
   task open_chosen {
-    run while @chosen is not none
+    restart on @chosen
 
     file = @chosen else return
     @outcome = :silent
