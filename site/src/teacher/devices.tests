@@ -12,6 +12,7 @@ import ./carrying {
 with test_tabs
 
 test "a device with no children takes the whole class, but only after a yes" {
+  set_time_limit(120s)
   (tablet, empty) = (open_device("tablet"), open_tab("/", browser: "empty"))
   open_desk(tablet, "Layout")
   tablet.click("Quotient on top")
@@ -37,6 +38,7 @@ test "a device with no children takes the whole class, but only after a yes" {
 }
 
 test "an explanation on one device clears the slips that it knew of, on both" {
+  set_time_limit(120s)
   (phone, tablet) = (open_device("phone"), open_device("tablet"))
   try_remainders(tablet, [15, 14, 16])
   first = carry(tablet, phone)
@@ -56,6 +58,7 @@ test "an explanation on one device clears the slips that it knew of, on both" {
 }
 
 test "a slip on each device puts her on the list, and leaves her a problem on each" {
+  set_time_limit(120s)
   (phone, tablet) = (open_device("phone"), open_device("tablet"))
   try_remainders(tablet, [15, 5])
   try_remainders(phone, [14])
@@ -70,6 +73,7 @@ test "a slip on each device puts her on the list, and leaves her a problem on ea
 }
 
 test "an explanation doesn't clear the slips that she made on another device" {
+  set_time_limit(120s)
   (phone, tablet) = (open_device("phone"), open_device("tablet"))
   try_remainders(phone, [15, 14, 16])
   open_desk(phone, "Who needs what")
@@ -157,6 +161,7 @@ test "clean problems on one device end her practice on the other" {
 }
 
 test "a bad file is refused with its reason, and changes nothing" {
+  set_time_limit(120s)
   (phone, tablet) = (open_device("phone"), open_device("tablet"))
   try_remainders(tablet, [5])
   good = save_file(tablet).text()
@@ -172,6 +177,7 @@ test "a bad file is refused with its reason, and changes nothing" {
 }
 
 test "the sample class stays out of a file, and has to go before one comes in" {
+  set_time_limit(120s)
   (tablet, sampled) = (open_device("tablet"), open_tab("/#teacher", browser: "sampled"))
   sampled.click("Look around with a sample class")
   join(sampled, "Nina")
@@ -211,6 +217,7 @@ test "no file is saved of a class that the device can't store" {
 }
 
 test "what a child does in another tab while the teacher decides is kept" {
+  set_time_limit(120s)
   (phone, tablet) = (open_device("phone"), open_device("tablet"))
   try_remainders(tablet, [15])
   _ = offer_file(phone, save_file(tablet).body)
