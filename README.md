@@ -26,6 +26,9 @@ out or print them, set levels, and pick the class's layout. An empty desk offers
   backup. If the class can't be read, its text is kept, but no screen brings it back.
 - **A file can't tell namesakes apart.** Two children with one name become one.
 - **A file can't remove anyone.** A child who was removed here joins again from a file that has her.
+- **Once files are in use, a device mustn't go back to an earlier release,** even in a tab that was left
+  open. That drops its note of where each count came from, so its work would count twice with any file's.
+  So would the work in the older copy that's described under "The code", if the page falls back on it.
 - **The desk has no lock.** It only asks before it removes a child. Anyone can press *I've explained it*,
   which for now can't be undone.
 - **Every layout writes the product down,** so none suits a class that subtracts in its head.
@@ -35,7 +38,7 @@ out or print them, set levels, and pick the class's layout. An empty desk offers
 
 ## The rules, and what's proved
 
-The proofs of all but 7 are about the code in site/src/rules, and about calls that return.
+The proofs of all but 7, and the yes in 9, are about the code in site/src/rules, and about calls that return.
 
 1. **Every finished problem checks out.** The divisor, times the quotient that the child wrote, plus
    her last remainder, is the dividend, and that remainder is smaller than the divisor
@@ -77,6 +80,19 @@ The proofs of all but 7 are about the code in site/src/rules, and about calls th
 8. **A step isn't ready for Enter to hand in straight after its quotient digit,** and a 0 that's alone is
    only ready after one Enter (`Draft.apply`). That the Enter key goes by this, and what the llama says, are
    only tested.
+9. **A file removes and renames no child,** lowers no count of solved problems, changes no layout where there
+   are children, and never comes in beside the sample class (`gathering.bring_in`). `school.bring_in` is only
+   called after a yes (app.stet). A saved file has each real child, and no other (`save`). Rules 1 and 3 hold
+   for a file's children too, since they rest on claims of their types. Who the question names is only tested.
+10. **When two copies of a child are merged, each thing that they've signed counts once** (`Pupil.merge`,
+    `Skill.merged`). That's her solved problems, own fixes and slips. No cleared slip is reopened, and no other
+    is cleared. Her practice and latest slip follow the rule below. A begun problem stays as it is in the
+    copy that she goes on from, and merging the same copy again at once changes nothing. A choice of the
+    teacher's is due exactly when it's unfinished, new to that copy and not known to be replaced
+    (`Choices.merge`). Signing changes no count (`Pupil.sign`). Only tested: that signing enters the right
+    slips, steps and choices, which children are matched, which copy she goes on from, that a due choice is
+    applied, and that an old file still changes nothing after further work. school_week.tests compares all
+    but the matching with a plain record of three devices, over generated weeks.
 
 **Where the proofs stop.** The table is written out as the spec functions `shows`, `is_blamed` and
 `contains`, and only a reader can check those against its words. As a second reading, a test tries the
@@ -85,11 +101,13 @@ child or target, or shows their answers truly. That's only tested, as are the la
 work in two tabs. school_day.tests compares the counts with a plain diary over generated days.
 
 **Checked at run time.** A saved class is checked against its types' claims when it's read, and the page
-reports one that breaks them. Apart from building problems, nothing is proved free of panics.
+reports one that breaks them. So is a file. It's also refused if its counts don't add up, if a slip isn't
+one, or if an assignment or a practice is longer than three problems. Apart from building problems, nothing is proved free of panics.
 
 Opening without a network (which needs HTTPS and an earlier visit) and keeping the class when the browser
 is killed were only tried by hand. A test measures each worksheet against A4 and letter paper, and another
-that the keys stay put, on five screens.
+that the keys stay put, on five screens. test/carry_sixty.py carries sixty children on the built site, and
+needs Python.
 
 ## How it decides
 
@@ -159,6 +177,19 @@ However files are passed around, each solved problem and each slip counts once, 
 has saved or brought in changes nothing, unless a child was removed since. A file never removes a child,
 loses a solved problem, reopens a cleared slip, or clears one that nobody cleared.
 
+- A marked step is one that she handed in, right or wrong, unless it repeats her last wrong try. A file that
+  has only further writing, or a next problem that she hasn't had marked, hasn't carried on.
+- Once she has a problem on each of two devices, she keeps one on each, and her counts still add up. A
+  problem that was carried half done and then finished on both counts as two.
+- An assignment that travels is three problems, even if some were done. One that a device has heard was
+  finished isn't applied there, and one that it already has isn't taken back.
+- A child's own change of level travels as the teacher's does. The level that she joined at doesn't, and nor
+  does a change that an earlier release saved.
+- A record also changes when it only learns of a choice that's over, so a child may be named with no
+  difference to see.
+- A file with no children carries the layout to a device with none, once.
+- No file is saved while the device can't store the class, since its work could then count twice.
+
 ## The code
 
 In site/src, rules/ has no vars or views, school.stet saves the class, practice/ and teacher/ are the
@@ -169,6 +200,12 @@ over at the first change. A rollback finds that older copy, without the work tha
 and the page starts again from it if the newer one can't be read. Earlier releases didn't count tries, so
 a step that they left unfinished starts from those that they kept: her first of each kind, and her last.
 
-The page uses Stet's look, data table, dialogs, tabs, MultiSelect, avatars and icons. It leaves out
-widgets/shortcuts, since its keys write figures in a box and need no palette or help sheet, and
-widgets/toasts, since each result shows in place and stays there.
+Each count that travels is a `Tally`, with a share for each copy of the child that added to it. When a file
+is saved or brought in, the device *signs* what has happened since the last one, which adds it to its own
+copy's shares. A merge keeps the larger of each share. An earlier release's work is just work that hasn't
+been signed yet.
+
+The page uses Stet's look, data table, dialogs, tabs, MultiSelect, file button, avatars and icons. It leaves
+out the rest of uploads, since nothing is sent and files come one at a time; widgets/shortcuts, since its
+keys write figures in a box and need no palette or help sheet; and widgets/toasts, since each result shows in
+place and stays there.
