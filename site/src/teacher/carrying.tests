@@ -67,6 +67,19 @@ pub fn short_list(tab: BrowserTab) -> List<Text> {
   tab.texts(css(".evidence"))
 }
 
+// Gives three problems of the kind that's picked, which is Zeros at step 2 to begin with.
+pub fn give(tab: BrowserTab, name: Str) {
+  open_desk(tab, "Build problems")
+  tab.type("Give it to", name)
+  tab.click(role(:option, name))
+  tab.click("Give 3 problems like this")
+}
+
+pub fn assigned(tab: BrowserTab) -> List<Text> {
+  open_desk(tab, "Build problems")
+  tab.texts(css(".assigned"))
+}
+
 // Sisa hands in 3, 69 and each of these.
 pub fn try_remainders(tab: BrowserTab, remainders: [Int]) {
   sit_down(tab, "Sisa")
@@ -77,17 +90,24 @@ pub fn number(tab: BrowserTab, selector: Str) -> Int {
   tab.texts(css(selector)).join("").to_int() else panic("there's no number there")
 }
 
+// Works the next step of the problem on the screen, and returns whether it was the last.
+pub fn solve_step(tab: BrowserTab) -> Bool {
+  (dividend, divisor) = (number(tab, ".writing-dividend"), number(tab, ".writing-divisor"))
+  later_steps = "{dividend / divisor}".size - 1 - tab.count(css(".writing-quotient"))
+  head = dividend / 10.pow(later_steps)
+  digit = head / divisor % 10
+  hand_in_steps(tab, ["{digit} {digit * divisor} {head % divisor}"])
+  later_steps == 0
+}
+
+pub fn finish_problem(tab: BrowserTab) {
+  while not solve_step(tab) {}
+}
+
 // Works the rest of the problem on the screen, and goes on to the next, `count` times.
 pub fn solve_problems(tab: BrowserTab, count: Int) {
   for _ in 0..count {
-    (dividend, divisor) = (number(tab, ".writing-dividend"), number(tab, ".writing-divisor"))
-    step_count = "{dividend / divisor}".size
-    for index in tab.count(css(".writing-quotient"))..step_count {
-      head = dividend / 10.pow(step_count - 1 - index)
-      digit = head / divisor % 10
-      hand_in_steps(tab, ["{digit} {digit * divisor} {head % divisor}"])
-    }
-
+    finish_problem(tab)
     tab.click("Next problem")
   }
 }

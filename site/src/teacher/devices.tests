@@ -1,12 +1,12 @@
 import json
-import test_tabs { BrowserTab, TestFile, css, open_blank_tab, open_tab, role }
+import test_tabs { TestFile, css, open_blank_tab, open_tab, role }
 import ../desk { hand_in_steps, press_keys }
 import ../rules/class_file
 import ../rules/classroom { Classroom }
 import ../rules/pencil { solve, subtract_wrongly }
 import ./carrying {
-  carry, choose_file, join, number, offer_file, open_desk, open_device, roll, save_file, say_yes,
-  short_list, sit_down, solve_problems, try_remainders,
+  assigned, carry, choose_file, give, join, number, offer_file, open_desk, open_device, roll,
+  save_file, say_yes, short_list, sit_down, solve_problems, try_remainders,
 }
 
 with test_tabs
@@ -83,20 +83,12 @@ test "an explanation doesn't clear the slips that she made on another device" {
   expect short_list(phone) == ["Sisa 2 slips Wrote 74 − 69 = 8. 7459 ÷ 23, step 1"]
 }
 
-fn assigned(tab: BrowserTab) -> List<Text> {
-  open_desk(tab, "Build problems")
-  tab.texts(css(".assigned"))
-}
-
 test "an assignment and a level travel, and are applied once" {
   set_time_limit(120s)
   (phone, tablet) = (open_device("phone"), open_device("tablet"))
   sit_down(tablet, "Inti")
   hand_in_steps(tablet, ["1 7 0"])
-  open_desk(phone, "Build problems")
-  phone.type("Give it to", "Inti")
-  phone.click(role(:option, "Inti"))
-  phone.click("Give 3 problems like this")
+  give(phone, "Inti")
   open_desk(phone, "Class")
   phone.type("Level of Sisa", "summit")
 
