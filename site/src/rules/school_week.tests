@@ -1,14 +1,15 @@
 // Passes files among three devices, and compares Sisa on each with a plain record, which gives each
 // thing that ever happened a number of its own, and keeps them all.
 import json
-import ./builder { Level, Target }
+import random
+import ./builder { Level, Target, build }
 import ./class_file { read_file, save }
 import ./classroom { Classroom }
 import ./difficulty { Difficulty }
 import ./gathering { News, bring_in, news_in }
 import ./pencil { hand_in, solve_step }
-import ./pupil { Pupil }
-import ./work { Slip }
+import ./pupil { Assignment, Pupil }
+import ./work { Slip, Work }
 
 type Device = phone | tablet | laptop
 type Few = Int where 1 <= it <= 3
@@ -18,13 +19,15 @@ type Move =
   | stumble(Habit, off_by: Few)
   | do_a_step(has_own_fix: Bool)
   | do_problems(Few)
+  | finish_and_stay
   | hear_explanation(Habit)
   | get_assigned(Target)
   | change_level(Level)
 
 // A device's turn is a move, and then perhaps something with a file.
 type Errand = save_it | carry_to(Device) | bring_in_old(u8) | join_again
-type Week = List<(Device, Move, Errand?)> where it.size <= 30
+type Turn = (Device, Move, Errand?)
+type Week = List<Turn> where it.size <= 30
 
 data Practice {
   slips: Set<Int> = Set(),
@@ -36,13 +39,18 @@ data Practice {
 
 data Orders { had: Set<Int> = Set(), replaced: Set<Int> = Set(), last: Int? = none }
 
+data Given { number: Int, target: Target }
+data Solved { own_fixes: Int, part_of: Given? }
+
 data Record {
-  // The own fixes in each problem that she solved.
-  solved: Map<Int, Int> = Map(),
+  solved: Map<Int, Solved> = Map(),
   practice: List<Practice> = List.filled(5, Practice {}),
   marked_steps: List<Int> = [],
   levels: Orders = Orders {},
   assignments: Orders = Orders {},
+  assignment: Given? = none,
+  // The assignment that the problem in front of her is one of.
+  working_on: Given? = none,
 }
 
 data Desk { room: Classroom, record: Record = Record {}, files_met: List<Int> = [] }
@@ -66,6 +74,18 @@ fn Orders.hear(edit self, other: Orders, is_unfinished: Bool) -> Bool {
   is_due
 }
 
+// Her assignment is over once three of its problems are solved, or once it's replaced.
+fn Record.to_do(self) -> Assignment? {
+  given = try @assignment
+  done = @solved.count((_, problem) => problem.part_of == given)
+  if done >= 3 or @assignments.replaced.has(given.number) { return none }
+  Assignment { target: given.target, left: 3 - done }
+}
+
+fn Record.start_problem(edit self) {
+  @working_on = if @to_do() is none { none } else { @assignment }
+}
+
 fn add_up(here: Practice, filed: Practice) -> Practice {
   slips = union(here.slips, filed.slips)
   var both = Practice {
@@ -85,8 +105,7 @@ fn add_up(here: Practice, filed: Practice) -> Practice {
   both
 }
 
-// Also returns the copy that she goes on from, with the choices applied, and whether one was a
-// level.
+// Also returns the copy that she goes on from, at her new level, and whether its problem gives way.
 fn gathered(sisa: Pupil, here: Record, file: Carried) -> (Record, Pupil, Bool) {
   filed = file.record
   carried_on = if here.marked_steps.last() is some(last) {
@@ -98,24 +117,30 @@ fn gathered(sisa: Pupil, here: Record, file: Carried) -> (Record, Pupil, Bool) {
   var hers = if carried_on { file.sisa } else { sisa }
   var record = if carried_on { filed } else { here }
   other = if carried_on { Carried { ..file, sisa, record: here } } else { copy file }
-  for number, fixes in other.record.solved { record.solved[number] = fixes }
+  for number, problem in other.record.solved { record.solved[number] = problem }
   record.practice = List.filled_by(5, kind => add_up(here.practice[kind], filed.practice[kind]))
 
   has_new_level = record.levels.hear(other.record.levels, true)
   if has_new_level { hers.set_level(other.sisa.level, 1) }
-  due = other.sisa.assigned_work()
-  if record.assignments.hear(other.record.assignments, due is not none) and due is some(given) {
-    hers.assign(given.target, 1)
+  if record.assignments.hear(other.record.assignments, other.record.to_do() is not none) {
+    record.assignment = other.record.assignment
   }
 
-  (record, hers, has_new_level)
+  if not hers.work.is_untouched() { return (record, hers, false) }
+  was_on = copy record.working_on
+  record.start_problem()
+  (record, hers, record.working_on != was_on or (has_new_level and was_on is none))
 }
 
 fn do_a_step(edit sisa: Pupil, edit record: Record, number: Int) {
   solve_step(edit sisa)
   record.marked_steps.push(number)
   if not sisa.work.is_finished() { return }
-  record.solved[number] = sisa.work.self_corrections()
+  record.solved[number] = Solved {
+    own_fixes: sisa.work.self_corrections(),
+    part_of: record.working_on,
+  }
+
   for difficulty in Difficulty.all {
     if not difficulty.is_in(sisa.work.problem) or sisa.work.has_stumbled_on(difficulty) { continue }
     edit practice = record.practice[Int(difficulty)]
@@ -123,8 +148,17 @@ fn do_a_step(edit sisa: Pupil, edit record: Record, number: Int) {
     practice.needed = max(0, practice.needed - 1)
     if practice.needed == 0 { practice.cleared = practice.slips }
   }
+}
 
+fn go_on(edit sisa: Pupil, edit record: Record, number: Int) {
+  if sisa.work.is_finished() { record.start_problem() }
   sisa.go_on(number)
+}
+
+fn finish(edit sisa: Pupil, edit record: Record, number: Int) {
+  while not sisa.work.is_finished() {
+    do_a_step(edit sisa, edit record, number + sisa.work.lines.size)
+  }
 }
 
 table kind_of(habit: Habit) -> Difficulty {
@@ -134,7 +168,8 @@ table kind_of(habit: Habit) -> Difficulty {
 
 // A move may use the numbers from `number` up to the next hundred.
 fn play(edit sisa: Pupil, edit record: Record, move: Move, number: Int) {
-  step = sisa.work.current_step() else panic("she goes on as soon as she has finished")
+  go_on(edit sisa, edit record, number)
+  step = sisa.work.current_step() else panic("she has just gone on")
   match move {
     :stumble(habit, off_by) => {
       (last_try, before) = (copy sisa.work.flagged, sisa.skill(kind_of(habit)).open_slips)
@@ -149,13 +184,13 @@ fn play(edit sisa: Pupil, edit record: Record, move: Move, number: Int) {
     :do_a_step(has_own_fix) => {
       if has_own_fix { _ = hand_in(edit sisa, "{(step.digit() + 1) % 10}1") }
       do_a_step(edit sisa, edit record, number)
+      go_on(edit sisa, edit record, number)
     }
-    :do_problems(count) => {
-      goal = sisa.solved + count
-      for offset in 0..100 {
-        if sisa.solved < goal { do_a_step(edit sisa, edit record, number + offset) }
-      }
+    :do_problems(count) => for nth in 0..count {
+      finish(edit sisa, edit record, number + nth * 10)
+      go_on(edit sisa, edit record, number + nth * 10)
     }
+    :finish_and_stay => finish(edit sisa, edit record, number)
     :hear_explanation(habit) => {
       sisa.note_explanation(kind_of(habit))
       edit practice = record.practice[Int(kind_of(habit))]
@@ -163,7 +198,9 @@ fn play(edit sisa: Pupil, edit record: Record, move: Move, number: Int) {
     }
     :get_assigned(target) => {
       sisa.assign(target, number)
+      record.assignment = Given { number, target }
       record.assignments.make(number)
+      if sisa.work.is_untouched() { record.start_problem() }
     }
     :change_level(level) => {
       sisa.set_level(level, number)
@@ -181,20 +218,21 @@ fn Desk.save(edit self, edit files: List<Carried>) {
 }
 
 fn Desk.bring_in(edit self, files: [Carried], index: Int, new_name: Str) {
-  (record, hers, has_new_level) = gathered(@sisa(), @record, files[index])
+  (record, hers, gives_way) = gathered(@sisa(), @record, files[index])
   bring_in(edit @room, read_file(files[index].text), new_name, 1)
   sisa = @sisa()
-  expect (sisa.level, sisa.assignment) == (hers.level, hers.assignment)
-
-  // A problem that a new level replaces is built from her work on both devices.
-  var expected = copy hers
-  if has_new_level and hers.work.is_untouched() and hers.reason != :teacher {
-    expect sisa.work.is_untouched() and sisa.reason != :teacher
-    expected = copy sisa
+  expect sisa.level == hers.level
+  if not gives_way {
+    expect (sisa.work, sisa.reason) == (hers.work, hers.reason)
+  } else if record.working_on is some(given) {
+    expect sisa.work == Work(build(given.target, 1))
+  } else {
+    // The coach's own problem is built from her work on both devices.
+    var expected = copy sisa
     expected.set_level(hers.level, 1)
+    expect sisa.work.is_untouched() and (sisa.work, sisa.reason) == (expected.work, expected.reason)
   }
 
-  expect (sisa.work, sisa.reason) == (expected.work, expected.reason)
   @record = record
   @files_met.push(index)
 }
@@ -202,7 +240,10 @@ fn Desk.bring_in(edit self, files: [Carried], index: Int, new_name: Str) {
 fn Desk.check(self) {
   sisa = @sisa()
   expect sisa.solved == @record.solved.size
-  expect sisa.self_corrections == @record.solved.values().sum()
+  expect sisa.self_corrections == @record.solved.values().sum(problem => problem.own_fixes)
+  expect sisa.assigned_work() == @record.to_do()
+  expect (if sisa.reason == :teacher { some(sisa.target) } else { none })
+    == @record.working_on?.target
   for difficulty in Difficulty.all {
     (skill, practice) = (sisa.skill(difficulty), @record.practice[Int(difficulty)])
     expect skill.open_slips == practice.slips.size - practice.cleared.size
@@ -211,8 +252,7 @@ fn Desk.check(self) {
   }
 }
 
-test "however files are passed around, each device agrees with a plain record" (week: Week) {
-  set_time_limit(120s)
+fn play_week(week: [Turn]) {
   var desks = List.filled(3, Desk { room: Classroom {} }), files = List<Carried>()
   for edit desk in desks { _ = desk.room.enroll("Sisa", :highland, 1) }
   for turn, (device, move, errand) in week {
@@ -242,4 +282,37 @@ test "however files are passed around, each device agrees with a plain record" (
       expect news_in(desk.room, read_file(files[index].text), "unused") == News {}
     }
   }
+}
+
+test "however files are passed around, each device agrees with a plain record" (week: Week) {
+  set_time_limit(120s)
+  play_week(week)
+}
+
+// A generated week seldom has one assignment under way on several devices, or the same kind twice.
+fn busy_week(seed: Size) -> List<Turn> {
+  var dice = random.new(seed)
+  List.filled_by(24, _ => {
+    move: Move = match dice.below(10) {
+      0 | 1 => :get_assigned(Target { level: :valley, difficulty: :zero, index: 1 })
+      2 => :get_assigned(Target { level: :valley, difficulty: :product, index: 0 })
+      3 | 4 => :do_a_step(false)
+      5 => :finish_and_stay
+      6 => :change_level(Level.all[dice.below(4)])
+      else => :do_problems(1)
+    }
+
+    errand: Errand = match dice.below(4) {
+      0 => :save_it
+      1 => :bring_in_old(u8(dice.below(256)))
+      else => :carry_to(Device.all[dice.below(3)])
+    }
+
+    (Device.all[dice.below(3)], move, some(errand))
+  })
+}
+
+test "in a week full of assignments, each device shows and gives just what's left" (seed: Size) {
+  set_time_limit(120s)
+  play_week(busy_week(seed))
 }
