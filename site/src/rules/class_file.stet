@@ -63,6 +63,7 @@ fn keeps_the_rules(pupil: Pupil) -> Bool {
   pupil.is_signed()
     and not pupil.name.is_blank()
     and 1 <= (pupil.assignment?.left else 1) <= problems_in_an_assignment
+    and pupil.history.ledger.is_within(pupil.history.assignments.known, pupil.history.solved)
     and is_true_work(pupil.work)
     and Difficulty.all.all(difficulty => is_true_skill(pupil.skill(difficulty), difficulty))
 }

@@ -116,8 +116,26 @@ test "a file whose work breaks a rule is refused" {
   expect read_file(good_file().replace(was, now)) fails BadFile.breaks_a_rule
 }
 
+// Sisa has solved the first problem of an assignment.
+fn half_done_file() -> Text {
+  var room = Classroom {}
+  id = room.enroll("Sisa", :valley, 1)
+  room.pupils[id].assign(Target { level: :valley, difficulty: :zero, index: 1 }, 1)
+  solve(edit room.pupils[id])
+  json.encode(save(edit room, "tablet"))
+}
+
+test "a file is refused if it counts a problem that wasn't solved, or wasn't given" {
+  entry = `{"assignment":{"source":"tablet-1","number":1},"source":"tablet-1","number":1}`
+  (was, now) = each((`1},`, `2},`), (`},"source":"tablet-1"`, `},"source":"phone-1"`))
+  expect read_file(half_done_file()) succeeds
+  expect read_file(
+    half_done_file().replace(entry, entry.replace(was, now))
+  ) fails BadFile.breaks_a_rule
+}
+
 test "whichever figure of a file is changed, it's refused, or comes in once and can be passed on" {
-  good = good_file()
+  good = each(good_file(), half_done_file())
   var taken = 0
   for at in 0..good.size {
     if not good[at].is_digit() { continue }

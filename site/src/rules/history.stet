@@ -1,8 +1,9 @@
 // What lets two copies of a child be put together, with no help from a clock. Work is only entered
 // here when it's signed, which is when a file is saved or brought in.
 import json { Json }
-import ./choices { Choices }
-import ./tally { Tally }
+import ./choices { Choice, Choices }
+import ./ledger { Entry, Ledger }
+import ./tally { Source, Tally }
 
 pub data History {
   solved: Tally = Tally(),
@@ -13,6 +14,10 @@ pub data History {
   has_unsigned_step: Bool = false,
   levels: Choices = Choices {},
   assignments: Choices = Choices {},
+  ledger: Ledger = Ledger(),
+  // An assignment that gave way to a file's while a problem of it was begun. Another device may
+  // still have it, so the next problem that's signed counts toward it.
+  set_aside: Choice? = none,
 }
 
 pub History is Json { omits_defaults = true }
@@ -20,6 +25,24 @@ pub History is Json { omits_defaults = true }
 // Whether it has marked steps beyond all of the other's.
 pub fn History.carries_on_from(self, other: History) -> Bool {
   @path.covers(other.path) and not other.path.covers(@path)
+}
+
+// Enters the problems that she has solved here, which brought her latest assignment to `done`.
+pub fn History.sign_solved(edit self, source: Source, count: Size, done: Int) {
+  first = Int(@solved.share(source)) + 1
+  @solved.add(source, count)
+  if count > 0 and @set_aside.take() is some(assignment) {
+    @ledger.add(Entry { assignment, source, number: first })
+  }
+
+  // No copy hears of some of these problems without the rest, so their order doesn't matter.
+  if @assignments.latest is some(assignment) {
+    for back in 1..=min(count, done - @ledger.done(assignment)) {
+      @ledger.add(Entry { assignment, source, number: first + count - back })
+    }
+  }
+
+  @ledger.forget(@assignments.replaced)
 }
 
 pub spec fn History.has_heard_choices(self, other: History) -> Bool {

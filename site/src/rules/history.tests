@@ -133,7 +133,7 @@ test "an older file doesn't bring back a choice that was replaced or finished" {
   expect tablet.pupil.assigned_work()?.target == (if is_replaced { some(products) } else { none })
 }
 
-test "an assignment that's known to be replaced isn't passed on by a copy that still has it" {
+test "an assignment that's known to be replaced is over on a copy that had it, and isn't passed on" {
   var phone = apart("phone"), tablet = apart("tablet"), third = apart("third")
   phone.pupil.assign(zeros, 1)
   carry(edit phone, edit tablet)
@@ -141,7 +141,7 @@ test "an assignment that's known to be replaced isn't passed on by a copy that s
   for _ in 0..4 { solve(edit phone.pupil) }
   carry(edit phone, edit tablet)
   carry(edit tablet, edit third)
-  expect tablet.pupil.assigned_work()?.target == zeros and third.pupil.assigned_work() is none
+  expect tablet.pupil.assigned_work() is none and third.pupil.assigned_work() is none
 }
 
 test "of two levels that were set apart, the one that's carried first stands on both" {
@@ -155,14 +155,57 @@ test "of two levels that were set apart, the one that's carried first stands on 
   expect (phone.pupil.level, tablet.pupil.level) == (Level.summit, Level.summit)
 }
 
-test "an assignment that an earlier release left half done travels as three problems, once" {
+test "an assignment that an earlier release left half done travels with what's left, once" {
   var given = sisa("").pupil
   given.assign(zeros, 1)
   solve(edit given)
   text = json.encode(given).replace(`"history"`, `"unknown"`)
   var phone = Copy { source: "phone", pupil: json.decode<Pupil>(text) }, tablet = apart("tablet")
   carry(edit phone, edit tablet)
-  expect tablet.pupil.assigned_work() == Assignment { target: zeros, left: 3 }
+  expect tablet.pupil.assigned_work() == Assignment { target: zeros, left: 2 }
   for _ in 0..2 { solve(edit tablet.pupil) }
   expect not bring_in(edit tablet, saved(edit phone))
+}
+
+fn to_do(side: Copy) -> Int { side.pupil.assigned_work()?.left else 0 }
+
+test "a begun problem of the same kind doesn't count toward a new assignment" {
+  var phone = sisa("phone"), tablet = apart("tablet")
+  phone.pupil.assign(zeros, 1)
+  solve_step(edit phone.pupil)
+  phone.pupil.assign(zeros, 2)
+  expect to_do(phone) == 3
+
+  carry(edit phone, edit tablet)
+  for _ in 0..2 { solve(edit tablet.pupil) }
+  carry(edit tablet, edit phone)
+  for left in [2, 2, 1, 0] {
+    expect to_do(phone) == left and (phone.pupil.reason == :teacher) == (left > 0)
+    solve(edit phone.pupil)
+  }
+}
+
+test "files that cross end neither of two assignments, and a begun problem counts toward its own" {
+  var phone = sisa("phone"), tablet = apart("tablet")
+  phone.pupil.assign(zeros, 1)
+  solve_step(edit phone.pupil)
+  tablet.pupil.assign(products, 1)
+  from_phone = saved(edit phone)
+  carry(edit tablet, edit phone)
+  _ = bring_in(edit tablet, from_phone)
+
+  solve(edit phone.pupil)
+  carry(edit phone, edit tablet)
+  carry(edit tablet, edit phone)
+  expect phone.pupil.assigned_work() == Assignment { target: products, left: 3 }
+  expect tablet.pupil.assigned_work() == Assignment { target: zeros, left: 2 }
+}
+
+test "her history doesn't grow with each assignment" {
+  var phone = sisa("phone")
+  for seed in 0..10 {
+    phone.pupil.assign(zeros, seed)
+    for _ in 0..3 { solve(edit phone.pupil) }
+    expect json.encode(saved(edit phone).history).split_text(`"assignment":`).list().size == 4
+  }
 }

@@ -24,7 +24,10 @@ pub type Pupil {
   pub readonly work: Work,
   pub readonly target: Target,
   pub readonly reason: Reason = :variety,
+  // The teacher's problems that haven't been put in front of her yet.
   pub readonly assignment: Assignment? = none,
+  // A file cut her assignment short, and the problem in front of her isn't one of what's left.
+  is_left_over: Bool = false,
   pub readonly solved: Size = 0,
   pub readonly self_corrections: Size = 0,
   skills: Map<Difficulty, Skill> = Map(),
@@ -228,9 +231,24 @@ pub fn Pupil.assign(edit self, target: Target, seed: Size) {
 
 // What's left of the teacher's latest assignment, counting the problem that she's on.
 pub fn Pupil.assigned_work(self) -> Assignment? {
-  var due = @assignment else Assignment { target: @target, left: 0 }
-  if @reason == :teacher and @target == due.target and not @work.is_finished() { due.left += 1 }
-  if due.left > 0 { due } else { none }
+  left = @to_do()
+  if left > 0 {
+    Assignment { target: @assignment?.target else @target, left }
+  } else {
+    none
+  }
+}
+
+fn Pupil.to_do(self) -> Int {
+  (@assignment?.left else 0) + (if @is_on_assignment() { 1 } else { 0 })
+}
+
+// While all three are waiting, a problem of the same kind is from an earlier assignment.
+fn Pupil.is_on_assignment(self) -> Bool {
+  @reason == :teacher
+    and not (@is_left_over or @work.is_finished())
+    and (@assignment is not some(rest)
+      or (rest.target == @target and rest.left < problems_in_an_assignment))
 }
 
 pub fn Pupil.set_level(edit self, level: Level, seed: Size) {
@@ -265,6 +283,7 @@ fn Pupil.start(edit self, target: Target, reason: Reason, seed: Size) {
   @work = Work(build(target, seed))
   @target = target
   @reason = reason
+  @is_left_over = false
 }
 
 fn Pupil.weakest_skill(self) -> Skill? {
@@ -319,12 +338,16 @@ pub fn Pupil.sign(edit self, source: Source) {
     other == source or @history.solved.share(other) == (old @history).solved.share(other)
   }
 
-  @history.solved.add(source, @solved - @history.solved.total())
   @history.self_corrections.add(source, @self_corrections - @history.self_corrections.total())
   if @has_unsigned_step() { @history.path.add(source, 1) }
   @history.has_unsigned_step = false
   if @history.levels.has_unsigned { @history.levels.sign(source) }
   if @has_unsigned_assignment() { @history.assignments.sign(source) }
+  @history.sign_solved(
+    source,
+    @solved - @history.solved.total(),
+    problems_in_an_assignment - @to_do(),
+  )
   for _, edit skill in @skills { skill = skill.signed(source) }
 }
 
@@ -333,6 +356,7 @@ pub spec fn Pupil.has_heard(self, filed: Pupil) -> Bool {
     and @history.self_corrections.covers(filed.history.self_corrections)
     and not filed.history.carries_on_from(@history)
     and @history.has_heard_choices(filed.history)
+    and @history.ledger.has_heard(filed.history.ledger, @history.assignments.replaced)
     and @has_heard_skills(filed)
 }
 
@@ -381,6 +405,9 @@ pub fn Pupil.merge(edit self, filed: Pupil, seed: Size) {
   } else {
     @follow_choices(filed, seed)
   }
+
+  @history.ledger.merge(filed.history.ledger, @history.assignments.replaced)
+  @shorten_assignment(seed)
 }
 
 fn Pupil.has_a_latest_slip_of_each_kind(self) -> Bool {
@@ -445,6 +472,7 @@ fn Pupil.go_on_from(edit self, filed: Pupil) {
       path: there.path,
       levels: there.levels,
       assignments: there.assignments,
+      set_aside: there.set_aside,
     },
   }
 }
@@ -457,6 +485,7 @@ fn Pupil.follow_choices(edit self, other: Pupil, seed: Size) {
     ..old @history,
     levels: @history.levels,
     assignments: @history.assignments,
+    set_aside: @history.set_aside,
   })
 
   claim if old @work.is_begun() { identical(@work, old @work) }
@@ -467,10 +496,32 @@ fn Pupil.follow_choices(edit self, other: Pupil, seed: Size) {
   due = other.assigned_work()
   if history.levels.merge(other.history.levels, true) { @set_level(other.level, seed) }
   if history.assignments.merge(other.history.assignments, due is not none) and due is some(given) {
+    if @is_on_assignment() and not @work.is_untouched() {
+      history.set_aside = @history.assignments.latest
+    }
+
     @assign(given.target, seed)
   }
 
   @history = history
+}
+
+// What her history leaves of her latest assignment, with the work of every device that it knows of.
+fn Pupil.left_by_history(self) -> Size {
+  latest = @history.assignments.latest else return 0
+  if latest.is_in(@history.assignments.replaced) { return 0 }
+  max(0, problems_in_an_assignment - @history.ledger.done(latest))
+}
+
+fn Pupil.shorten_assignment(edit self, seed: Size) {
+  left = @left_by_history()
+  due = @assigned_work() else return
+  if due.left <= left { return }
+
+  @is_left_over = left == 0 or not @is_on_assignment()
+  waiting = if @is_left_over { left } else { left - 1 }
+  @assignment = if waiting > 0 { Assignment { ..due, left: waiting } } else { none }
+  if @is_left_over and @work.is_untouched() { @start_next(seed) }
 }
 
 // Two children who have handed in the same are judged the same, whatever each of them has rubbed
