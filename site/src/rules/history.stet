@@ -2,7 +2,7 @@
 // here when it's signed, which is when a file is saved or brought in.
 import json { Json }
 import ./choices { Choice, Choices }
-import ./ledger { Entry, Ledger }
+import ./ledger { Entry, Floor, Ledger }
 import ./tally { Source, Tally }
 
 pub data History {
@@ -42,7 +42,14 @@ pub fn History.sign_solved(edit self, source: Source, count: Size, done: Int) {
     }
   }
 
+  if @floor(done) is some(floor) { @ledger.raise_to(floor) }
   @ledger.forget(@assignments.replaced)
+}
+
+// What a copy that has `done` of its latest assignment shows, even if its ledger doesn't.
+pub fn History.floor(self, done: Int) -> Floor? {
+  if done <= 0 { return none }
+  Floor { assignment: try @assignments.latest, done: u8(done), among: @solved }
 }
 
 pub spec fn History.has_heard_choices(self, other: History) -> Bool {

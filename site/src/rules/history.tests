@@ -209,3 +209,88 @@ test "her history doesn't grow with each assignment" {
     expect json.encode(saved(edit phone).history).split_text(`"assignment":`).list().size == 4
   }
 }
+
+// As the last release would keep her, which had files but no ledger.
+fn without_ledger(pupil: Pupil) -> Pupil {
+  json.decode<Pupil>(json.encode(pupil).replace(`"ledger"`, `"unknown"`))
+}
+
+fn saved_earlier(edit side: Copy) -> Pupil {
+  side.pupil = without_ledger(saved(edit side))
+  side.pupil
+}
+
+test "a file of the last release says what's left, and that's passed on" {
+  var phone = apart("phone"), tablet = sisa("tablet"), third = apart("third")
+  tablet.pupil.assign(zeros, 1)
+  carry(edit tablet, edit phone)
+  carry(edit tablet, edit third)
+  done = each(0..=3)
+  for _ in 0..done { solve(edit tablet.pupil) }
+  file = saved_earlier(edit tablet)
+  _ = bring_in(edit phone, file)
+  carry(edit phone, edit third)
+  for side in [phone, tablet, third] { expect to_do(side) == 3 - done }
+  expect not bring_in(edit phone, file) and not bring_in(edit tablet, file)
+}
+
+test "a problem that the last release left on two copies counts once, and later ones add to it" {
+  var phone = sisa("phone"), tablet = sisa("tablet")
+  phone.pupil.assign(zeros, 1)
+  solve(edit phone.pupil)
+  carry(edit phone, edit tablet)
+  first = saved_earlier(edit phone)
+  _ = saved_earlier(edit tablet)
+  is_on_both = each(false, true)
+  solve(edit phone.pupil)
+  if is_on_both { solve(edit tablet.pupil) }
+
+  carry(edit phone, edit tablet)
+  carry(edit tablet, edit phone)
+  for side in [phone, tablet] {
+    expect to_do(side) == (if is_on_both { 0 } else { 1 })
+  }
+
+  expect not bring_in(edit phone, first)
+}
+
+test "a problem counts once if it comes back from a device that hasn't been updated" {
+  var phone = sisa("phone")
+  phone.pupil.assign(zeros, 1)
+  solve(edit phone.pupil)
+  var tablet = Copy { source: "tablet", pupil: saved(edit phone) }
+  solve(edit tablet.pupil)
+  _ = bring_in(edit phone, saved_earlier(edit tablet))
+  expect to_do(phone) == 1
+}
+
+// As the last release saved him, once the tablet's three problems had been carried to the phone.
+fn inti(source: Str, problem: Str) -> Copy {
+  pupil = json.decode<Pupil>(
+    `{"name": "Inti", "level": "valley", "solved": 5, `
+      + problem
+      + `, "history": {`
+      + `"solved": {"shares": {"phone": 1, "tablet": 4}}, "path": {"shares": {"`
+      + source
+      + `": 1}}, "assignments": {"known": {"shares": {"phone": 1}},`
+      + `"latest": {"source": "phone", "number": 1}}}}`
+  )
+
+  Copy { source, pupil }
+}
+
+test "work that the last release wrongly left to do goes with the next file, but not an old one" {
+  target = json.encode(zeros)
+  var phone = inti(
+    "phone",
+    `"work": {"problem": {"dividend": 3208, "divisor": 8}}, "reason": "teacher", "target": `
+      + "{target}, \"assignment\": \{\"target\": {target}, \"left\": 2}",
+  )
+
+  var tablet =
+    inti("tablet", `"work": {"problem": {"dividend": 2416, "divisor": 4}}, "target": ` + target)
+  expect not bring_in(edit phone, tablet.pupil) and to_do(phone) == 3
+  carry(edit phone, edit tablet)
+  carry(edit tablet, edit phone)
+  for side in [phone, tablet] { expect to_do(side) == 0 and side.pupil.reason != :teacher }
+}

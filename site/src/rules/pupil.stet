@@ -243,6 +243,8 @@ fn Pupil.to_do(self) -> Int {
   (@assignment?.left else 0) + (if @is_on_assignment() { 1 } else { 0 })
 }
 
+fn Pupil.done(self) -> Int { problems_in_an_assignment - @to_do() }
+
 // While all three are waiting, a problem of the same kind is from an earlier assignment.
 fn Pupil.is_on_assignment(self) -> Bool {
   @reason == :teacher
@@ -343,11 +345,7 @@ pub fn Pupil.sign(edit self, source: Source) {
   @history.has_unsigned_step = false
   if @history.levels.has_unsigned { @history.levels.sign(source) }
   if @has_unsigned_assignment() { @history.assignments.sign(source) }
-  @history.sign_solved(
-    source,
-    @solved - @history.solved.total(),
-    problems_in_an_assignment - @to_do(),
-  )
+  @history.sign_solved(source, @solved - @history.solved.total(), @done())
   for _, edit skill in @skills { skill = skill.signed(source) }
 }
 
@@ -392,6 +390,7 @@ pub fn Pupil.merge(edit self, filed: Pupil, seed: Size) {
     identical(self, Pupil { ..old self, skills: @skills }) and @has_the_skills_of(old self)
   }
 
+  known = copy @history
   @merge_skills(filed)
   @history.solved.merge(filed.history.solved)
   @history.self_corrections.merge(filed.history.self_corrections)
@@ -407,6 +406,11 @@ pub fn Pupil.merge(edit self, filed: Pupil, seed: Size) {
   }
 
   @history.ledger.merge(filed.history.ledger, @history.assignments.replaced)
+
+  // A file that an earlier release brought in is still nothing new, though more is read from it
+  // now.
+  if @history == known { return }
+  if filed.history.floor(filed.done()) is some(floor) { @history.ledger.raise_to(floor) }
   @shorten_assignment(seed)
 }
 
