@@ -5,7 +5,7 @@ import ./difficulty { Difficulty }
 import ./draft { Direction }
 import ./layout { Layout }
 import ./marking { mark }
-import ./pupil { Pupil, problems_in_an_assignment }
+import ./pupil { Pupil }
 import ./skill { Skill, clean_problems_to_recover }
 import ./work { Slip, Work }
 
@@ -62,7 +62,7 @@ pub fn read_file(bytes: [u8]) -> ClassFile {
 fn keeps_the_rules(pupil: Pupil) -> Bool {
   pupil.is_signed()
     and not pupil.name.is_blank()
-    and 1 <= (pupil.assignment?.left else 1) <= problems_in_an_assignment
+    and pupil.has_a_fair_assignment()
     and pupil.history.ledger.is_within(pupil.history.assignments.known, pupil.history.solved)
     and is_true_work(pupil.work)
     and Difficulty.all.all(difficulty => is_true_skill(pupil.skill(difficulty), difficulty))

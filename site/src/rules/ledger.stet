@@ -32,6 +32,9 @@ fn Ledger.done_from(self, floor: Floor) -> Int {
 
 // A floor is only kept if it shows more than the ledger has, so only an earlier release's ever is.
 pub fn Ledger.raise_to(edit self, floor: Floor) {
+  claim identical(@entries, old @entries)
+  claim every kept in old @floors { @floors.has(kept) }
+
   if @done_from(floor) > @done(floor.assignment) { @floors.push(floor) }
 }
 
@@ -49,6 +52,16 @@ pub spec fn Ledger.has_heard(self, other: Ledger, replaced: Tally) -> Bool {
 }
 
 pub fn Ledger.merge(edit self, other: Ledger, replaced: Tally) {
+  // Each problem that either has is there once, and no other is.
+  claim every entry: Entry {
+    @entries.has(entry)
+      == ((old @entries).has(entry)
+        or (other.entries.has(entry) and not entry.assignment.is_in(replaced)))
+  }
+
+  claim @has_heard(other, replaced)
+  claim if (old self).has_heard(other, replaced) { identical(self, old self) }
+
   for entry in other.entries {
     if not entry.assignment.is_in(replaced) { @entries.add(entry) }
   }

@@ -132,6 +132,11 @@ pub fn Pupil.hand_in(edit self) -> Mark {
   claim (result == :right) == is_right(asked, handed_in)
   claim @solved == old @solved + (if @work.is_finished() { 1 } else { 0 })
 
+  // Finishing a problem of her assignment takes one off what's to do, and nothing else here does.
+  claim @to_do()
+    == (old self).to_do()
+      - (if @work.is_finished() and (old self).is_on_assignment() { 1 } else { 0 })
+
   if @work.new_slip() is some(slip) {
     @skills[slip.difficulty] = @skill(slip.difficulty).after_slip(slip)
   }
@@ -191,6 +196,13 @@ pub fn Pupil.go_on(edit self, seed: Size) {
 
   claim if old @work.is_finished() and @reason != :teacher { @target.level == old @level }
 
+  // She's given a problem of the teacher's just when the desk shows one to do, and it's one of
+  // those.
+  claim if old @work.is_finished() and (old self).has_a_fair_assignment() {
+    (@reason == :teacher) == ((old self).assigned_work() is not none)
+      and @assigned_work() == (old self).assigned_work()
+  }
+
   if @work.is_finished() { @start_next(seed) }
 }
 
@@ -216,6 +228,8 @@ pub fn Pupil.note_explanation(edit self, difficulty: Difficulty) {
 pub fn Pupil.assign(edit self, target: Target, seed: Size) {
   claim @skills == old @skills
   claim if old @work.is_begun() { identical(@work, old @work) }
+
+  claim @assigned_work() == Assignment { target, left: 3 }
 
   // She has three to do, of which the first may be in front of her at once.
   claim if old @work.is_begun() {
@@ -245,6 +259,11 @@ fn Pupil.to_do(self) -> Int {
 
 fn Pupil.done(self) -> Int { problems_in_an_assignment - @to_do() }
 
+// Only a class or a file that was edited by hand could have any other.
+pub fn Pupil.has_a_fair_assignment(self) -> Bool {
+  1 <= (@assignment?.left else 1) <= problems_in_an_assignment
+}
+
 // While all three are waiting, a problem of the same kind is from an earlier assignment.
 fn Pupil.is_on_assignment(self) -> Bool {
   @reason == :teacher
@@ -256,6 +275,7 @@ fn Pupil.is_on_assignment(self) -> Bool {
 pub fn Pupil.set_level(edit self, level: Level, seed: Size) {
   claim @skills == old @skills and @level == level
   claim if old @work.is_begun() or old @reason == :teacher { identical(@work, old @work) }
+  claim if (old self).has_a_fair_assignment() { @assigned_work() == (old self).assigned_work() }
 
   @level = level
   @history.levels.has_unsigned = true
@@ -384,6 +404,14 @@ pub fn Pupil.merge(edit self, filed: Pupil, seed: Size) {
   // The teacher's choices don't take away a problem that's begun.
   claim if hers.work.is_begun() { identical(@work, hers.work) }
 
+  // The desk shows no more than is left. Her assignment never gets longer, and isn't cut any
+  // further.
+  claim @history == old @history or @to_do() <= @left_by_history()
+  claim if @history != old @history and hers.has_a_fair_assignment() {
+    is_the_same = @history.assignments.latest == hers.history.assignments.latest
+    @to_do() == min(if is_the_same { hers.to_do() } else { 3 }, @left_by_history())
+  }
+
   // The same copy again changes nothing.
   claim @has_heard(filed)
   claim if (old self).has_heard(filed) {
@@ -493,6 +521,11 @@ fn Pupil.follow_choices(edit self, other: Pupil, seed: Size) {
   })
 
   claim if old @work.is_begun() { identical(@work, old @work) }
+  claim if (old self).has_a_fair_assignment() {
+    is_the_same = @history.assignments.latest == (old @history).assignments.latest
+    @to_do() == if is_the_same { (old self).to_do() } else { 3 }
+  }
+
   claim @history.has_heard_choices(other.history) and @history.has_heard_choices(old @history)
   claim if (old @history).has_heard_choices(other.history) { identical(self, old self) }
 
@@ -518,6 +551,16 @@ fn Pupil.left_by_history(self) -> Size {
 }
 
 fn Pupil.shorten_assignment(edit self, seed: Size) {
+  claim @to_do() == min((old self).to_do(), @left_by_history())
+  claim identical(@history, old @history) and identical(@skills, old @skills) and @name == old @name
+  claim @solved == old @solved and @self_corrections == old @self_corrections
+  claim if old @work.is_begun() { identical(@work, old @work) }
+
+  // A problem of an assignment that's over gives way, unless it's begun.
+  claim if (old self).to_do() > 0 and @to_do() == 0 {
+    @assignment is none and (@reason != :teacher or @work.is_begun())
+  }
+
   left = @left_by_history()
   due = @assigned_work() else return
   if due.left <= left { return }
