@@ -134,6 +134,19 @@ test "a file is refused if it counts a problem that wasn't solved, or wasn't giv
   ) fails BadFile.breaks_a_rule
 }
 
+test "a file is refused if an earlier release's count rests on work that it lacks" {
+  var room = Classroom {}
+  bring_in(edit room, read_file(half_done_file().replace("ledger", "unknown")), "phone", 1)
+  good = json.encode(save(edit room, "phone"))
+  (was, now) = each(
+    (`"number":1},"done"`, `"number":2},"done"`),
+    (`"among":{"shares":{"tablet-1":1}}`, `"among":{"shares":{"tablet-1":2}}`),
+  )
+
+  expect read_file(good) succeeds
+  expect read_file(good.replace(was, now)) fails BadFile.breaks_a_rule
+}
+
 test "whichever figure of a file is changed, it's refused, or comes in once and can be passed on" {
   good = each(good_file(), half_done_file())
   var taken = 0

@@ -194,7 +194,16 @@ test "files that cross end neither of two assignments, and a begun problem count
   carry(edit tablet, edit phone)
   _ = bring_in(edit tablet, from_phone)
 
-  solve(edit phone.pupil)
+  // She finishes it on the phone, or on a device that goes on from the phone.
+  if each(true, false) {
+    solve(edit phone.pupil)
+  } else {
+    var third = sisa("third")
+    carry(edit phone, edit third)
+    solve(edit third.pupil)
+    carry(edit third, edit phone)
+  }
+
   carry(edit phone, edit tablet)
   carry(edit tablet, edit phone)
   expect phone.pupil.assigned_work() == Assignment { target: products, left: 3 }
