@@ -93,6 +93,15 @@ The proofs of all but 7, and the yes in 9, are about the code in site/src/rules,
     slips, steps and choices, which children are matched, which copy she goes on from, that a due choice is
     applied, and that an old file still changes nothing after further work. school_week.tests compares all
     but the matching with a plain record of three devices, over generated weeks.
+11. **The desk shows what's left of her assignment, and she's given just that.** A new one shows three
+    (`Pupil.assign`), finishing a problem of it takes one off (`Pupil.hand_in`), and a new level changes
+    nothing. Her next problem is the teacher's exactly when the desk shows one to do (`Pupil.go_on`). When a
+    file adds to her history, her assignment is cut to what her ledger leaves of it, and no further, and never
+    gets longer (`Pupil.merge`). If that ends it, its problem only stays if it's begun
+    (`Pupil.shorten_assignment`). Two ledgers merge with each problem once (`Ledger.merge`). Only tested: that
+    signing enters the right problems, the sum of what the ledger leaves, and which assignment the problem in
+    front of her is from. school_week.tests compares those with its record, and history.tests has the counts
+    that an earlier release left.
 
 **Where the proofs stop.** The table is written out as the spec functions `shows`, `is_blamed` and
 `contains`, and only a reader can check those against its words. As a second reading, a test tries the
@@ -141,8 +150,8 @@ fifth, so that they aren't taken for one of the others.
 - Of several difficulties, she first practices the one with the most open slips, and then the one that
   needs the most clean problems.
 - *I've explained it* clears the group's slips, and their practice goes on.
-- The teacher's three problems come before the coach's own, and replace any that she gave earlier.
-  Neither they nor a new level take away a problem that's begun.
+- The teacher's three problems come before the coach's own, and replace any that she gave earlier, even of
+  the same kind. Neither they nor a new level take away a problem that's begun, which isn't one of the three.
 - The teacher's problems are the size that she picks, whatever a child's level. A child may change her own
   level, and easier problems clear her slips too.
 - A child with nothing to mend meets the five difficulties in turn.
@@ -170,23 +179,35 @@ file's only if this device has no children. For a child who's in both:
   here, or has marked steps where she has none. Otherwise she keeps this device's, so working on two
   devices between files leaves her a problem on each.
 - **The teacher's choices travel.** If the other copy has an unfinished assignment or a change of level that
-  hers has never had, it's applied as if made now. No device applies one twice, or one that it knows was
-  replaced.
+  hers has never had, it's applied as if made now, though an assignment comes with just what's left of it.
+  No device applies one twice, or one that it knows was replaced.
+- **Each problem of an assignment counts toward its three,** on whichever device she solves it. Every device
+  that hears of it shows what's left, and gives her only that many, whichever problem she goes on from.
+- **An assignment is over** once three are done, or once the teacher has given her another on a device that
+  knew of it. A device that hears so shows none of it to do. A problem of it that's begun stays, and counts
+  as solved when she finishes it. One that isn't begun gives way to her next problem. Giving the same kind
+  again is a new assignment, of three.
 
 However files are passed around, each solved problem and each slip counts once, and a file that this device
 has saved or brought in changes nothing, unless a child was removed since. A file never removes a child,
-loses a solved problem, reopens a cleared slip, or clears one that nobody cleared.
+loses a solved problem, reopens a cleared slip, or clears one that nobody cleared. Each problem counts toward
+its assignment once, and no assignment ends early unless it was replaced. Once every device has heard from all
+the others, none shows or gives a problem of an assignment that's over, except one that's begun.
 
 - A marked step is one that she handed in, right or wrong, unless it repeats her last wrong try. A file that
   has only further writing, or a next problem that she hasn't had marked, hasn't carried on.
 - Once she has a problem on each of two devices, she keeps one on each, and her counts still add up. A
-  problem that was carried half done and then finished on both counts as two.
-- An assignment that travels is three problems, even if some were done. One that a device has heard was
-  finished isn't applied there, and one that it already has isn't taken back.
+  problem that was carried half done and then finished on both counts as two, toward its assignment too.
+- If two assignments were given on devices that didn't know of each other's, the one that's applied replaces
+  the other on that copy, and the other doesn't come back afterward. So the one that's carried first stands on
+  both. If the two files cross, each device has the other's, and neither assignment is over.
+- An earlier release only saved how many problems were left. Where two copies' counts may be of the same
+  problems, the larger stands, so such an assignment neither gets longer nor ends early. What that release
+  wrongly left to do goes with the next file that's saved on the device where she did the work.
 - A child's own change of level travels as the teacher's does. The level that she joined at doesn't, and nor
   does a change that an earlier release saved.
-- A record also changes when it only learns of a choice that's over, so a child may be named with no
-  difference to see.
+- A record also changes when it only learns of a choice that's over, or of work on an assignment that
+  it doesn't have, so a child may be named with no difference to see.
 - A file with no children carries the layout to a device with none, once.
 - No file is saved while the device can't store the class, since its work could then count twice.
 
@@ -204,6 +225,10 @@ Each count that travels is a `Tally`, with a share for each copy of the child th
 is saved or brought in, the device *signs* what has happened since the last one, which adds it to its own
 copy's shares. A merge keeps the larger of each share. An earlier release's work is just work that hasn't
 been signed yet.
+
+Signing also enters each problem of an assignment in her `Ledger`, which a merge adds to. What an earlier
+release had already signed has no entries, and is kept as a `Floor`. An assignment leaves the ledger once it's
+replaced.
 
 The page uses Stet's look, data table, dialogs, tabs, MultiSelect, file button, avatars and icons. It leaves
 out the rest of uploads, since nothing is sent and files come one at a time; widgets/shortcuts, since its
