@@ -96,8 +96,8 @@ The proofs of all but 7, and the yes in 9, are about the code in site/src/rules,
 11. **The desk shows what's left of her assignment, and she's given just that.** A new one shows three
     (`Pupil.assign`), finishing a problem of it takes one off (`Pupil.hand_in`), and a new level changes
     nothing. Her next problem is the teacher's exactly when the desk shows one to do (`Pupil.go_on`). When a
-    file adds to her history, her assignment is cut to what her ledger leaves of it, and no further, and never
-    gets longer (`Pupil.merge`). If that ends it, its problem only stays if it's begun
+    file adds to her history, she has the smaller of what her ledger leaves and what the copy that she goes on
+    from had, or three for a new one (`Pupil.merge`). If that ends it, its problem only stays if it's begun
     (`Pupil.shorten_assignment`). Two ledgers merge with each problem once (`Ledger.merge`). Only tested: that
     signing enters the right problems, the sum of what the ledger leaves, and which assignment the problem in
     front of her is from. school_week.tests compares those with its record, and history.tests has the counts
