@@ -10,9 +10,10 @@ remainder, with the keypad or the keyboard, and changes them as often as she lik
 marked when she brings down the next digit.
 
 **The teacher** opens *Teacher*. It lists the children under each explanation that they need, with
-each one's latest slip. There she can also build problems with a difficulty at a chosen step, give them
-out or print them, set levels, and pick the class's layout. An empty desk offers a sample class. Under
-*Devices*, she saves the class to a file, and brings in the files of other devices.
+each one's latest slip. After *I've explained it*, she can put back a child who missed it. There she can
+also build problems with a difficulty at a chosen step, give them out or print them, set levels, and pick
+the class's layout. An empty desk offers a sample class. Under *Devices*, she saves the class to a file,
+and brings in the files of other devices.
 
     stet run --watch    # serves it at http://127.0.0.1:8080
     stet prove          # proves the claims
@@ -29,8 +30,10 @@ out or print them, set levels, and pick the class's layout. An empty desk offers
 - **Once files are in use, a device mustn't go back to an earlier release,** even in a tab that was left
   open. That drops its note of where each count came from, so its work would count twice with any file's.
   So would the work in the older copy that's described under "The code", if the page falls back on it.
-- **The desk has no lock.** It only asks before it removes a child. Anyone can press *I've explained it*,
-  which for now can't be undone.
+- **The desk has no lock.** It only asks before it removes a child. Anyone can press *I've explained it*
+  or *Put back*.
+- **A child who's put back stays off the list of a device that has already heard of the explanation,**
+  since a file never reopens a slip that's cleared there.
 - **Every layout writes the product down,** so none suits a class that subtracts in its head.
 - **A school that wants Spanish first opens the Spanish page,** index.es.html. On a plain host, any other
   first visit is in English. The choice is then remembered. No native speaker has read the Spanish, and
@@ -158,6 +161,25 @@ fifth, so that they aren't taken for one of the others.
 - Two names are the same if they differ only in case, in the size of their gaps, or in invisible
   characters. The sample class's children are marked as made up, and a real child can't take their names.
 
+## Putting a child back
+
+After *I've explained it*, a note under the list names the explanation and its children, in the card's
+order, even when the list is empty. It's for the latest explanation on this device. It's saved with the
+class, and the next explanation replaces it. A class that an earlier release saved opens with no note.
+
+- *Put back* doesn't ask first. It gives a child the slips that this explanation cleared, on top of any that
+  she has made since. Her latest slip, her practice and her problem stay as they are.
+- Straight after an explanation, that leaves her as she was before it. It changes no other child, and none
+  of her other difficulties.
+- She leaves the note once she has nothing to get back, and the note goes when nobody is left in it. That's
+  when she's put back or removed, or has done the three clean problems that would have cleared those slips
+  anyway.
+- Saving a file or bringing one in keeps the note, and no file brings a note. But she doesn't get back a
+  slip that a file shows was also cleared on another device, by an explanation or by practice there.
+- The slips that she gets back are the same slips, so each still counts once. An explanation that she was
+  put back from clears nothing on a device that knows so, whichever file tells of it. Where a file has
+  already cleared them, they stay cleared.
+
 ## Several devices
 
 *Save to a file* downloads the class, without the sample class's children. *Bring in a file* names who
@@ -171,7 +193,8 @@ file's only if this device has no children. For a child who's in both:
 
 - **Her work adds up.** Solved problems, own fixes and slips from both count, and what the two share counts
   once. So does work that an earlier release saved. A difficulty that's met in either is met.
-- **A cleared slip stays cleared.** Clearing covers only the slips that the device then knew of.
+- **A slip that's cleared here stays cleared,** and one that's cleared in the file is cleared here, unless
+  she was put back from that explanation. Clearing covers only the slips that the device then knew of.
 - **Her practice** of a difficulty, and its latest slip, follow the copy that has slips of that kind which
   the other lacks. If both have, she needs the larger number of clean problems, and the file's slip is her
   latest. If neither has, she needs the smaller number.
@@ -190,9 +213,9 @@ file's only if this device has no children. For a child who's in both:
 
 However files are passed around, each solved problem and each slip counts once, and a file that this device
 has saved or brought in changes nothing, unless a child was removed since. A file never removes a child,
-loses a solved problem, reopens a cleared slip, or clears one that nobody cleared. Each problem counts toward
-its assignment once, and no assignment ends early unless it was replaced. Once every device has heard from all
-the others, none shows or gives a problem of an assignment that's over, except one that's begun.
+loses a solved problem, reopens a slip that's cleared here, or clears one that nobody cleared. Each problem
+counts toward its assignment once, and no assignment ends early unless it was replaced. Once every device has
+heard from all the others, none shows or gives a problem of an assignment that's over, except one that's begun.
 
 - A marked step is one that she handed in, right or wrong, unless it repeats her last wrong try. A file that
   has only further writing, or a next problem that she hasn't had marked, hasn't carried on.
