@@ -20,6 +20,8 @@ pub data Classroom is Json {
   // The files with no children that were saved or brought in here. Nothing else shows that such a
   // file is old, and it mustn't undo a layout that was picked since.
   empty_files: List<Text> = [],
+  // The latest explanation on this device, with everyone who was on its card.
+  explained: Group? = none,
 }
 
 pub type BadName = blank | too_long | taken | taken_by_sample
@@ -115,7 +117,7 @@ pub fn Classroom.take_in(edit self, filed: Pupil, seed: Size) {
 }
 
 // The children who need the same explanation.
-pub data Group { key difficulty: Difficulty, ids: List<Int> }
+pub data Group is Json { key difficulty: Difficulty, ids: List<Int> }
 
 // The teacher's short list, with the largest group first.
 pub fn Classroom.groups(self) -> List<Group> {
@@ -155,7 +157,7 @@ fn Classroom.who_needs(self, difficulty: Difficulty) -> List<Int> {
 
 pub fn Classroom.note_explanation(edit self, group: Group) {
   // It clears the group's slips of that kind, and no other child's or kind's.
-  claim identical(self, Classroom { ..old self, pupils: @pupils })
+  claim identical(self, Classroom { ..old self, pupils: @pupils, explained: group })
   claim every id: Int { @pupils.has(id) == (old @pupils).has(id) }
   claim every id, pupil in @pupils {
     pupil.name == (old @pupils)[id].name and pupil.solved == (old @pupils)[id].solved
@@ -167,12 +169,32 @@ pub fn Classroom.note_explanation(edit self, group: Group) {
       is_explained = difficulty == group.difficulty and group.ids.has(id)
       identical(
         pupil.skill(difficulty),
-        if is_explained { Skill { ..before, open_slips: 0 } } else { before },
+        if is_explained {
+          Skill { ..before, open_slips: 0, explained_slips: before.open_slips }
+        } else {
+          before
+        },
       )
     }
   }
 
-  for id in group.ids {
-    if edit @pupils.get(id) is some(pupil) { pupil.note_explanation(group.difficulty) }
+  for id, edit pupil in @pupils {
+    if group.ids.has(id) { pupil.note_explanation(group.difficulty) }
   }
+
+  @explained = group
+}
+
+// The note under the list: those of the latest explanation who have slips to get back.
+pub fn Classroom.note(self) -> Group? {
+  group = try @explained
+  ids = group.ids.filter(
+    id => @pupils.get(id) is some(pupil) and pupil.skill(group.difficulty).explained_slips > 0
+  )
+  if ids.is_empty() { none } else { Group { ..group, ids } }
+}
+
+// Does nothing for a child who isn't in the note, as when another tab has just put her back.
+pub fn Classroom.put_back(edit self, id: Int) {
+  if @note() is some(note) and note.ids.has(id) { @pupils[id].put_back(note.difficulty) }
 }

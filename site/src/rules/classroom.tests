@@ -1,4 +1,5 @@
-import ./pencil { multiply_wrongly, solve_step, subtract_wrongly }
+import ./builder { Target }
+import ./pencil { multiply_wrongly, solve, solve_step, subtract_wrongly }
 
 // Two children, as the first release saved them. One is partway through a problem.
 const first_release: [u8] = embed "first_release.json"
@@ -108,11 +109,61 @@ test "a class that the first release saved is still read" {
   room = json.decode<Classroom>(first_release.utf8_lossy())
   expect room.groups()
     == [Group { difficulty: :subtraction, ids: [5] }, Group { difficulty: :zero, ids: [1] }]
-  expect room.pupils.get(5)?.work.slips.size == 2
+  expect room.pupils.get(5)?.work.slips.size == 2 and room.note() is none
 }
 
 test "removing one made-up child leaves the others marked as made up" {
   var room = json.decode<Classroom>(first_release.utf8_lossy())
   room.remove([1])
   expect room.sample_ids == [5]
+}
+
+// Sisa and Inti are listed for products, and Sisa for subtraction too.
+fn class_of_two() -> Classroom {
+  var room = Classroom {}
+  for name in ["Sisa", "Inti"] { _ = room.enroll(name, :summit, 1) }
+  slip_twice(edit room, 1, subtract_wrongly)
+  for id in [1, 2] { slip_twice(edit room, id, multiply_wrongly) }
+  room
+}
+
+test "a child who's put back at once is as she was, and nobody else changes" {
+  var room = class_of_two()
+  before = copy room
+  room.note_explanation(room.groups()[0])
+  explained = copy room
+  expect room.note() == Group { difficulty: :product, ids: [1, 2] }
+
+  // The second press comes from a tab that hadn't heard of the first.
+  for _ in 0..2 {
+    room.put_back(1)
+    expect room.pupils[1] == before.pupils[1] and room.pupils[2] == explained.pupils[2]
+    expect room.note() == Group { difficulty: :product, ids: [2] }
+  }
+}
+
+test "only a child in the note can be put back" {
+  var room = class_of_two()
+  for group in room.groups() { room.note_explanation(group) }
+  expect room.note() == Group { difficulty: :subtraction, ids: [1] }
+  before = copy room
+  for id in [2, 3] { room.put_back(id) }
+  expect room == before
+}
+
+test "the third clean problem leaves her nothing to get back, even if she slips again" {
+  var room = class_of_two()
+  room.note_explanation(room.groups()[0])
+  room.pupils[2].assign(Target { level: :summit, difficulty: :product, index: 0 }, 1)
+
+  // She stumbled on the first of these.
+  for _ in 0..4 {
+    expect room.note()?.ids == [1, 2]
+    solve(edit room.pupils[2])
+  }
+
+  expect room.note()?.ids == [1]
+  multiply_wrongly(edit room.pupils[2])
+  room.put_back(2)
+  expect room.note()?.ids == [1] and room.pupils[2].skill(:product).open_slips == 1
 }

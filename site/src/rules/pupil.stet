@@ -40,7 +40,7 @@ pub type Pupil {
   claim @target.level.lowest_divisor <= @work.problem.divisor <= @target.level.highest_divisor
   // A skill that she's practicing has a slip of its own kind, to show and to build problems from.
   claim every difficulty, skill in @skills {
-    (skill.open_slips == 0 and skill.clean_problems_needed == 0)
+    (skill.open_slips == 0 and skill.explained_slips == 0 and skill.clean_problems_needed == 0)
       or skill.latest_slip?.difficulty == difficulty
   }
   // Nothing that she or the teacher does makes her another child, or takes a solved problem away.
@@ -218,11 +218,19 @@ pub fn Pupil.note_explanation(edit self, difficulty: Difficulty) {
     before = (old self).skill(other)
     identical(
       @skill(other),
-      if other == difficulty { Skill { ..before, open_slips: 0 } } else { before },
+      if other == difficulty {
+        Skill { ..before, open_slips: 0, explained_slips: before.open_slips }
+      } else {
+        before
+      },
     )
   }
 
   @skills[difficulty] = @skill(difficulty).after_explanation()
+}
+
+pub fn Pupil.put_back(edit self, difficulty: Difficulty) {
+  @skills[difficulty] = @skill(difficulty).after_putting_back()
 }
 
 pub fn Pupil.assign(edit self, target: Target, seed: Size) {

@@ -2,7 +2,7 @@
 // happened.
 import json
 import ./builder { Level, Target }
-import ./classroom { Classroom }
+import ./classroom { Classroom, Group }
 import ./difficulty { Difficulty }
 import ./division { Step }
 import ./draft { Stroke }
@@ -24,7 +24,7 @@ type Few = Int where 1 <= it <= 3
 
 // How far off each of a run of tries is. With so few choices, she often repeats one.
 type Tries = List<Few> where it.size <= 4
-type Event = move(Child, Move) | explain(Difficulty) | reload
+type Event = move(Child, Move) | explain(Difficulty) | put_back(Child) | reload
 type Day = List<Event> where it.size <= 40
 
 // A wrong try is at a step of a child's nth problem.
@@ -56,6 +56,20 @@ fn tally(diary: Diary, child: Child, difficulty: Difficulty) -> (Int, Int?) {
   }
 
   (open, clean)
+}
+
+// Putting her back strikes her latest explanation out of the diary.
+fn as_if_absent(take diary: Diary, child: Child) -> Diary {
+  if diary.find_last_where(((who, _, entry)) => who == child and entry == :explained) is some(at) {
+    _ = diary.remove(at)
+  }
+
+  diary
+}
+
+// Whether she'd have more open slips if she had missed her latest explanation.
+fn has_slips_to_get_back(diary: Diary, child: Child, difficulty: Difficulty) -> Bool {
+  tally(as_if_absent(diary, child), child, difficulty).0 > tally(diary, child, difficulty).0
 }
 
 fn keys_for(difficulty: Difficulty, step: Step, off_by: Few) -> Text {
@@ -106,16 +120,18 @@ fn play(edit pupil: Pupil, child: Child, move: Move, edit diary: Diary) {
 }
 
 test "the teacher's desk agrees with a diary of the day" (day: Day, seed: Size) {
-  var room = Classroom {}, diary = Diary()
+  var room = Classroom {}, diary = Diary(), noted = List<Child>(), topic = Difficulty.product
   ids = Child.all.map(child => room.enroll(child.name, :highland, seed))
 
-  // Both children begin on the short list, or a random day would seldom get them there.
+  // Both children begin on the short list, or a random day would seldom get them there. For the
+  // same reason, half of the days go on with an explanation.
   opening = Child.all.flat_map(child => [
     Event.move(child, :stumble(:product, [1])),
     :move(child, :do_a_step),
     :move(child, :stumble(:product, [1])),
   ])
-  for event in opening + day {
+  lesson: List<Event> = if seed % 2 == 0 { [] } else { [:explain(:product)] }
+  for event in opening + lesson + day {
     match event {
       :move(child, move) => {
         edit pupil = room.pupils.get(ids[Int(child)]) else panic("nobody leaves")
@@ -124,13 +140,21 @@ test "the teacher's desk agrees with a diary of the day" (day: Day, seed: Size) 
       :explain(difficulty) => if room.groups().first_where(it => it.difficulty == difficulty)
           is some(group) {
         room.note_explanation(group)
-        for child in Child.all {
-          if tally(diary, child, difficulty).0 >= 2 { diary.push((child, difficulty, :explained)) }
-        }
+        topic = difficulty
+        noted = Child.all.filter(child => tally(diary, child, difficulty).0 >= 2)
+        for child in noted { diary.push((child, difficulty, :explained)) }
+      }
+      :put_back(child) => {
+        room.put_back(ids[Int(child)])
+        if noted.has(child) { diary = as_if_absent(diary, child) }
+        noted.retain(other => other != child)
       }
       :reload => room = json.decode<Classroom>(json.encode(room))
     }
 
+    noted.retain(child => has_slips_to_get_back(diary, child, topic))
+    note = Group { difficulty: topic, ids: noted.map(child => ids[Int(child)]) }
+    expect room.note() == if noted.is_empty() { none } else { some(note) }
     for child in Child.all {
       pupil = room.pupils.get(ids[Int(child)]) else panic("nobody leaves")
       for difficulty in Difficulty.all {

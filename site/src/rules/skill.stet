@@ -13,6 +13,8 @@ pub data Skill is Json {
   latest_slip: Slip? = none,
   // The slips since she last recovered or had it explained.
   open_slips: Size = 0,
+  // Those that her latest explanation cleared, and that would be open without it.
+  explained_slips: Size = 0,
   clean_problems_needed: Size = 0,
   has_been_met: Bool = false,
   // Her slips on every device, and those of them that were cleared, as of the last `signed`.
@@ -20,7 +22,7 @@ pub data Skill is Json {
   cleared: Tally = Tally(),
   // The slips that she has made here since then, whether or not they're still open.
   unsigned_slips: Size = 0,
-} where open_slips == 0 or latest_slip is not none
+} where (open_slips == 0 and explained_slips == 0) or latest_slip is not none
 
 pub fn Skill.standing(self) -> Standing {
   claim (result == :needs_explanation) == (@open_slips >= 2)
@@ -51,18 +53,28 @@ pub fn Skill.after_slip(self, slip: Slip) -> Skill {
 pub fn Skill.after_clean_problem(self) -> Skill {
   claim result.latest_slip == @latest_slip and result.has_been_met
   claim if @clean_problems_needed > 1 {
-    result.open_slips == @open_slips and result.clean_problems_needed == @clean_problems_needed - 1
+    result.open_slips == @open_slips
+      and result.explained_slips == @explained_slips
+      and result.clean_problems_needed == @clean_problems_needed - 1
   } else {
-    result.open_slips == 0 and result.clean_problems_needed == 0
+    result.open_slips == 0 and result.explained_slips == 0 and result.clean_problems_needed == 0
   }
 
   needed = max(0, @clean_problems_needed - 1)
-  open_slips = if needed == 0 { 0 } else { @open_slips }
-  Skill { ..self, open_slips, clean_problems_needed: needed, has_been_met: true }
+  practiced = Skill { ..self, clean_problems_needed: needed, has_been_met: true }
+  if needed > 0 { return practiced }
+  Skill { ..practiced, open_slips: 0, explained_slips: 0 }
 }
 
 // She leaves the teacher's list, but goes on practicing.
-pub fn Skill.after_explanation(self) -> Skill { Skill { ..self, open_slips: 0 } }
+pub fn Skill.after_explanation(self) -> Skill {
+  Skill { ..self, open_slips: 0, explained_slips: @open_slips }
+}
+
+// She missed the explanation, so its slips are open again.
+pub fn Skill.after_putting_back(self) -> Skill {
+  Skill { ..self, open_slips: @open_slips + @explained_slips, explained_slips: 0 }
+}
 
 fn Skill.open_when_signed(self) -> Int { @slips.total() - @cleared.total() }
 
