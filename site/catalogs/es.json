@@ -126,6 +126,10 @@
   "site/src/teacher/short_list.Say.when_listed: A child shows up here after two slips of one kind. At each step, her first wrong try of a kind is a slip, her second is free, and each later one is another slip. The same numbers twice in a row are one try. A trial digit that she corrects herself never counts.": "Aquí aparece quien tiene dos errores del mismo tipo. En cada paso, el primer intento fallido de un tipo cuenta como error, el segundo no, y desde el tercero cuenta cada uno. Los mismos números dos veces seguidas son un solo intento. Una cifra de tanteo que corrige por su cuenta nunca se anota como error.",
   "site/src/teacher/short_list.Say.sample: Look around with a sample class": "Explorar con una clase de ejemplo",
   "site/src/teacher/short_list.Say.explained: I’ve explained it": "Ya lo expliqué",
+  "site/src/teacher/short_list.Say.last_explained: Last explained: {topic}": "Última explicación: {topic}",
+  "site/src/teacher/short_list.Say.missed_it: If a child missed it, put her back on the list.": "Si alguien no la escuchó, puede reponer su nombre en la lista.",
+  "site/src/teacher/short_list.Say.put_back: Put back": "Reponer",
+  "site/src/teacher/short_list.Say.put_back_pupil: Put back {name}": "Reponer a {name}",
   "site/src/teacher/short_list.Say.at_the_board: At the board": "En la pizarra",
   "site/src/teacher/short_list.Say.slips: {count, plural, one {# slip} other {# slips}}": "{count, plural, one {# error} other {# errores}}",
   "site/src/teacher/short_list.Say.place: {dividend} ÷ {divisor}, step {step}": "{dividend} ÷ {divisor}, paso {step}",

@@ -42,6 +42,7 @@ test "the widest name fits a phone wherever it's shown" {
     [role(:option, name)],
     ["Give 3 problems like this"],
     ["Class"],
+    ["Who needs what", "I’ve explained it"],
   ] {
     for step in steps { tab.click(step) }
     expect tab.screen().contains(name)

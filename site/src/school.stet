@@ -64,6 +64,8 @@ pub fn set_level(id: Int, level: Level) {
 
 pub fn note_explanation(group: Group) { change(it => it.note_explanation(group)) }
 
+pub fn put_back(id: Int) { change(it => it.put_back(id)) }
+
 pub fn remove(ids: [Int]) {
   change(it => it.remove(ids))
   if @earlier.found is not none { remove_from_earlier(ids) }

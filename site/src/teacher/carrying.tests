@@ -67,6 +67,23 @@ pub fn short_list(tab: BrowserTab) -> List<Text> {
   tab.texts(css(".evidence"))
 }
 
+// Presses the one card's button.
+pub fn explain(tab: BrowserTab) {
+  open_desk(tab, "Who needs what")
+  tab.click("I’ve explained it")
+}
+
+// The note's heading and then its children, or nothing if there's no note.
+pub fn note(tab: BrowserTab) -> List<Text> {
+  open_desk(tab, "Who needs what")
+  tab.texts(css(".last-explained h2, .last-explained strong"))
+}
+
+pub fn put_back(tab: BrowserTab, name: Str) {
+  open_desk(tab, "Who needs what")
+  tab.click("Put back {name}")
+}
+
 // Gives three problems of the kind that's picked, which is Zeros at step 2 to begin with.
 pub fn give(tab: BrowserTab, name: Str) {
   open_desk(tab, "Build problems")

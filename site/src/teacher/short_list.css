@@ -40,6 +40,20 @@ li small { white-space: nowrap; }
 
 .board h3 { color: var(--maize); font-size: 0.9rem; }
 
+.last-explained {
+  display: grid;
+  gap: 0.4rem;
+  width: min(100%, 34rem);
+  margin-inline: auto;
+  padding: 1.1rem;
+  border: 1px dashed var(--border);
+  border-radius: var(--radius);
+}
+
+.last-explained h2 { margin: 0; font-size: 1.05rem; }
+.last-explained p { margin: 0 0 0.4rem; }
+.last-explained button { flex: none; }
+
 @media (width < 46rem) {
   .lesson { grid-template-columns: 1fr; }
 }

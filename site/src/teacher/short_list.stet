@@ -13,6 +13,10 @@ table Say                                        | text: Literal? {
   when_listed                                    | `A child shows up here after two slips of one kind. At each step, her first wrong try of a kind is a slip, her second is free, and each later one is another slip. The same numbers twice in a row are one try. A trial digit that she corrects herself never counts.`
   sample                                         | `Look around with a sample class`
   explained                                      | `I’ve explained it`
+  last_explained(topic: Text)                    | `Last explained: {topic}`
+  missed_it                                      | `If a child missed it, put her back on the list.`
+  put_back                                       | `Put back`
+  put_back_pupil(name: Text)                     | `Put back {name}`
   at_the_board                                   | `At the board`
   slips(count: Int)                              | `{count, plural, one {# slip} other {# slips}}`
   place(dividend: Text, divisor: Int, step: Int) | `{dividend} ÷ {divisor}, step {step}`
@@ -48,7 +52,31 @@ pub view ShortList() {
     } else {
       <small class="muted">{say(:when_listed)}</small>
     }
+    if school.room.note() is some(note) { <Note note={note}/> }
   </div>
+}
+
+view Note(note: Group) {
+  <section class="last-explained">
+    <h2>{say(:last_explained(say(:topic(note.difficulty))))}</h2>
+    <p class="muted">{say(:missed_it)}</p>
+    <ul>
+      for id in note.ids {
+        pupil = school.room.pupils.get(id) else continue
+        <li>
+          <Avatar name={pupil.name} aria-hidden="true"/>
+          <strong>{pupil.name}</strong>
+          <button
+            class="end"
+            aria-label={say(:put_back_pupil(pupil.name))}
+            on.click={school.put_back(id)}
+          >
+            <Icon name={icons.undo_2}/>{say(:put_back)}
+          </button>
+        </li>
+      }
+    </ul>
+  </section>
 }
 
 view GroupCard(group: Group, on.explained) {
