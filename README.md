@@ -114,7 +114,8 @@ work in two tabs. school_day.tests compares the counts with a plain diary over g
 
 **Checked at run time.** A saved class is checked against its types' claims when it's read, and the page
 reports one that breaks them. So is a file. It's also refused if its counts don't add up, if a slip isn't
-one, or if an assignment or a practice is longer than three problems. Apart from building problems, nothing is proved free of panics.
+one, if an assignment or a practice is longer than three problems, or if a count is over 2³¹, which leaves
+room to go on counting. Apart from building problems, nothing is proved free of panics.
 
 Opening without a network (which needs HTTPS and an earlier visit) and keeping the class when the browser
 is killed were only tried by hand. A test measures each worksheet against A4 and letter paper, and another

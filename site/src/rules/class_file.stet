@@ -14,6 +14,10 @@ const app_name = "long-division-step-coach"
 // How much of a file `begins_as_a_class` needs.
 pub const heading_size = 100
 
+// Half of what a Tally's share holds. No child gets near it, but a count that was edited to the
+// very end would stop her device from ever signing again.
+const largest_count = 1 << 31
+
 pub data ClassFile {
   app: Text,
   id: Text,
@@ -62,10 +66,24 @@ pub fn read_file(bytes: [u8]) -> ClassFile {
 fn keeps_the_rules(pupil: Pupil) -> Bool {
   pupil.is_signed()
     and not pupil.name.is_blank()
+    and can_go_on_counting(pupil)
     and pupil.has_a_fair_assignment()
     and pupil.history.ledger.is_within(pupil.history.assignments.known, pupil.history.solved)
     and is_true_work(pupil.work)
     and Difficulty.all.all(difficulty => is_true_skill(pupil.skill(difficulty), difficulty))
+}
+
+fn can_go_on_counting(pupil: Pupil) -> Bool {
+  history = pupil.history
+  tallies = [
+    history.solved,
+    history.self_corrections,
+    history.path,
+    history.levels.known,
+    history.assignments.known,
+  ]
+  tallies.all(tally => tally.total() <= largest_count)
+    and Difficulty.all.all(difficulty => pupil.skill(difficulty).slips.total() <= largest_count)
 }
 
 fn is_true_work(work: Work) -> Bool {

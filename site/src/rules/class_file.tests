@@ -116,6 +116,12 @@ test "a file whose work breaks a rule is refused" {
   expect read_file(good_file().replace(was, now)) fails BadFile.breaks_a_rule
 }
 
+test "a file is refused if a count is too near its end for the device that saved it to go on" {
+  path = `"path":{"shares":{"tablet-1":`
+  expect read_file(good_file().replace(path + "1", path + "1000000")) succeeds
+  expect read_file(good_file().replace(path + "1", path + "4294967295")) fails BadFile.breaks_a_rule
+}
+
 // Sisa has solved the first problem of an assignment.
 fn half_done_file() -> Text {
   var room = Classroom {}
