@@ -1,6 +1,6 @@
 import ./builder { Target }
 import ./gathering { News, bring_in, news_in }
-import ./pencil { hand_in, solve, solve_step, strokes }
+import ./pencil { hand_in, solve, solve_step, strokes, subtract_wrongly }
 import ./sample_class { add_sample_class }
 
 const first_release: [u8] = embed "first_release.json"
@@ -153,8 +153,32 @@ test "a file is refused if an earlier release's count rests on work that it lack
   expect read_file(good.replace(was, now)) fails BadFile.breaks_a_rule
 }
 
+// Sisa's slip in subtraction was explained, and she has made another since.
+fn explained_file() -> Text {
+  var room = Classroom {}
+  bring_in(edit room, read_file(good_file()), "phone", 1)
+  room.pupils[1].note_explanation(:subtraction)
+  subtract_wrongly(edit room.pupils[1])
+  json.encode(save(edit room, "phone"))
+}
+
+test "a file is refused if its explanations don't agree with what's cleared" {
+  (was, now) = each(
+    (`"explained_slips":1`, `"explained_slips":2`),
+    (`"cleared_otherwise":{}`, `"cleared_otherwise":{"shares":{"phone-1":1}}`),
+    (`"cleared_otherwise":{},`, ""),
+    (`"settled":{}`, `"settled":{"shares":{"phone-1":1}}`),
+    (`"number":1,"slips":{"shares":{"tablet-1":1`, `"number":1,"slips":{"shares":{"phone-1":1`),
+    (`"number":1,"slips"`, `"number":4294967295,"slips"`),
+    (`"has_unsigned_put_back":false`, `"has_unsigned_put_back":true`),
+  )
+
+  expect read_file(explained_file()) succeeds
+  expect read_file(explained_file().replace(was, now)) fails BadFile.breaks_a_rule
+}
+
 test "whichever figure of a file is changed, it's refused, or comes in once and can be passed on" {
-  good = each(good_file(), half_done_file())
+  good = each(good_file(), half_done_file(), explained_file())
   var taken = 0
   for at in 0..good.size {
     if not good[at].is_digit() { continue }

@@ -170,7 +170,12 @@ pub fn Classroom.note_explanation(edit self, group: Group) {
       identical(
         pupil.skill(difficulty),
         if is_explained {
-          Skill { ..before, open_slips: 0, explained_slips: before.open_slips }
+          Skill {
+            ..before,
+            open_slips: 0,
+            explained_slips: before.open_slips,
+            cleared_otherwise: none,
+          }
         } else {
           before
         },

@@ -219,7 +219,12 @@ pub fn Pupil.note_explanation(edit self, difficulty: Difficulty) {
     identical(
       @skill(other),
       if other == difficulty {
-        Skill { ..before, open_slips: 0, explained_slips: before.open_slips }
+        Skill {
+          ..before,
+          open_slips: 0,
+          explained_slips: before.open_slips,
+          cleared_otherwise: none,
+        }
       } else {
         before
       },
@@ -360,6 +365,9 @@ pub fn Pupil.sign(edit self, source: Source) {
       slips: after.slips,
       cleared: after.cleared,
       unsigned_slips: 0,
+      clearings: after.clearings,
+      cleared_otherwise: after.cleared_otherwise,
+      has_unsigned_put_back: false,
     })
   }
 

@@ -21,6 +21,7 @@ type Move =
   | do_problems(Few)
   | finish_and_stay
   | hear_explanation(Habit)
+  | get_put_back(Habit)
   | get_assigned(Target)
   | change_level(Level)
 
@@ -32,6 +33,13 @@ type Week = List<Turn> where it.size <= 30
 data Practice {
   slips: Set<Int> = Set(),
   cleared: Set<Int> = Set(),
+  // Each explanation and each recovery, with the slips that were known there and then.
+  clearings: Map<Int, Set<Int>> = Map(),
+  // The explanations that she was put back from.
+  missed: Set<Int> = Set(),
+  // The latest explanation on this device, and the slips that she can get back from it.
+  explanation: Int = -1,
+  to_get_back: Set<Int> = Set(),
   latest: Slip? = none,
   needed: Int = 0,
   is_met: Bool = false,
@@ -60,6 +68,20 @@ fn union(one: Set<Int>, other: Set<Int>) -> Set<Int> {
   var both = one
   for number in other { _ = both.add(number) }
   both
+}
+
+fn without(all: Set<Int>, others: Set<Int>) -> Set<Int> {
+  var rest = Set<Int>()
+  for number in all {
+    if not others.has(number) { _ = rest.add(number) }
+  }
+
+  rest
+}
+
+fn Practice.clear(edit self, number: Int) {
+  @clearings[number] = @slips
+  @cleared = @slips
 }
 
 fn Orders.make(edit self, number: Int) {
@@ -91,8 +113,15 @@ fn add_up(here: Practice, filed: Practice) -> Practice {
   var both = Practice {
     ..here,
     slips,
-    cleared: union(here.cleared, filed.cleared),
+    missed: union(here.missed, filed.missed),
     is_met: here.is_met or filed.is_met,
+  }
+
+  for number, covered in filed.clearings {
+    if both.missed.has(number) or number == here.explanation { continue }
+    both.clearings[number] = covered
+    both.cleared = union(both.cleared, covered)
+    both.to_get_back = without(both.to_get_back, covered)
   }
 
   if slips != here.slips {
@@ -146,7 +175,9 @@ fn do_a_step(edit sisa: Pupil, edit record: Record, number: Int) {
     edit practice = record.practice[Int(difficulty)]
     practice.is_met = true
     practice.needed = max(0, practice.needed - 1)
-    if practice.needed == 0 { practice.cleared = practice.slips }
+    if practice.needed > 0 { continue }
+    practice.clear(number)
+    practice.to_get_back = Set()
   }
 }
 
@@ -194,7 +225,17 @@ fn play(edit sisa: Pupil, edit record: Record, move: Move, number: Int) {
     :hear_explanation(habit) => {
       sisa.note_explanation(kind_of(habit))
       edit practice = record.practice[Int(kind_of(habit))]
-      practice.cleared = practice.slips
+      practice.explanation = number
+      practice.to_get_back = without(practice.slips, practice.cleared)
+      if not practice.to_get_back.is_empty() { practice.clear(number) }
+    }
+    :get_put_back(habit) => {
+      sisa.put_back(kind_of(habit))
+      edit practice = record.practice[Int(kind_of(habit))]
+      if practice.to_get_back.is_empty() { return }
+      _ = practice.missed.add(practice.explanation)
+      practice.cleared = without(practice.cleared, practice.to_get_back)
+      practice.to_get_back = Set()
     }
     :get_assigned(target) => {
       sisa.assign(target, number)
@@ -247,6 +288,7 @@ fn Desk.check(self) {
   for difficulty in Difficulty.all {
     (skill, practice) = (sisa.skill(difficulty), @record.practice[Int(difficulty)])
     expect skill.open_slips == practice.slips.size - practice.cleared.size
+    expect skill.explained_slips == practice.to_get_back.size
     expect (skill.clean_problems_needed, skill.latest_slip) == (practice.needed, practice.latest)
     expect skill.has_been_met == practice.is_met
   }
@@ -315,4 +357,33 @@ fn busy_week(seed: Size) -> List<Turn> {
 test "in a week full of assignments, each device shows and gives just what's left" (seed: Size) {
   set_time_limit(120s)
   play_week(busy_week(seed))
+}
+
+// Nor does it often have one explanation that travels, is taken back, and meets another.
+fn week_of_explanations(seed: Size) -> List<Turn> {
+  var dice = random.new(seed), device = Device.phone
+  List.filled_by(40, _ => {
+    move: Move = match dice.below(16) {
+      0..=4 => :stumble(:subtraction, Few(1 + dice.below(3)))
+      5..=8 => :hear_explanation(:subtraction)
+      9..=12 => :get_put_back(:subtraction)
+      13 => :get_assigned(Target { level: :valley, difficulty: :subtraction, index: 0 })
+      else => :do_problems(Few(1 + dice.below(3)))
+    }
+
+    errand: Errand? = match dice.below(8) {
+      0 => some(:save_it)
+      1 => some(:bring_in_old(u8(dice.below(256))))
+      2..=4 => some(:carry_to(Device.all[dice.below(3)]))
+      else => none
+    }
+
+    if dice.below(2) == 0 { device = Device.all[dice.below(3)] }
+    (device, move, errand)
+  })
+}
+
+test "in a week of putting back, each slip counts once and no file reopens one" (seed: Size) {
+  set_time_limit(120s)
+  play_week(week_of_explanations(seed))
 }

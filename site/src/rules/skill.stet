@@ -1,5 +1,6 @@
 // How one child is doing with one difficulty.
 import json { Json }
+import ./clearings { Clearings }
 import ./tally { Source, Tally }
 import ./work { Slip }
 
@@ -22,7 +23,15 @@ pub data Skill is Json {
   cleared: Tally = Tally(),
   // The slips that she has made here since then, whether or not they're still open.
   unsigned_slips: Size = 0,
-} where (open_slips == 0 and explained_slips == 0) or latest_slip is not none
+  // This is none until an explanation is signed, and so in all that an earlier release saved.
+  clearings: Clearings? = none,
+  // What `cleared` would be without her latest explanation, once that's signed.
+  cleared_otherwise: Tally? = none,
+  // She was put back from an explanation that had been signed.
+  has_unsigned_put_back: Bool = false,
+}
+  where ((open_slips == 0 and explained_slips == 0) or latest_slip is not none)
+    and (cleared_otherwise is none or explained_slips > 0)
 
 pub fn Skill.standing(self) -> Standing {
   claim (result == :needs_explanation) == (@open_slips >= 2)
@@ -63,24 +72,43 @@ pub fn Skill.after_clean_problem(self) -> Skill {
   needed = max(0, @clean_problems_needed - 1)
   practiced = Skill { ..self, clean_problems_needed: needed, has_been_met: true }
   if needed > 0 { return practiced }
-  Skill { ..practiced, open_slips: 0, explained_slips: 0 }
+
+  // No device can put her back for these slips now, even if an explanation cleared them first.
+  var clearings = @clearings
+  if edit clearings is some(known) { known.settled.merge(@slips) }
+  Skill { ..practiced, open_slips: 0, explained_slips: 0, clearings, cleared_otherwise: none }
 }
 
 // She leaves the teacher's list, but goes on practicing.
 pub fn Skill.after_explanation(self) -> Skill {
-  Skill { ..self, open_slips: 0, explained_slips: @open_slips }
+  Skill { ..self, open_slips: 0, explained_slips: @open_slips, cleared_otherwise: none }
 }
 
 // She missed the explanation, so its slips are open again.
 pub fn Skill.after_putting_back(self) -> Skill {
-  Skill { ..self, open_slips: @open_slips + @explained_slips, explained_slips: 0 }
+  Skill {
+    ..self,
+    open_slips: @open_slips + @explained_slips,
+    explained_slips: 0,
+    cleared: @cleared_otherwise else @cleared,
+    cleared_otherwise: none,
+    has_unsigned_put_back: @has_unsigned_put_back or @cleared_otherwise is not none,
+  }
 }
 
+pub fn Skill.why_cleared(self) -> Clearings { @clearings else Clearings { settled: @cleared } }
+
 fn Skill.open_when_signed(self) -> Int { @slips.total() - @cleared.total() }
+
+fn Skill.explained_since_signed(self) -> Size {
+  if @cleared_otherwise is none { @explained_slips } else { 0 }
+}
 
 // Whether the tallies account for all of her slips.
 pub fn Skill.is_signed(self) -> Bool {
   @unsigned_slips == 0
+    and @explained_since_signed() == 0
+    and not @has_unsigned_put_back
     and @open_slips == @open_when_signed()
     and (@latest_slip is none or @slips.total() > 0)
 }
@@ -93,6 +121,9 @@ pub fn Skill.signed(take self, source: Source) -> Skill {
     slips: result.slips,
     cleared: result.cleared,
     unsigned_slips: 0,
+    clearings: result.clearings,
+    cleared_otherwise: result.cleared_otherwise,
+    has_unsigned_put_back: false,
   })
 
   claim if (old self).is_signed() { identical(result, old self) }
@@ -104,10 +135,24 @@ pub fn Skill.signed(take self, source: Source) -> Skill {
   is_uncounted = @latest_slip is not none and @slips.total() == 0
   recent = if is_uncounted { max(1, @unsigned_slips) } else { @unsigned_slips }
 
-  // If any have been cleared, then so were all that this copy knew of before them.
-  if @open_slips < @open_when_signed() + recent {
-    @slips.add(source, recent - @open_slips)
+  if @has_unsigned_put_back and edit @clearings is some(known) { known.take_back(source) }
+  @has_unsigned_put_back = false
+
+  // If any have been cleared for good, then so were all that this copy knew of before them.
+  explained = @explained_since_signed()
+  if @open_slips + explained < @open_when_signed() + recent {
+    @slips.add(source, recent - @open_slips - explained)
     @cleared = @slips
+    if edit @clearings is some(known) { known.settled.merge(@slips) }
+  }
+
+  // Her latest explanation came after those, and before any that are open.
+  if explained > 0 {
+    @slips.add(source, explained - @open_when_signed())
+    var clearings = @why_cleared()
+    clearings.explain(source, @slips)
+    @clearings = clearings
+    @cleared_otherwise = replace(edit @cleared, @slips)
   }
 
   @slips.add(source, @open_slips - @open_when_signed())
@@ -118,13 +163,15 @@ pub fn Skill.signed(take self, source: Source) -> Skill {
 // A slip is the nth that one copy signed.
 spec fn Skill.is_cleared(self, source: Source, nth: Size) -> Bool { nth <= @cleared.share(source) }
 
-spec fn Skill.is_open(self, source: Source, nth: Size) -> Bool {
-  nth <= @slips.share(source) and not @is_cleared(source, nth)
-}
-
 pub spec fn Skill.has_heard(self, filed: Skill) -> Bool {
   @slips.covers(filed.slips)
-    and @cleared.covers(filed.cleared)
+    and @cleared.covers(filed.why_cleared().settled)
+    and (@cleared_otherwise is not some(otherwise) or otherwise.covers(filed.why_cleared().settled))
+    and (if @clearings is some(known) {
+      known.has_heard(filed.why_cleared())
+    } else {
+      filed.clearings is none
+    })
     and (@has_been_met or not filed.has_been_met)
     and (@clean_problems_needed <= filed.clean_problems_needed or not filed.slips.covers(@slips))
 }
@@ -134,20 +181,24 @@ pub fn Skill.merged(self, filed: Skill) -> Skill {
   // Each slip counts once.
   claim every source: Source {
     result.slips.share(source) == max(@slips.share(source), filed.slips.share(source))
-      and result.cleared.share(source) == max(@cleared.share(source), filed.cleared.share(source))
   }
 
   claim result.open_slips == result.slips.total() - result.cleared.total()
   claim result.has_been_met == (@has_been_met or filed.has_been_met)
 
-  // It reopens no slip that's cleared, and clears none that nobody cleared.
+  // It reopens no slip that's cleared here, and clears just those that the file has cleared for
+  // good, or by an explanation that's news here. So one that she was put back from clears none.
   claim every source: Source {
     every nth: Size {
-      if @is_cleared(source, nth) or filed.is_cleared(source, nth) {
-        not result.is_open(source, nth)
-      } else {
-        result.is_open(source, nth) == (@is_open(source, nth) or filed.is_open(source, nth))
-      }
+      result.is_cleared(source, nth)
+        == (@is_cleared(source, nth) or filed.why_cleared().clears(source, nth, @why_cleared()))
+    }
+  }
+
+  // It clears none that nobody cleared.
+  claim if filed.why_cleared().is_within(filed.cleared) {
+    every source: Source {
+      result.cleared.share(source) <= max(@cleared.share(source), filed.cleared.share(source))
     }
   }
 
@@ -168,14 +219,14 @@ pub fn Skill.merged(self, filed: Skill) -> Skill {
   claim if @is_signed() and @has_heard(filed) { identical(result, self) }
   claim if @is_signed() and filed.is_signed() { result.is_signed() }
 
-  var slips = @slips, cleared = @cleared
+  var slips = @slips, clearings = @why_cleared()
   slips.merge(filed.slips)
-  cleared.merge(filed.cleared)
+  both = @after_hearing_of(clearings.merge(filed.why_cleared()))
   (has_more_here, has_more_there) = (not filed.slips.covers(@slips), not @slips.covers(filed.slips))
   Skill {
-    ..self,
+    ..both,
     latest_slip: if has_more_there { filed.latest_slip } else { @latest_slip },
-    open_slips: slips.total() - cleared.total(),
+    open_slips: slips.total() - both.cleared.total(),
     clean_problems_needed: match (has_more_here, has_more_there) {
       (true, true) => max(@clean_problems_needed, filed.clean_problems_needed)
       (true, false) => @clean_problems_needed
@@ -184,8 +235,21 @@ pub fn Skill.merged(self, filed: Skill) -> Skill {
     },
     has_been_met: @has_been_met or filed.has_been_met,
     slips,
-    cleared,
+    clearings: if @clearings is none and filed.clearings is none { none } else { clearings },
   }
+}
+
+// She doesn't get back a slip that was cleared on another device too.
+fn Skill.after_hearing_of(self, cleared_there: Tally) -> Skill {
+  var cleared = @cleared
+  cleared.merge(cleared_there)
+  var otherwise = @cleared_otherwise else return Skill { ..self, cleared }
+  if otherwise.covers(cleared_there) { return Skill { ..self, cleared } }
+
+  otherwise.merge(cleared_there)
+  explained_slips = cleared.total() - otherwise.total()
+  cleared_otherwise = if explained_slips > 0 { some(otherwise) } else { none }
+  Skill { ..self, explained_slips, cleared, cleared_otherwise }
 }
 
 // However she was doing before, a slip stays open through two clean problems, and the third clears

@@ -68,3 +68,48 @@ test "an earlier release's practice travels, even if its slips had been explaine
   expect (both.open_slips, both.clean_problems_needed) == (open_slips, 2)
   expect both.latest_slip == slip(15) and both.has_been_met
 }
+
+test "two copies that were each explained and put back have each slip once" {
+  shared = after_slips(Skill {}, [15, 16]).signed("tablet")
+  [phone, tablet] = ["phone", "tablet"].map(
+    source => shared.after_explanation().signed(source).after_putting_back().signed(source)
+  ) else panic("there are two")
+  expect phone.merged(tablet).open_slips == 2 and tablet.merged(phone).open_slips == 2
+}
+
+test "an explanation that she's put back from at once leaves no trace for a file" {
+  before = after_slips(Skill {}, [15, 16]).signed("tablet")
+  expect before.after_explanation().after_putting_back().signed("tablet") == before
+}
+
+test "she only gets back the slips that nothing else has cleared" {
+  first = after_slips(Skill {}, [15]).signed("tablet")
+  phone = after_slips(first, [16, 17]).after_explanation().signed("phone")
+  recovered = first.after_clean_problem().after_clean_problem().after_clean_problem()
+  tablet = each(first.after_explanation(), recovered).signed("tablet")
+  expect phone.merged(first).after_putting_back().open_slips == 3
+  expect phone.merged(tablet).after_putting_back().open_slips == 2
+}
+
+test "practice on a copy that heard of the explanation clears the slips that she got back" {
+  explained = after_slips(Skill {}, [15, 16]).after_explanation().signed("phone")
+  var tablet = Skill {}.merged(explained)
+  for _ in 0..3 { tablet = tablet.after_clean_problem() }
+  phone = explained.after_putting_back().signed("phone")
+  expect phone.open_slips == 2
+  expect phone.merged(after_slips(tablet, [17]).signed("tablet")).open_slips == 1
+}
+
+test "what an earlier release cleared stays cleared when she's put back" {
+  earlier = Skill {
+    ..after_slips(Skill {}, [15, 16]).after_explanation().signed("tablet"),
+    explained_slips: 0,
+    clearings: none,
+    cleared_otherwise: none,
+  }
+
+  phone = after_slips(earlier, [6, 7, 8]).after_explanation().signed("phone")
+  back = phone.merged(earlier).after_putting_back().signed("phone")
+  expect back.open_slips == 3 and back.merged(earlier) == back
+  expect earlier.merged(back).open_slips == 3 and Skill {}.merged(back).open_slips == 3
+}

@@ -1,8 +1,8 @@
 import test_tabs { BrowserTab, css, open_tab }
 import ../desk { hand_in_steps, press_keys }
 import ./carrying {
-  explain, finish_problem, note, open_desk, open_device, put_back, roll, short_list, sit_down,
-  try_remainders,
+  carry, explain, finish_problem, note, offer_file, save_file, open_desk, open_device, put_back,
+  roll, short_list, sit_down, try_remainders,
 }
 
 with test_tabs
@@ -132,6 +132,48 @@ test "the note is all in Spanish, and fits a small phone" {
     box = tab.bounding_box(part)
     expect box.x >= 0 and box.x + box.width <= 360
   }
+}
+
+test "the note outlasts a file, and no file of the explanation takes her off the list again" {
+  set_time_limit(120s)
+  (phone, tablet) = (explained_to_sisa("phone"), open_tab("/", browser: "tablet"))
+  explained = carry(phone, tablet)
+  expect note(phone) == [subtracting, "Sisa"] and note(tablet) == []
+  put_back(phone, "Sisa")
+  expect offer_file(phone, explained.body) == "Nothing new"
+  expect offer_file(phone, save_file(tablet).body) == "Nothing new"
+  expect short_list(phone) == [two_slips]
+
+  // The tablet had already cleared them, and a file reopens nothing.
+  _ = carry(phone, tablet)
+  expect short_list(tablet) == [] and short_list(phone) == [two_slips]
+}
+
+test "a device that never heard of the explanation keeps her listed, whichever file comes later" {
+  set_time_limit(120s)
+  (phone, tablet) = (open_device("phone"), open_device("tablet"))
+  try_remainders(tablet, [15, 14, 16])
+  _ = carry(tablet, phone)
+  explain(phone)
+  explained = save_file(phone)
+  put_back(phone, "Sisa")
+  _ = carry(phone, tablet)
+  expect offer_file(tablet, explained.body) == "Nothing new"
+  for tab in [phone, tablet] { expect short_list(tab) == [two_slips] }
+
+  explain(tablet)
+  _ = carry(tablet, phone)
+  expect short_list(phone) == [] and note(phone) == []
+}
+
+test "she leaves the note when a file shows that it was explained to her elsewhere too" {
+  set_time_limit(120s)
+  (phone, tablet) = (open_device("phone"), open_device("tablet"))
+  try_remainders(tablet, [15, 14, 16])
+  _ = carry(tablet, phone)
+  for tab in [phone, tablet] { explain(tab) }
+  _ = carry(tablet, phone)
+  expect note(phone) == [] and note(tablet) == [subtracting, "Sisa"]
 }
 
 test "a double click neither undoes an explanation nor puts back a second child" {
