@@ -53,6 +53,21 @@ pub fn Clearings.merge(edit self, other: Clearings) -> Tally {
   var cleared = other.settled
   @settled.merge(other.settled)
   for source, explanation in other.latest {
+    invariant every explainer: Source {
+      not _rest.has(explainer) or @number(explainer) == (old self).number(explainer)
+    }
+
+    invariant every signer: Source {
+      every nth: Size {
+        (nth <= cleared.share(signer))
+          == (nth <= other.settled.share(signer) or any explainer, heard in other.latest {
+            not _rest.has(explainer)
+              and heard.number > (old self).number(explainer)
+              and nth <= heard.slips.share(signer)
+          })
+      }
+    }
+
     if explanation.number > @number(source) {
       cleared.merge(explanation.slips)
       @latest[source] = explanation

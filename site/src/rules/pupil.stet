@@ -212,29 +212,37 @@ spec fn is_practice_for(skill: Skill, target: Target) -> Bool {
     and target == Target.near(target.level, slip.difficulty, slip.index)
 }
 
+pub spec fn Pupil.has_had_explained(self, difficulty: Difficulty, before: Pupil) -> Bool {
+  was = before.skill(difficulty)
+  @differs_only_in(difficulty, before) and identical(@skill(difficulty), Skill {
+    ..was,
+    open_slips: 0,
+    explained_slips: was.open_slips,
+    cleared_otherwise: none,
+  })
+}
+
 pub fn Pupil.note_explanation(edit self, difficulty: Difficulty) {
-  claim identical(self, Pupil { ..old self, skills: @skills })
-  claim every other: Difficulty {
-    before = (old self).skill(other)
-    identical(
-      @skill(other),
-      if other == difficulty {
-        Skill {
-          ..before,
-          open_slips: 0,
-          explained_slips: before.open_slips,
-          cleared_otherwise: none,
-        }
-      } else {
-        before
-      },
-    )
-  }
+  claim @has_had_explained(difficulty, old self)
 
   @skills[difficulty] = @skill(difficulty).after_explanation()
 }
 
+pub spec fn Pupil.is_put_back(self, before: Pupil, difficulty: Difficulty) -> Bool {
+  @differs_only_in(difficulty, before)
+    and identical(@skill(difficulty), before.skill(difficulty).after_putting_back())
+}
+
+// Her problem, her counts, her history and her other difficulties are all the same.
+pub spec fn Pupil.differs_only_in(self, difficulty: Difficulty, before: Pupil) -> Bool {
+  identical(self, Pupil { ..before, skills: @skills }) and every other: Difficulty {
+    other == difficulty or identical(@skill(other), before.skill(other))
+  }
+}
+
 pub fn Pupil.put_back(edit self, difficulty: Difficulty) {
+  claim @is_put_back(old self, difficulty)
+
   @skills[difficulty] = @skill(difficulty).after_putting_back()
 }
 

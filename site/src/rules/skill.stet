@@ -46,7 +46,7 @@ pub fn Skill.standing(self) -> Standing {
 pub fn Skill.after_slip(self, slip: Slip) -> Skill {
   claim result.open_slips == @open_slips + 1 and result.latest_slip == slip
   claim result.clean_problems_needed == 3 and result.has_been_met
-  claim result.unsigned_slips == @unsigned_slips + 1
+  claim result.unsigned_slips == @unsigned_slips + 1 and result.explained_slips == @explained_slips
 
   Skill {
     ..self,
@@ -75,7 +75,7 @@ pub fn Skill.after_clean_problem(self) -> Skill {
 
   // No device can put her back for these slips now, even if an explanation cleared them first.
   var clearings = @clearings
-  if edit clearings is some(known) { known.settled.merge(@slips) }
+  if edit clearings is some(known) { known.settled = @slips }
   Skill { ..practiced, open_slips: 0, explained_slips: 0, clearings, cleared_otherwise: none }
 }
 
@@ -86,6 +86,13 @@ pub fn Skill.after_explanation(self) -> Skill {
 
 // She missed the explanation, so its slips are open again.
 pub fn Skill.after_putting_back(self) -> Skill {
+  claim result.open_slips == @open_slips + @explained_slips and result.explained_slips == 0
+  claim result.latest_slip == @latest_slip and result.has_been_met == @has_been_met
+  claim result.clean_problems_needed == @clean_problems_needed
+
+  // They're the same slips, and not new ones for a file to count again.
+  claim identical(result.slips, @slips) and result.unsigned_slips == @unsigned_slips
+
   Skill {
     ..self,
     open_slips: @open_slips + @explained_slips,
@@ -143,7 +150,7 @@ pub fn Skill.signed(take self, source: Source) -> Skill {
   if @open_slips + explained < @open_when_signed() + recent {
     @slips.add(source, recent - @open_slips - explained)
     @cleared = @slips
-    if edit @clearings is some(known) { known.settled.merge(@slips) }
+    if edit @clearings is some(known) { known.settled = @slips }
   }
 
   // Her latest explanation came after those, and before any that are open.
@@ -262,4 +269,7 @@ pub proof fn it_takes_three_clean_problems(before: Skill, slip: Slip) {
 
   spec after_three = after_two.after_clean_problem()
   claim after_three.open_slips == 0 and after_three.standing() == :steady
+
+  // Putting her back can't then list her for them.
+  claim after_three.after_putting_back().standing() == :steady
 }
