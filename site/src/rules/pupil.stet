@@ -506,6 +506,7 @@ fn Pupil.merge_skills(edit self, filed: Pupil) {
       _rest.has(kind) or (@skills.get(kind) is some(mine) and mine.has_heard(done))
     }
 
+    // A skill that has heard the file's is left as it is.
     invariant if (old self).has_heard(filed) { @has_the_skills_of(old self) }
 
     prove skill.slips.is_empty() or skill.latest_slip?.difficulty == difficulty
