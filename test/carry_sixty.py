@@ -1,5 +1,5 @@
 #!/usr/bin/env python3
-"""Carries sixty children between two browsers, on the built site and in real time.
+"""Carries sixty children between two browsers and puts one back, on the built site and in real time.
 
 A page test reads a file at once, so it can't see what happens while a real one is being read.
 """
@@ -106,6 +106,17 @@ with tempfile.TemporaryDirectory(ignore_cleanup_errors=True) as folder:
 
         # Each had solved six on each device.
         assert [pupil["solved"] for pupil in json.loads(browser.save_file(phone))["pupils"]] == [12] * 60
+
+        # Each had three slips on each device, which a file in between mustn't lose or count again.
+        browser.run(phone, "await press('Who needs what'); await press('I’ve explained it'); await press('Devices')")
+        browser.save_file(phone)
+        shown = browser.run(phone, """
+            const texts = selector => [...document.querySelectorAll(selector)].map(it => it.textContent);
+            await press('Who needs what');
+            await press('Put back');
+            await until(() => texts('.evidence').length);
+            return `${texts('.evidence .badge')}, ${texts('.last-explained strong').length} in the note`""")
+        assert shown["value"] == "6 slips, 59 in the note", shown
     finally:
         browser.process.terminate()
         browser.process.wait()
