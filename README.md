@@ -34,6 +34,9 @@ and brings in the files of other devices.
   or *Put back*.
 - **A child who's put back stays off the list of a device that has already heard of the explanation,**
   since a file never reopens a slip that's cleared there.
+- **Every device should be updated before *Put back* is relied on with files.** An earlier release passes an
+  explanation on as final, so its file takes her out of the note, or off the list again. It also drops what a
+  file says about explanations, so that file can be news once more after the update.
 - **Every layout writes the product down,** so none suits a class that subtracts in its head.
 - **A school that wants Spanish first opens the Spanish page,** index.es.html. On a plain host, any other
   first visit is in English. The choice is then remembered. No native speaker has read the Spanish, and
@@ -64,10 +67,10 @@ The proofs of all but 7, and the yes in 9, are about the code in site/src/rules,
    whatever wrong tries come between them (`a_stuck_child_is_heard`). That a reload keeps her tries is
    only tested. Slips are cleared by the third clean problem after the last slip, and no sooner
    (`it_takes_three_clean_problems`), or by an explanation of that kind to her group
-   (`Classroom.note_explanation`). A 0 that the coach had to lead her to earns nothing for Zeros. A new
-   problem, level or assignment changes no count. A child is on the short list for a difficulty exactly
-   when she has two or more open slips of that kind. She's under it once, nobody else is, and the
-   largest group comes first (`Classroom.groups`).
+   (`Classroom.note_explanation`), until she's put back (rule 12). A 0 that the coach had to lead her to
+   earns nothing for Zeros. A new problem, level or assignment changes no count. A child is on the short
+   list for a difficulty exactly when she has two or more open slips of that kind. She's under it once,
+   nobody else is, and the largest group comes first (`Classroom.groups`).
 6. **Her next problem** is the teacher's if one is waiting. Otherwise, while she's practicing any
    difficulty, it's built around her latest slip at one of those (`Pupil.go_on`). Practice that a
    new level replaces is built around her slip too (`Pupil.start`). An assignment is three problems
@@ -88,14 +91,15 @@ The proofs of all but 7, and the yes in 9, are about the code in site/src/rules,
    called after a yes (app.stet). A saved file has each real child, and no other (`save`). Rules 1 and 3 hold
    for a file's children too, since they rest on claims of their types. Who the question names is only tested.
 10. **When two copies of a child are merged, each thing that they've signed counts once** (`Pupil.merge`,
-    `Skill.merged`). That's her solved problems, own fixes and slips. No cleared slip is reopened, and no other
-    is cleared. Her practice and latest slip follow the rule below. A begun problem stays as it is in the
+    `Skill.merged`). That's her solved problems, own fixes and slips. No slip that's cleared here is reopened.
+    Another is cleared exactly when the file has it cleared for good, or by an explanation that's news here.
+    Her practice and latest slip follow the rule below. A begun problem stays as it is in the
     copy that she goes on from, and merging the same copy again at once changes nothing. A choice of the
     teacher's is due exactly when it's unfinished, new to that copy and not known to be replaced
     (`Choices.merge`). Signing changes no count (`Pupil.sign`). Only tested: that signing enters the right
-    slips, steps and choices, which children are matched, which copy she goes on from, that a due choice is
-    applied, and that an old file still changes nothing after further work. school_week.tests compares all
-    but the matching with a plain record of three devices, over generated weeks.
+    slips, explanations, steps and choices, which children are matched, which copy she goes on from, that a due
+    choice is applied, and that an old file still changes nothing after further work. school_week.tests
+    compares all but the matching with a plain record of three devices, over generated weeks.
 11. **The desk shows what's left of her assignment, and she's given just that.** A new one shows three
     (`Pupil.assign`), finishing a problem of it takes one off (`Pupil.hand_in`), and a new level changes
     nothing. Her next problem is the teacher's exactly when the desk shows one to do (`Pupil.go_on`). When a
@@ -105,6 +109,14 @@ The proofs of all but 7, and the yes in 9, are about the code in site/src/rules,
     signing enters the right problems, the sum of what the ledger leaves, and which assignment the problem in
     front of her is from. school_week.tests compares those with its record, and history.tests has the counts
     that an earlier release left.
+12. **Putting a child back straight after an explanation leaves her as she was before it,** except that an
+    earlier explanation can no longer be undone (`putting_back_undoes_it`). At any time, it adds what she has
+    to get back to her open slips, once, and leaves her latest slip, her practice and her problem. It changes
+    no other child and none of her other difficulties, and nothing at all for a child who isn't in the note
+    (`Classroom.put_back`). The note has just those on the latest card who are still here and have slips to get
+    back (`Classroom.note`). That count lasts through her own work until her third clean problem, which ends it
+    (`Skill.after_slip`, `Skill.after_clean_problem`). Only tested: the note's order, what a file leaves her to
+    get back, and that putting her back reaches other devices. The diary and the record cover those.
 
 **Where the proofs stop.** The table is written out as the spec functions `shows`, `is_blamed` and
 `contains`, and only a reader can check those against its words. As a second reading, a test tries the
@@ -114,13 +126,14 @@ work in two tabs. school_day.tests compares the counts with a plain diary over g
 
 **Checked at run time.** A saved class is checked against its types' claims when it's read, and the page
 reports one that breaks them. So is a file. It's also refused if its counts don't add up, if a slip isn't
-one, if an assignment or a practice is longer than three problems, or if a count is over 2³¹, which leaves
-room to go on counting. Apart from building problems, nothing is proved free of panics.
+one, if its explanations don't agree with what's cleared, if an assignment or a practice is longer than three
+problems, or if a count is over 2³¹, which leaves room to go on counting. Apart from building problems, nothing
+is proved free of panics.
 
 Opening without a network (which needs HTTPS and an earlier visit) and keeping the class when the browser
 is killed were only tried by hand. A test measures each worksheet against A4 and letter paper, and another
-that the keys stay put, on five screens. test/carry_sixty.py carries sixty children on the built site, and
-needs Python.
+that the keys stay put, on five screens. test/carry_sixty.py carries sixty children on the built site and
+puts one back, and needs Python.
 
 ## How it decides
 
@@ -176,7 +189,8 @@ class, and the next explanation replaces it. A class that an earlier release sav
   when she's put back or removed, or has done the three clean problems that would have cleared those slips
   anyway.
 - Saving a file or bringing one in keeps the note, and no file brings a note. But she doesn't get back a
-  slip that a file shows was also cleared on another device, by an explanation or by practice there.
+  slip that a file shows was also cleared on another device, by an explanation or by practice there. If that
+  leaves her just one open slip, putting her back doesn't list her.
 - The slips that she gets back are the same slips, so each still counts once. An explanation that she was
   put back from clears nothing on a device that knows so, whichever file tells of it. Where a file has
   already cleared them, they stay cleared.
@@ -230,8 +244,9 @@ heard from all the others, none shows or gives a problem of an assignment that's
   wrongly left to do goes with the next file that's saved on the device where she did the work.
 - A child's own change of level travels as the teacher's does. The level that she joined at doesn't, and nor
   does a change that an earlier release saved.
-- A record also changes when it only learns of a choice that's over, or of work on an assignment that
-  it doesn't have, so a child may be named with no difference to see.
+- A record also changes when it only learns of a choice that's over, of work on an assignment that it doesn't
+  have, or of an explanation or a putting back that changes no count here. So a child may be named with no
+  difference to see.
 - A file with no children carries the layout to a device with none, once.
 - No file is saved while the device can't store the class, since its work could then count twice.
 
@@ -254,7 +269,12 @@ Signing also enters each problem of an assignment in her `Ledger`, which a merge
 release had already signed has no entries, and is kept as a `Floor`. An assignment leaves the ledger once it's
 replaced.
 
+An explanation keeps the count that it cleared, so putting her back before it's signed leaves nothing to
+sign. Signing enters it in her `Clearings`, apart from the slips that are cleared for good. Putting her back
+then replaces that entry with an empty one of a higher number, and a merge keeps the higher.
+
 The page uses Stet's look, data table, dialogs, tabs, MultiSelect, file button, avatars and icons. It leaves
 out the rest of uploads, since nothing is sent and files come one at a time; widgets/shortcuts, since its
-keys write figures in a box and need no palette or help sheet; and widgets/toasts, since each result shows in
-place and stays there.
+keys write figures in a box and need no palette or help sheet; widgets/toasts, since each result shows in
+place and stays there, as the note has to through a reload; and extra/undo, which takes back a whole value,
+where *Put back* takes back one child's part and keeps her later work.
