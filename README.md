@@ -44,7 +44,9 @@ and brings in the files of other devices.
 
 ## The rules, and what's proved
 
-The proofs of all but 7, and the yes in 9, are about the code in site/src/rules, and about calls that return.
+Each rule is proved, apart from what it calls only tested. The names in brackets say where its claims are.
+"Where the proofs stop", below, has the gaps that they share. A *clean problem* contains a difficulty, and is
+finished with no slip of that kind.
 
 1. **Every finished problem checks out.** The divisor, times the quotient that the child wrote, plus
    her last remainder, is the dividend, and that remainder is smaller than the divisor
@@ -76,59 +78,63 @@ The proofs of all but 7, and the yes in 9, are about the code in site/src/rules,
    new level replaces is built around her slip too (`Pupil.start`). An assignment is three problems
    (`Pupil.assign`). Neither it nor a new level takes away a problem that's begun. Only tested: which of
    several difficulties comes first, and the turns of a child with nothing to mend.
-7. **No child is dropped or overwritten without a yes** in a dialog. After any change from any screen, each
-   child is still under her id, with her name and no fewer problems solved, unless `Classroom.remove` took
-   her out after a yes. No change lowers the next id or marks a child who's there as made up, and a new
-   child's id is free (`Classroom.enroll`). These are the claims in app.stet, which rely on Stet's
-   experimental model of a page. They also leave just two functions that can write storage,
-   `school.change` and `school.remove_from_earlier`, whose few lines are only tested. So is that the
-   child who's removed is the one who was asked about.
+7. **No child is removed without a yes** in a dialog. After any other change from any screen, she's still
+   there, with her name and no fewer problems solved, and isn't marked as made up if she was real (the claims
+   in app.stet). A new child takes nobody's place (`Classroom.enroll`). This rule doesn't cover the rest of her
+   record, such as her slips. Only tested: that the child who's removed is the one who was asked about, and the
+   only two functions that can write storage, `school.change` and `school.remove_from_earlier`.
 8. **A step isn't ready for Enter to hand in straight after its quotient digit,** and a 0 that's alone is
    only ready after one Enter (`Draft.apply`). That the Enter key goes by this, and what the llama says, are
    only tested.
 9. **A file removes and renames no child,** lowers no count of solved problems, changes no layout where there
-   are children, and never comes in beside the sample class (`gathering.bring_in`). `school.bring_in` is only
-   called after a yes (app.stet). A saved file has each real child, and no other (`save`). Rules 1 and 3 hold
-   for a file's children too, since they rest on claims of their types. Who the question names is only tested.
-10. **When two copies of a child are merged, each thing that they've signed counts once** (`Pupil.merge`,
-    `Skill.merged`). That's her solved problems, own fixes and slips. No slip that's cleared here is reopened.
-    Another is cleared exactly when the file has it cleared for good, or by an explanation that's news here.
-    Her practice and latest slip follow the rule below. A begun problem stays as it is in the
-    copy that she goes on from, and merging the same copy again at once changes nothing. A choice of the
-    teacher's is due exactly when it's unfinished, new to that copy and not known to be replaced
-    (`Choices.merge`). Signing changes no count (`Pupil.sign`). Only tested: that signing enters the right
-    slips, explanations, steps and choices, which children are matched, which copy she goes on from, that a due
-    choice is applied, and that an old file still changes nothing after further work. school_week.tests
-    compares all but the matching with a plain record of three devices, over generated weeks.
+   are children, and never comes in beside the sample class (`gathering.bring_in`). It only comes in after a
+   yes (app.stet). A saved file has each real child, and no other (`save`). Rules 1 and 3 hold for a file's
+   children too. Only tested: that a good file is accepted, that each of its children joins or is merged with
+   the right child, and who the question names.
+10. **When two copies of a child are merged, each solved problem, own fix and slip in their records counts
+    once** (`Pupil.merge`, `Skill.merged`). No slip that's cleared here is reopened. An open one is cleared
+    exactly when the file has it cleared for good, or by an explanation that this device hasn't heard of. Her
+    practice and latest slip go as "Several devices" says. The copy that she goes on from keeps a problem that's
+    begun, and merging the same copy again at once changes nothing. An assignment or a level is due to be
+    applied exactly when it's unfinished, new to that copy and not known to be replaced (`Choices.merge`).
+    Only tested: which copy she goes on from, that what's due is applied, and that an old file still changes
+    nothing after further work.
 11. **The desk shows what's left of her assignment, and she's given just that.** A new one shows three
     (`Pupil.assign`), finishing a problem of it takes one off (`Pupil.hand_in`), and a new level changes
-    nothing. Her next problem is the teacher's exactly when the desk shows one to do (`Pupil.go_on`). When a
-    file adds to her history, she has the smaller of what her ledger leaves and what the copy that she goes on
-    from had, or three for a new one (`Pupil.merge`). If that ends it, its problem only stays if it's begun
-    (`Pupil.shorten_assignment`). Two ledgers merge with each problem once (`Ledger.merge`). Only tested: that
-    signing enters the right problems, the sum of what the ledger leaves, and which assignment the problem in
-    front of her is from. school_week.tests compares those with its record, and history.tests has the counts
-    that an earlier release left.
+    nothing. Her next problem is the teacher's exactly when the desk shows one to do (`Pupil.go_on`). A merge
+    keeps each problem of it once (`Ledger.merge`). If the merge brings news, she has the smaller of what's left
+    by both records and what the copy that she goes on from had, which is three for a new assignment
+    (`Pupil.merge`). If that ends it, its problem only stays if it's begun (`Pupil.shorten_assignment`). Only
+    tested: working out what's left by both records, and which assignment the problem in front of her is from.
 12. **Putting a child back straight after an explanation leaves her as she was before it,** except that an
     earlier explanation can no longer be undone (`putting_back_undoes_it`). At any time, it adds what she has
     to get back to her open slips, once, and leaves her latest slip, her practice and her problem. It changes
     no other child and none of her other difficulties, and nothing at all for a child who isn't in the note
     (`Classroom.put_back`). The note has just those on the latest card who are still here and have slips to get
-    back (`Classroom.note`). That count lasts through her own work until her third clean problem, which ends it
-    (`Skill.after_slip`, `Skill.after_clean_problem`). Only tested: the note's order, what a file leaves her to
-    get back, and that putting her back reaches other devices. The diary and the record cover those.
+    back (`Classroom.note`). Her own work leaves her those to get back until the third clean problem since her
+    last slip, which may be her first since the explanation (`Skill.after_slip`, `Skill.after_clean_problem`).
+    Only tested: the note's order, that it lasts until the next explanation, what a file leaves her to get back,
+    and how putting her back travels to other devices.
 
-**Where the proofs stop.** The table is written out as the spec functions `shows`, `is_blamed` and
-`contains`, and only a reader can check those against its words. As a second reading, a test tries the
-last column on all 49,490 steps that there are. Nothing proves that a screen passes the rules the right
-child or target, or shows their answers truly. That's only tested, as are the layouts, names, saving and
-work in two tabs. school_day.tests compares the counts with a plain diary over generated days.
+**Where the proofs stop.**
+
+- **Screens.** Nothing proves that a screen passes the rules the right child or target, or shows their answers
+  truly. That's only tested, as are the layouts, names, saving and work in two tabs. The claims in app.stet
+  rely on Stet's experimental model of a page.
+- **Files.** Rules 10 and 11 are about one merge of two records. Entering a device's work in those records
+  changes none of her counts (`Pupil.sign`), but it's only tested that the right things are entered, and kept
+  apart from every other device's. So "however files are passed around", under "Several devices", is only
+  tested. school_week.tests compares one child on three devices with a plain record, over generated weeks.
+- **The table.** It's written out as the spec functions `shows`, `is_blamed` and `contains`, and only a reader
+  can check those against its words. As a second reading, a test tries the last column on all 49,490 steps
+  that there are, and school_day.tests compares the counts with a plain diary over generated days.
+- **Panics.** Apart from building problems, nothing is proved free of panics, and a proof says nothing about a
+  call that ends in one.
 
 **Checked at run time.** A saved class is checked against its types' claims when it's read, and the page
 reports one that breaks them. So is a file. It's also refused if its counts don't add up, if a slip isn't
 one, if its explanations don't agree with what's cleared, if an assignment or a practice is longer than three
-problems, or if a count is over 2³¹, which leaves room to go on counting. Apart from building problems, nothing
-is proved free of panics.
+problems, or if a count is over 2³¹, which leaves room to go on counting.
 
 Opening without a network (which needs HTTPS and an earlier visit) and keeping the class when the browser
 is killed were only tried by hand. A test measures each worksheet against A4 and letter paper, and another
