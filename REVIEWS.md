@@ -55,3 +55,74 @@ Each of these was seen on the built site. README.md allows them, but they could 
   apostrophes, markup, invisible characters and 30 letters.
 - **Sixty children,** where a key took about 20 ms and an assignment for 59 a quarter of a second. Also removing
   the only child on the roster's last page, and printing a worksheet.
+
+## 2027-01-09, at b1d21c8
+
+This looked where the review above didn't: at updates, short screens, levels and the page's own sentences.
+Two bugs were found, both on the built site in Chromium.
+
+### Bug: after an update, the page goes back to the earlier release by itself, and work counts twice
+
+**Input.** Serve the release before files (bbda664) from a plain host: Python's `http.server`, with files that
+are a day old. Sisa joins, solves one problem, and hands in three wrong remainders. Press *Español*, and then
+*English*. Put today's release on the host, and reload, so that the desk has *Devices*. Press *I've explained
+it*, and save a file. Press *Español*, and have Sisa type one figure. Press *English*, reload, and bring that
+file in. There's only ever one tab, and the host never goes back.
+
+**The right answer** is "Nothing new", 1 solved, and a note that still has Sisa. README.md says that a file
+which this device saved changes nothing, and that the note lasts. It warns that a device "mustn't go back to
+an earlier release", but here nobody took it back, and nothing says that it went.
+
+**What it did.** *Español* opened the earlier release. Afterward the note was gone, so Sisa couldn't be put
+back. The file said "The record of Sisa would change", and gave her 2 solved.
+
+- Updating from the last release (060c497) loses the note too, though she stays at 1 solved.
+- A host that sends `max-age=600` also gave her 2 solved.
+- A weak network does the same with no change of language, even on a host that sends `no-cache`. Let the
+  first visit after the update get all but assets/language-es-….js, and then lose the network. Today's page
+  opens and works. The next visit, offline, opens the earlier release, and one figure there has the same results.
+
+### Bug: on a phone that's held sideways, a tap scrolls the keys off the screen
+
+**Input.** On a touch screen of 640 × 360, a child joins. She scrolls down to the keypad, which starts below
+the screen's edge, and taps a figure.
+
+**The right answer** is that the key is still under her finger. README.md says: "The keys stay put while she
+works a problem. On a short phone, the sheet shrinks to leave room for them".
+
+**What it did.** The page jumped 280 px, back to its top, and no key was left in sight. She has to scroll down
+again for nearly every figure. In one Summit problem, the keys moved at 26 of 30 taps. They moved at 10 of 32
+at 800 × 360, 7 of 29 at 844 × 390 and 3 of 32 at 915 × 412, and upright at 10 of 29 at 320 × 454. They stayed
+put on six screens that were 500 px high or more.
+
+### For the owner to decide
+
+Each of these was seen. README.md allows them or says nothing, but they could hurt someone.
+
+1. **One figure ties a child to a problem that's too hard.** She joins at Summit, gets 155855 ÷ 78, writes a
+   digit and rubs it out. The teacher sets her to Valley and gives her Valley problems, and she still has that
+   one. Only finishing it, or removing her, gets rid of it.
+2. **A child can leave the list by picking an easier level.** Sisa is listed for guessing too high in
+   254413 ÷ 51. She picks Valley, and solves three with the divisors 3, 9 and 4. The desk then says "Nobody
+   needs you just now" and calls her steady at trial guesses, which she hasn't tried again with two digits.
+3. **Two devices can disagree about a level, and both say "Nothing new".** The tablet sets Hillside, and the
+   phone later sets Summit. Each saves a file, and then brings in the other's. The levels swap, and further
+   files don't settle them. README.md only says this of assignments.
+4. **A name that's typed two ways is two children for good.** "José" and "Jose" don't merge, and nor do
+   "Ch’aska" and "Ch'aska", which differ only in the apostrophe. No screen renames a child or joins two.
+5. **Two copies of the site on one host share one class.** A child who joins in /a/ is there in /b/, so a
+   folder for each class doesn't keep them apart.
+
+### What else was tried, with nothing wrong
+
+- **128 problems with 86 wrong tries,** played by real keys in both languages, with random levels and layouts,
+  and reloads after wrong tries. A separate plain record agreed with the numbers in the llama's questions and
+  advice, the quotient and brought-down figures on the sheet, the final check, each problem's difficulty, the
+  short list's counts, and the roster's solved problems and own fixes.
+- **An update whose files all arrive,** from a host that sends `no-cache`, and then both languages offline.
+- **Worksheets** printed from a phone, at Summit in each layout and language. The answers were right, and each
+  took one page of A4 or letter paper. One in dark mode was still dark on white.
+- **The desk:** changing a level by arrow keys while the roster is sorted by level, picking children by keys,
+  mouse and touch, and the width of each tab at 360 px.
+- **Getting around:** Tab and Shift+Tab among the boxes, a double tap on *Next problem*, Back across a change
+  of language, and addresses that name no child.
