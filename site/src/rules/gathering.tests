@@ -2,7 +2,7 @@ import json
 import ./class_file { save }
 import ./draft { Direction }
 import ./layout { Layout }
-import ./pencil { solve }
+import ./pencil { solve, subtract_wrongly }
 import ./sample_class { add_sample_class }
 
 fn class_of(children: [(Str, Int)]) -> Classroom {
@@ -41,13 +41,22 @@ test "a child who was removed joins again, and her later work adds to what other
   expect roll(phone) == ["2 Nina 3"]
 }
 
-test "look-alikes that an earlier release let in stay two here, and become one elsewhere" {
-  text = json.encode(class_of([("Ana María", 1), ("Other", 2)])).replace("Other", "Ana  María")
-  var tablet = json.decode<Classroom>(text), phone = Classroom {}
+test "look-alikes that an earlier release let in stay two, out and back" {
+  var room = class_of([("Ana María", 1), ("Other", 0)])
+  for _ in 0..2 {
+    subtract_wrongly(edit room.pupils[2])
+    solve(edit room.pupils[2])
+  }
+
+  var tablet = json.decode<Classroom>(json.encode(room).replace("Other", "Ana  María"))
+  var phone = Classroom {}
   file = save(edit tablet, "tablet")
   bring_in(edit phone, file, "phone", 1)
-  expect roll(phone) == ["1 Ana María 3"]
-  for room in [phone, tablet] { expect news_in(room, file, "unused") == News {} }
+  expect roll(phone) == ["1 Ana María 1", "2 Ana  María 2"]
+  expect phone.groups().map(group => group.ids) == [[2]]
+  expect phone.pupils[2].skill(:subtraction).open_slips == 2
+  for side in [phone, tablet] { expect news_in(side, file, "unused") == News {} }
+  expect news_in(tablet, save(edit phone, "back"), "unused") == News {}
 }
 
 test "the layout and the direction are the file's only where there are no children" {
