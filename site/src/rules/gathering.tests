@@ -59,6 +59,55 @@ test "look-alikes that an earlier release let in stay two, out and back" {
   expect news_in(tablet, save(edit phone, "back"), "unused") == News {}
 }
 
+type Spelling = plain | wide | shouted | marked | another
+
+table spelled(spelling: Spelling) -> Str {
+  :plain   => "Ana María"
+  :wide    => "Ana  María"
+  :shouted => "ANA MARÍA"
+  :marked  => "Ana\u{200b} María"
+  :another => "Inti"
+}
+
+type Spellings = List<Spelling> where it.size <= 4
+
+// Any names at all, as in a class that was edited by hand. The nth child has solved n problems.
+fn class_spelled(spellings: Spellings) -> Classroom {
+  var room = Classroom {}
+  for index, _ in spellings {
+    id = room.enroll("<{index}>", :valley, 1)
+    for _ in 0..=index { solve(edit room.pupils[id]) }
+  }
+
+  var text = json.encode(room)
+  for index, spelling in spellings { text = text.replace("<{index}>", spelled(spelling)) }
+  json.decode<Classroom>(text)
+}
+
+fn solved_in_all(room: Classroom) -> Int { room.pupils.values().sum(pupil => pupil.solved) }
+
+test "children who are apart on a device stay apart, and their work counts once" (
+  here: Spellings,
+  there: Spellings,
+) {
+  var phone = class_spelled(here), tablet = class_spelled(there)
+  in_all = solved_in_all(phone) + solved_in_all(tablet)
+  for _ in 0..2 {
+    bring_in(edit phone, save(edit tablet, "tablet"), "phone", 1)
+    bring_in(edit tablet, save(edit phone, "phone"), "tablet", 1)
+    for room in [phone, tablet] {
+      expect solved_in_all(room) == in_all
+
+      // No record has the work of two children from one device.
+      for _, pupil in room.pupils {
+        for device in ["phone", "tablet"] {
+          expect [1, 2, 3, 4].count(id => pupil.history.solved.share("{device}-{id}") > 0) <= 1
+        }
+      }
+    }
+  }
+}
+
 test "the layout and the direction are the file's only where there are no children" {
   var tablet = Classroom { ..class_of([("Nina", 0)]), layout: :roof, direction: :from_units }
   file = save(edit tablet, "tablet")
