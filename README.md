@@ -25,7 +25,10 @@ and brings in the files of other devices.
 - **The class only travels by file.** It's saved in the browser, so the teacher's list covers this device
   and the files that she has brought in. Clearing the browser's data erases it, and a file is its only
   backup. If the class can't be read, its text is kept, but no screen brings it back.
-- **A file can't tell namesakes apart.** Two children with one name become one.
+- **A file can't tell namesakes apart.** Two children with one name, on two devices, become one.
+- **Look-alike names can be paired wrongly.** An early release let in names such as "Ana María" with one space and
+  with two. Where their spelling doesn't say who is who, they pair off in the order that they joined. If that's
+  wrong, or a device lacks one of them, one child can be given the other's work, which may then count for both.
 - **A file can't remove anyone.** A child who was removed here joins again from a file that has her.
 - **Once files are in use, a device mustn't go back to an earlier release,** even in a tab that was left
   open. That drops its note of where each count came from, so its work would count twice with any file's.
@@ -89,8 +92,8 @@ finished with no slip of that kind.
 9. **A file removes and renames no child,** lowers no count of solved problems, changes no layout where there
    are children, and never comes in beside the sample class (`gathering.bring_in`). It only comes in after a
    yes (app.stet). A saved file has each real child, and no other (`save`). Rules 1 and 3 hold for a file's
-   children too. Only tested: that a good file is accepted, that each of its children joins or is merged with
-   the right child, and who the question names.
+   children too, and no two of them are matched with one child here (`Classroom.namesakes`). Only tested: that a
+   good file is accepted, that each of its children joins or is merged with the right child, and who the question names.
 10. **When two copies of a child are merged, each solved problem, own fix and slip in their records counts
     once** (`Pupil.merge`, `Skill.merged`). No slip that's cleared here is reopened. An open one is cleared
     exactly when the file has it cleared for good, or by an explanation that this device hasn't heard of. Her
@@ -208,9 +211,11 @@ would join and whose record would change, and waits for a yes, or says "Nothing 
 the file. Nothing can be brought in while the sample class is there. A file that isn't a class, is cut
 short or holds work that breaks a rule is refused whole.
 
-Children are matched by the rule for names, and keep this device's spelling. One who's only in the file
-joins as she's there, and one who's only here is untouched. The layout and the writing direction are the
-file's only if this device has no children. For a child who's in both:
+Children are matched by the rule for names, and keep this device's spelling. Two who are apart in a file
+stay apart. Among look-alikes, a spelling that the file and this device each have just once is one child, and
+the rest pair off in the order that they joined. One who's only in the file joins as she's there, and one
+who's only here is untouched. The layout and the writing direction are the file's only if this device has no
+children. For a child who's in both:
 
 - **Her work adds up.** Solved problems, own fixes and slips from both count, and what the two share counts
   once. So does work that an earlier release saved. A difficulty that's met in either is met.

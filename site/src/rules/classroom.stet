@@ -55,13 +55,8 @@ fn Classroom.seat(edit self, take pupil: Pupil) -> Int {
   id
 }
 
-// The child who has this name. An earlier release let in names that look alike, so the very same
-// spelling comes first.
+// The first child who has this name.
 fn Classroom.find(self, name: Str) -> Int? {
-  for id, pupil in @pupils {
-    if pupil.name == name { return id }
-  }
-
   look = as_it_looks(name)
   for id, pupil in @pupils {
     if as_it_looks(pupil.name) == look { return id }
@@ -108,12 +103,51 @@ pub fn Classroom.sign(edit self, new_name: Str) {
   @device = device
 }
 
-// A child from a file joins, or is merged with the one who has her name.
-pub fn Classroom.take_in(edit self, filed: Pupil, seed: Size) {
+// Who each of another class's children is here, if anyone. An earlier release let in names that
+// look alike. So a spelling that each class has just once comes first, and the rest pair off in
+// order.
+fn Classroom.namesakes(self, names: [Name]) -> List<Int?> {
+  claim result.size == names.size
+  claim every index in 0..result.size { result[index] is not some(id) or @pupils.has(id) }
+
+  // No two of them are taken for one child.
+  claim every one in 0..result.size {
+    every other in 0..result.size {
+      one == other or result[one] is none or result[one] != result[other]
+    }
+  }
+
+  here = @pupils.map((id, pupil) => (id, pupil.name, as_it_looks(pupil.name)))
+  var found = List<Int?>.filled(names.size, none)
+  for goes_by_spelling in [true, false] {
+    for index, name in names {
+      is_settled_by_spelling =
+        names.count(other => other == name) == 1 and here.count(child => child.1 == name) == 1
+      if found[index] is not none or is_settled_by_spelling != goes_by_spelling { continue }
+      look = as_it_looks(name)
+      found[index] = here.first_where(((id, spelling, its_look)) => {
+        (if goes_by_spelling { spelling == name } else { its_look == look }) and not found.has(id)
+      })?.0
+    }
+  }
+
+  found
+}
+
+// Each child from a file joins, or is merged with the one who has her name.
+pub fn Classroom.take_in(edit self, filed: [Pupil], seed: Size) {
   claim identical(self, Classroom { ..old self, pupils: @pupils, next_id: @next_id })
   claim @keeps_the_children_of(old self) and @next_id >= old @next_id
 
-  if @find(filed.name) is some(id) { @pupils[id].merge(filed, seed) } else { _ = @seat(filed) }
+  namesakes = @namesakes(filed.map(pupil => pupil.name))
+  for index, pupil in filed {
+    // Each child gets problems of her own, so neighbors can't copy.
+    if namesakes[index] is some(id) {
+      @pupils[id].merge(pupil, seed + index)
+    } else {
+      _ = @seat(pupil)
+    }
+  }
 }
 
 // The children who need the same explanation.

@@ -25,8 +25,7 @@ pub fn bring_in(edit room: Classroom, file: ClassFile, new_name: Str, seed: Size
     if file.pupils.is_empty() { room.empty_files.push(file.id) }
   }
 
-  // Each child gets problems of her own, so neighbors can't copy.
-  for index, filed in file.pupils { room.take_in(filed, seed + index) }
+  room.take_in(file.pupils, seed)
 }
 
 // This tries the file on a copy of the class, so that it can't say one thing and do another.
