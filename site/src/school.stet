@@ -62,6 +62,11 @@ pub fn set_level(id: Int, level: Level) {
   change(it => if edit it.pupils.get(id) is some(pupil) { pupil.set_level(level, seed) })
 }
 
+pub fn place_at(id: Int, level: Level) {
+  seed = new_seed()
+  change(it => if edit it.pupils.get(id) is some(pupil) { pupil.place_at(level, seed) })
+}
+
 pub fn note_explanation(group: Group) { change(it => it.note_explanation(group)) }
 
 pub fn put_back(id: Int) { change(it => it.put_back(id)) }

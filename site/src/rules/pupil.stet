@@ -293,14 +293,38 @@ fn Pupil.is_on_assignment(self) -> Bool {
       or (rest.target == @target and rest.left < problems_in_an_assignment))
 }
 
+// A level that she picks herself, or that comes in a file.
 pub fn Pupil.set_level(edit self, level: Level, seed: Size) {
-  claim @skills == old @skills and @level == level
+  claim @has_the_counts_of(old self) and @level == level
   claim if old @work.is_begun() or old @reason == :teacher { identical(@work, old @work) }
   claim if (old self).has_a_fair_assignment() { @assigned_work() == (old self).assigned_work() }
 
   @level = level
   @history.levels.has_unsigned = true
   if @work.is_untouched() and @reason != :teacher { @start_next(seed) }
+}
+
+// A level that the teacher sets on the desk.
+pub fn Pupil.place_at(edit self, level: Level, seed: Size) {
+  claim @has_the_counts_of(old self) and @level == level
+  claim if (old self).has_a_fair_assignment() { @assigned_work() == (old self).assigned_work() }
+
+  // No accepted step is taken away, and nor is a problem that the teacher gave.
+  claim if old @work.lines.size > 0 or old @reason == :teacher { identical(@work, old @work) }
+
+  // She isn't left on any other problem that's above her level, and only such a one is taken away.
+  claim @work.lines.size > 0 or @reason == :teacher or Int(@target.level) <= Int(level)
+  claim if old @work.is_begun() and Int(old @target.level) <= Int(level) {
+    identical(@work, old @work)
+  }
+
+  @set_level(level, seed)
+}
+
+spec fn Pupil.has_the_counts_of(self, before: Pupil) -> Bool {
+  identical(@skills, before.skills)
+    and @solved == before.solved
+    and @self_corrections == before.self_corrections
 }
 
 fn Pupil.start_next(edit self, seed: Size) {
