@@ -79,8 +79,11 @@ finished with no slip of that kind.
 6. **Her next problem** is the teacher's if one is waiting. Otherwise, while she's practicing any
    difficulty, it's built around her latest slip at one of those (`Pupil.go_on`). Practice that a
    new level replaces is built around her slip too (`Pupil.start`). An assignment is three problems
-   (`Pupil.assign`). Neither it nor a new level takes away a problem that's begun. Only tested: which of
-   several difficulties comes first, and the turns of a child with nothing to mend.
+   (`Pupil.assign`). Neither it, nor a level that she picks or a file brings, takes away a problem that's begun.
+   A level that's set on the desk leaves her on no problem from a higher level, unless a step of it was accepted
+   or the teacher gave it. It takes away no other that's begun, and changes none of her counts
+   (`Pupil.place_at`). Only tested: which of several difficulties comes first, and the turns of a child with
+   nothing to mend.
 7. **No child is removed without a yes** in a dialog. After any other change from any screen, she's still
    there, with her name and no fewer problems solved, and isn't marked as made up if she was real (the claims
    in app.stet). A new child takes nobody's place (`Classroom.enroll`). This rule doesn't cover the rest of her
@@ -177,7 +180,10 @@ fifth, so that they aren't taken for one of the others.
   needs the most clean problems.
 - *I've explained it* clears the group's slips, and their practice goes on.
 - The teacher's three problems come before the coach's own, and replace any that she gave earlier, even of
-  the same kind. Neither they nor a new level take away a problem that's begun, which isn't one of the three.
+  the same kind. They don't take away a problem that's begun, which isn't one of the three.
+- When the teacher sets a child's level on the desk, a problem from a higher level gives way at once to her next
+  problem, unless a step of it has been accepted or the teacher gave it. It doesn't count as solved, and her slips
+  in it still count. On a device that only hears of that level by file, a problem that's begun stays.
 - The teacher's problems are the size that she picks, whatever a child's level. A child may change her own
   level, and easier problems clear her slips too.
 - A child with nothing to mend meets the five difficulties in turn.

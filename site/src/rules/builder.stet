@@ -4,6 +4,7 @@ import random { Rng }
 import ./difficulty { Difficulty }
 import ./division { Divisor, Problem, Step, power_of_ten }
 
+// From the lowest to the highest.
 pub table Level | step_count: Int | lowest_divisor: Divisor | highest_divisor: Divisor {
   valley        | 3               | 3                       | 9
   hillside      | 4               | 3                       | 9

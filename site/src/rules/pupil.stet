@@ -319,6 +319,8 @@ pub fn Pupil.place_at(edit self, level: Level, seed: Size) {
   }
 
   @set_level(level, seed)
+  is_too_hard = Int(@target.level) > Int(level)
+  if is_too_hard and @work.lines.is_empty() and @reason != :teacher { @start_next(seed) }
 }
 
 spec fn Pupil.has_the_counts_of(self, before: Pupil) -> Bool {

@@ -19,6 +19,7 @@ type Move =
   | do_problems(Few)
   | get_assigned(Target)
   | change_level(Level)
+  | get_placed(Level)
 
 type Few = Int where 1 <= it <= 3
 
@@ -28,7 +29,12 @@ type Event = move(Child, Move) | explain(Difficulty) | put_back(Child) | reload
 type Day = List<Event> where it.size <= 40
 
 // A wrong try is at a step of a child's nth problem.
-type Entry = tried(problem: Int, step: Int, numbers: Attempt) | solved_cleanly | explained
+type Entry =
+  | tried(problem: Int, step: Int, numbers: Attempt)
+  | solved_cleanly
+  | explained
+  | gave_way
+
 type Diary = List<(Child, Difficulty, Entry)>
 
 // Her open slips, and how many clean problems she has done since the last, if there was one.
@@ -50,6 +56,7 @@ fn tally(diary: Diary, child: Child, difficulty: Difficulty) -> (Int, Int?) {
       }
       :solved_cleanly => clean = clean.map(count => count + 1)
       :explained => open = 0
+      :gave_way => continue
     }
 
     if clean == 3 { open = 0 }
@@ -84,11 +91,15 @@ fn keys_for(difficulty: Difficulty, step: Step, off_by: Few) -> Text {
   }
 }
 
+fn nth_problem(pupil: Pupil, child: Child, diary: Diary) -> Int {
+  pupil.solved + diary.count(((who, _, entry)) => who == child and entry == :gave_way)
+}
+
 fn finish_problem(edit pupil: Pupil, child: Child, edit diary: Diary) {
   for difficulty in Difficulty.all {
     has_slipped = diary.any(((who, kind, entry)) => {
       :tried(problem, _, _) = entry else return false
-      (who, problem, kind) == (child, pupil.solved, difficulty)
+      (who, problem, kind) == (child, nth_problem(pupil, child, diary), difficulty)
     })
 
     if difficulty.is_in(pupil.work.problem) and not has_slipped {
@@ -101,13 +112,13 @@ fn finish_problem(edit pupil: Pupil, child: Child, edit diary: Diary) {
 
 fn play(edit pupil: Pupil, child: Child, move: Move, edit diary: Diary) {
   step = pupil.work.current_step() else panic("she goes on as soon as she has finished")
-  index = pupil.work.lines.size
+  (nth, index) = (nth_problem(pupil, child, diary), pupil.work.lines.size)
   match move {
     :stumble(habit, tries) => for off_by in tries {
       verdict = hand_in(edit pupil, keys_for(habit, step, off_by))
       expect verdict != :right
       if verdict is :slip(kind) {
-        diary.push((child, kind, :tried(pupil.solved, index, pupil.work.draft.attempt())))
+        diary.push((child, kind, :tried(nth, index, pupil.work.draft.attempt())))
       }
     }
     :scribble(stroke) => pupil.write(stroke)
@@ -116,6 +127,13 @@ fn play(edit pupil: Pupil, child: Child, move: Move, edit diary: Diary) {
     :do_problems(count) => for _ in 0..count { finish_problem(edit pupil, child, edit diary) }
     :get_assigned(target) => pupil.assign(target, diary.size)
     :change_level(level) => pupil.set_level(level, diary.size)
+    :get_placed(level) => {
+      if index == 0 and pupil.reason != :teacher and Int(pupil.target.level) > Int(level) {
+        diary.push((child, pupil.target.difficulty, :gave_way))
+      }
+
+      pupil.place_at(level, diary.size)
+    }
   }
 }
 
