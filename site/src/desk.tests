@@ -1,5 +1,5 @@
 // Helpers for page tests, which seat children at problems that have been worked out by hand.
-import test_tabs { BrowserTab, TabStorageArea, open_tab, wait }
+import test_tabs { BoundingBox, BrowserTab, TabStorageArea, css, open_tab, wait }
 
 // Sisa has 7459 ÷ 23, whose steps are 74 − 69 = 5, 55 − 46 = 9 and 99 − 92 = 7.
 // Inti has 7028 ÷ 7, which is 1004.
@@ -44,4 +44,17 @@ pub fn hand_in_steps(tab: BrowserTab, steps: [Str]) {
     (digit, working) = step.cut(' ')
     press_keys(tab, "!{digit}{working else ""} ")
   }
+}
+
+pub fn middle(box: BoundingBox) -> (F64, F64) { (box.x + box.width / 2.0, box.y + box.height / 2.0) }
+
+// Taps whatever is at a point of the window, and scrolls nothing to get there.
+pub fn tap_at(tab: BrowserTab, point: (F64, F64)) {
+  page = tab.bounding_box(css("body"))
+  tab.finger_down(css("body"), point.0 - page.x, point.1 - page.y)
+  tab.finger_up()
+}
+
+pub fn is_within(box: BoundingBox, width: Int, height: Int) -> Bool {
+  box.x >= 0 and box.y >= 0 and box.x + box.width <= F64(width) and box.y + box.height <= F64(height)
 }

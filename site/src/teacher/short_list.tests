@@ -1,5 +1,5 @@
-import test_tabs { css, open_tab, role }
-import ../desk { hand_in_steps, open_class, press_keys }
+import test_tabs { css, open_tab, role, wait }
+import ../desk { hand_in_steps, is_within, middle, open_class, press_keys, tap_at }
 
 with test_tabs
 
@@ -102,6 +102,26 @@ test "a double click doesn't clear the card that slides up under it" {
   tab.click("Teacher")
   tab.double_click(css(".lesson-subtraction button"))
   expect tab.texts(css(".lesson h2")) == ["Multiplying by the divisor"]
+}
+
+test "on a phone, a second tap doesn't explain a second card, and the note is in sight" {
+  set_time_limit(120s)
+  tab = open_tab("/#teacher")
+  tab.resize(360, 640)
+  tab.click("Look around with a sample class")
+  wait(1s)
+  tab.hover(css(".lesson-zero button"))
+  spot = middle(tab.bounding_box(css(".lesson-zero button")))
+  tap_at(tab, spot)
+  wait(each(600ms, 1500ms))
+  tap_at(tab, spot)
+  expect tab.texts(css(".lesson h2")) == ["Testing a trial digit", "Remainders left too large"]
+  expect tab.texts(css(".last-explained strong")) == ["Sisa", "Inti"]
+  expect is_within(tab.bounding_box(css(".last-explained h2")), 360, 640)
+
+  wait(3s)
+  tab.tap(css(".lesson-trial_guess button"))
+  expect tab.texts(css(".last-explained strong")) == ["Killa"]
 }
 
 test "a sample class is offered only while there are no pupils" {
