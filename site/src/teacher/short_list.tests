@@ -1,5 +1,7 @@
+import json
 import test_tabs { css, open_tab, role, wait }
 import ../desk { hand_in_steps, is_within, middle, open_class, press_keys, tap_at }
+import ../rules/classroom { Classroom }
 
 with test_tabs
 
@@ -122,6 +124,36 @@ test "on a phone, a second tap doesn't explain a second card, and the note is in
   wait(3s)
   tab.tap(css(".lesson-trial_guess button"))
   expect tab.texts(css(".last-explained strong")) == ["Killa"]
+}
+
+test "on any screen and card, the note comes into sight, and nothing under her finger is pressed" {
+  set_time_limit(120s)
+  (width, height, copies) = each((360, 640, 1), (360, 640, 10), (640, 360, 1), (1280, 720, 10))
+  tab = open_tab("/#teacher")
+  tab.click("Look around with a sample class")
+  var room = json.decode<Classroom>(tab.stored(:unsent, "classroom") else panic("it's saved"))
+  for id in 7..=6 * copies { room.pupils[id] = room.pupils[id - 6] }
+  tab.store(:unsent, "classroom", json.encode(room))
+  tab.resize(width, height)
+  wait(1s)
+
+  // These are the middle card, the first of two, and the only one that's left.
+  for card in ["trial_guess", "zero", "large_remainder"] {
+    button = css(".lesson-{card} button")
+    tab.hover(button)
+    box = tab.bounding_box(button)
+    tap_at(tab, middle(box))
+    shown = tab.screen()
+    expect tab.count(button) == 0
+    for across in [0.5, 0.05, 0.95] {
+      wait(600ms)
+      tap_at(tab, (box.x + box.width * across, middle(box).1))
+      expect tab.screen() == shown
+      expect is_within(tab.bounding_box(css(".last-explained h2")), width, height)
+    }
+
+    wait(1s)
+  }
 }
 
 test "a sample class is offered only while there are no pupils" {
