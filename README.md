@@ -196,6 +196,8 @@ After *I've explained it*, a note under the list names the explanation and its c
 order, even when the list is empty. It's for the latest explanation on this device. It's saved with the
 class, and the next explanation replaces it. A class that an earlier release saved opens with no note.
 
+- The page scrolls to the note, as far as it takes to show its heading. For two seconds, a tap where the button
+  was does nothing, whatever has come there.
 - *Put back* doesn't ask first. It gives a child the slips that this explanation cleared, on top of any that
   she has made since. Her latest slip, her practice and her problem stay as they are.
 - Straight after an explanation, that leaves her as she was before it. It changes no other child, and none

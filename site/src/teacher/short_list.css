@@ -53,6 +53,17 @@ li small { white-space: nowrap; }
 .last-explained h2 { margin: 0; font-size: 1.05rem; }
 .last-explained p { margin: 0 0 0.4rem; }
 .last-explained button { flex: none; }
+.last-explained, .last-explained h2 { scroll-margin-block: 1.1rem; }
+
+/* It reaches a little beyond the button, since a finger doesn't land twice on the same pixel. */
+.cover {
+  position: fixed;
+  z-index: 10;
+  box-sizing: content-box;
+  margin: -0.75rem;
+  padding: 0.75rem;
+  user-select: none;
+}
 
 @media (width < 46rem) {
   .lesson { grid-template-columns: 1fr; }

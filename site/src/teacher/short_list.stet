@@ -35,12 +35,47 @@ table Say                                        | text: Literal? {
 
 Say is translated
 
+// A part of the window, in pixels.
+data Spot { left: F64, top: F64, width: F64, height: F64 }
+
+fn pressed_spot(press: PointerEvent) -> Spot {
+  Spot {
+    left: press.client_x - press.x,
+    top: press.client_y - press.y,
+    width: press.width,
+    height: press.height,
+  }
+}
+
 pub view ShortList() {
   live groups = school.room.groups()
+  var explanations = 0
+  var covered: Spot? = none
+
+  // Something else comes under her finger as the card goes, so that spot takes no tap for a while.
+  action explain(group: Group, button: Spot) {
+    restart if running
+
+    school.note_explanation(group)
+    @explanations += 1
+    @covered = button
+    await sleep(2s)
+    @covered = none
+  }
+
+  // A card's handler can't do this, since Stet ignores the scrolling of a control that has gone.
+  task show_note {
+    restart on @explanations
+
+    if @explanations == 0 { return }
+
+    // The heading comes last, since the whole note may not fit.
+    for id in ["note", "note-heading"] { Window.scroll_into_view(id) }
+  }
 
   <div class="stack" tabindex="-1">
     for group in @groups {
-      <GroupCard group={group} on.explained={school.note_explanation(group)}/>
+      <GroupCard group={group} on.explained={explain(group, value)}/>
     }
     if @groups.is_empty() {
       <div class="empty">
@@ -53,12 +88,21 @@ pub view ShortList() {
       <small class="muted">{say(:when_listed)}</small>
     }
     if school.room.note() is some(note) { <Note note={note}/> }
+    if @covered is some(spot) {
+      <div
+        class="cover"
+        style.left="{spot.left}px"
+        style.top="{spot.top}px"
+        style.width="{spot.width}px"
+        style.height="{spot.height}px"
+      ></div>
+    }
   </div>
 }
 
 view Note(note: Group) {
-  <section class="last-explained">
-    <h2>{say(:last_explained(say(:topic(note.difficulty))))}</h2>
+  <section id="note" class="last-explained">
+    <h2 id="note-heading">{say(:last_explained(say(:topic(note.difficulty))))}</h2>
     <p class="muted">{say(:missed_it)}</p>
     <ul>
       for id in note.ids {
@@ -79,12 +123,12 @@ view Note(note: Group) {
   </section>
 }
 
-view GroupCard(group: Group, on.explained) {
+view GroupCard(group: Group, on.explained: Spot) {
   <article class="lesson lesson-{group.difficulty.name}">
     <header class="row">
       <Emblem difficulty={group.difficulty}/>
       <h2>{say(:topic(group.difficulty))}</h2>
-      <button class="end" on.click={on.explained()}>
+      <button class="end" on.click={on.explained(pressed_spot(event))}>
         <Icon name={icons.check}/>{say(:explained)}
       </button>
     </header>
