@@ -1,5 +1,5 @@
-import test_tabs { css }
-import ../desk { hand_in_steps, open_class, press_keys }
+import test_tabs { BrowserTab, css, wait }
+import ../desk { hand_in_steps, is_within, middle, open_class, press_keys, tap_at }
 
 with test_tabs
 
@@ -12,6 +12,20 @@ test "on a small phone, the keys stay put as the advice comes and goes" {
     hand_in_steps(tab, [step])
     expect tab.bounding_box("1") == at_first
   }
+}
+
+// Inti gets 788888 ÷ 98.
+fn seat_at_summit(tab: BrowserTab, width: Int, height: Int, layout: Str) {
+  var saved = tab.stored(:unsent, "classroom") else panic("the class is saved")
+  saved = saved.replace(`7028, "divisor": 7`, `788888, "divisor": 98`).replace("hillside", "summit")
+  tab.store(
+    :unsent,
+    "classroom",
+    saved.replace(`"next_id"`, `"layout": "` + layout + `", "next_id"`),
+  )
+  tab.resize(width, height)
+  tab.click(css(`nav a[href="#home"]`))
+  tab.click(css(".tiles strong", text: "Inti"))
 }
 
 // These bring out each thing that the llama says, at its longest, in 788888 ÷ 98, which is 8049.
@@ -42,17 +56,7 @@ test "nothing that the llama says moves a key or is cut off, on any screen or in
     (1280, 720, "roof"),
   )
 
-  var saved = tab.stored(:unsent, "classroom") else panic("the class is saved")
-  saved = saved.replace(`7028, "divisor": 7`, `788888, "divisor": 98`).replace("hillside", "summit")
-  tab.store(
-    :unsent,
-    "classroom",
-    saved.replace(`"next_id"`, `"layout": "` + layout + `", "next_id"`),
-  )
-  tab.resize(width, height)
-  tab.click(css(`nav a[href="#home"]`))
-  tab.click(css(".tiles strong", text: "Inti"))
-
+  seat_at_summit(tab, width, height, layout)
   at_first = tab.bounding_boxes(css(".keypad button"))
   expect at_first.size == 14 and at_first.all(key => key.y + key.height <= F64(height))
   for keys in longest_speeches {
@@ -66,4 +70,15 @@ test "nothing that the llama says moves a key or is cut off, on any screen or in
   }
 
   expect tab.texts(css(".writing-quotient")) == ["8", "0", "4"]
+}
+
+test "on a phone that's held sideways, the keys are in sight, and stay under her finger" {
+  tab = open_class("/#pupil-1")
+  tab.resize(640, 360)
+  at_first = tab.bounding_box("3")
+  tab.hover("3")
+  reached = tab.bounding_box("3")
+  tap_at(tab, middle(reached))
+  expect tab.texts(css(".box")) == ["3", "", ""]
+  expect tab.bounding_box("3") == reached and reached == at_first
 }
