@@ -1,4 +1,4 @@
-import test_tabs { BrowserTab, css, wait }
+import test_tabs { BoundingBox, BrowserTab, css, wait }
 import ../desk { hand_in_steps, is_within, middle, open_class, press_keys, tap_at }
 
 with test_tabs
@@ -81,4 +81,68 @@ test "on a phone that's held sideways, the keys are in sight, and stay under her
   tap_at(tab, middle(reached))
   expect tab.texts(css(".box")) == ["3", "", ""]
   expect tab.bounding_box("3") == reached and reached == at_first
+}
+
+// 788888 ÷ 98 on the keypad, with a wrong try at each step. After the figures, its keys are Rub
+// out, Try another digit, Next box and Bring down.
+const keypad = "1234567890<!>="
+const taps = "9882>1=!8784>4==0=4391>97=!4392>96=8784>184=!9882>85=<86="
+
+fn key_boxes(tab: BrowserTab) -> List<BoundingBox> { tab.bounding_boxes(css(".keypad button")) }
+
+// She scrolls to a key only if its middle is out of sight. `look` runs before each tap.
+fn work_by_taps(tab: BrowserTab, height: Int, look: fn()) {
+  var keys = key_boxes(tab)
+  for tap in taps.bytes {
+    look()
+    key = keypad.find(tap) else panic("there's no such key")
+    if not 0.0 < middle(keys[key]).1 < F64(height) {
+      tab.hover(css(if key < 10 { ".figures :nth-child({key + 1})" } else { ".hand-in" }))
+      keys = key_boxes(tab)
+    }
+
+    tap_at(tab, middle(keys[key]))
+    if tap == '=' { wait(1s) }
+    if tab.count(css(".keypad")) > 0 { expect key_boxes(tab) == keys }
+  }
+
+  expect tab.is_visible("98 × 8049 + 86 = 788888")
+}
+
+fn expect_in_sight(tab: BrowserTab, width: Int, height: Int, parts: Str) {
+  boxes = tab.bounding_boxes(css(".speech, {parts}"))
+  for index, box in boxes {
+    expect is_within(box, width, height) and not boxes[..index].any(other => other.overlaps(box))
+  }
+
+  speech = tab.bounding_box(css(".speech"))
+  for line in tab.bounding_boxes(css(".speech > *")) {
+    expect line.y + line.height <= speech.y + speech.height
+  }
+}
+
+test "on a sideways screen, the keys, her box and the llama's words are in sight throughout" {
+  set_time_limit(120s)
+  tab = open_class(each("/#teacher", "/?lang=es#teacher"))
+  (width, height, layout) = each(
+    (640, 360, "corner"),
+    (640, 360, "roof"),
+    (640, 360, "colon"),
+    (800, 360, "roof"),
+    (844, 390, "colon"),
+    (915, 412, "corner"),
+    (1024, 600, "roof"),
+  )
+
+  seat_at_summit(tab, width, height, layout)
+  work_by_taps(tab, height, () => expect_in_sight(tab, width, height, ".keypad button, #pencil"))
+  expect_in_sight(tab, width, height, ".proof, .next, .controls select")
+}
+
+test "on a screen that's too small for all of that, no tap moves a key" {
+  set_time_limit(120s)
+  tab = open_class("/#teacher")
+  (width, height) = each((320, 454), (480, 320), (568, 240))
+  seat_at_summit(tab, width, height, "roof")
+  work_by_taps(tab, height, () => {})
 }
