@@ -143,8 +143,8 @@ one, if its explanations don't agree with what's cleared, if an assignment or a 
 problems, or if a count is over 2³¹, which leaves room to go on counting.
 
 Opening without a network (which needs HTTPS and an earlier visit) and keeping the class when the browser
-is killed were only tried by hand. A test measures each worksheet against A4 and letter paper, and another
-that the keys stay put, on five screens. test/carry_sixty.py carries sixty children on the built site and
+is killed were only tried by hand. A test measures each worksheet against A4 and letter paper, and others
+that the keys stay put, on upright and sideways screens. test/carry_sixty.py carries sixty children on the built site and
 puts one back, and needs Python.
 
 ## How it decides
@@ -169,8 +169,10 @@ fifth, so that they aren't taken for one of the others.
 - An Enter straight after a quotient digit goes to the product's box, and never hands in. A second Enter
   hands in a 0 that's still alone, and the llama says so. *Bring down* and *Finish* hand it in at once.
 - A 0 that's alone where the divisor fits leaves the whole number over, so it's a slip in Remainders.
-- The keys stay put while she works a problem. On a short phone, the sheet shrinks to leave room for them,
-  and a box's edge stays clear of its figures.
+- No tap on the keypad moves a key. On a short phone, the sheet shrinks to leave room for them, and a box's
+  edge stays clear of its figures. On a sideways screen of 640 × 360 or more, every key, her box and the llama's
+  words are in sight together. On a screen that's too small, she scrolls between them, and only typing on a
+  keyboard brings her box into sight.
 - At one step, her first wrong try of a kind is a slip, her second of that kind is free, and each one from
   the third on is another slip, which becomes her latest. The same numbers as her last wrong try at that
   step aren't a new try. An explanation doesn't restart the count of tries.

@@ -37,3 +37,10 @@ nav { display: flex; }
   nav a { padding-inline: 0.6rem; }
   nav span { position: absolute; width: 1px; overflow: hidden; clip-path: inset(50%); }
 }
+
+/* On a phone that's held sideways, a child's screen needs the height. */
+@media (orientation: landscape) and (height < 30rem) {
+  .top { min-height: 2.6rem; padding-block: 0 6px; }
+  .top::after { height: 6px; border-block-width: 1px; background-size: 8px 4px; }
+  nav a { height: 2.2rem; min-height: 0; }
+}

@@ -46,7 +46,9 @@ pub fn hand_in_steps(tab: BrowserTab, steps: [Str]) {
   }
 }
 
-pub fn middle(box: BoundingBox) -> (F64, F64) { (box.x + box.width / 2.0, box.y + box.height / 2.0) }
+pub fn middle(box: BoundingBox) -> (F64, F64) {
+  (box.x + box.width / 2.0, box.y + box.height / 2.0)
+}
 
 // Taps whatever is at a point of the window, and scrolls nothing to get there.
 pub fn tap_at(tab: BrowserTab, point: (F64, F64)) {
@@ -56,5 +58,8 @@ pub fn tap_at(tab: BrowserTab, point: (F64, F64)) {
 }
 
 pub fn is_within(box: BoundingBox, width: Int, height: Int) -> Bool {
-  box.x >= 0 and box.y >= 0 and box.x + box.width <= F64(width) and box.y + box.height <= F64(height)
+  box.x >= 0
+    and box.y >= 0
+    and box.x + box.width <= F64(width)
+    and box.y + box.height <= F64(height)
 }

@@ -124,17 +124,8 @@ fn expect_in_sight(tab: BrowserTab, width: Int, height: Int, parts: Str) {
 test "on a sideways screen, the keys, her box and the llama's words are in sight throughout" {
   set_time_limit(120s)
   tab = open_class(each("/#teacher", "/?lang=es#teacher"))
-  (width, height, layout) = each(
-    (640, 360, "corner"),
-    (640, 360, "roof"),
-    (640, 360, "colon"),
-    (800, 360, "roof"),
-    (844, 390, "colon"),
-    (915, 412, "corner"),
-    (1024, 600, "roof"),
-  )
-
-  seat_at_summit(tab, width, height, layout)
+  (width, height) = each((640, 360), (800, 360), (844, 390), (915, 412), (1024, 600))
+  seat_at_summit(tab, width, height, each("corner", "roof", "colon"))
   work_by_taps(tab, height, () => expect_in_sight(tab, width, height, ".keypad button, #pencil"))
   expect_in_sight(tab, width, height, ".proof, .next, .controls select")
 }

@@ -19,6 +19,12 @@ table Say           | text: Literal? {
 Say is translated
 
 pub view Practice(id: Int, pupil: Pupil) {
+  // While she's on the keypad, the page doesn't scroll to her box, which would move the keys.
+  var is_tapping = false
+
+  // She may have scrolled down the first screen to her name.
+  task start_at_the_top { Window.scroll("html", 0, 0) }
+
   // This is a moment in which the second half of a double tap is ignored. It would otherwise hand
   // in the next step blank, which counts as skipping its zero, or leave the answer unseen.
   action settle() {
@@ -48,6 +54,7 @@ pub view Practice(id: Int, pupil: Pupil) {
   }
 
   fn press(key: KeyEvent) {
+    @is_tapping = false
     if key.in_text_field or key.ctrl or key.alt or key.meta or key.repeat { return }
     match key.key {
       "Backspace" | "Delete" => write(:erase)
@@ -69,7 +76,7 @@ pub view Practice(id: Int, pupil: Pupil) {
         <h1>{pupil.name}</h1>
         <span class="tally muted end">{say(:tally(pupil.solved))}</span>
       </header>
-      <div class="desk" key={pupil.work.problem}>
+      <div class="desk" class.held-still={@is_tapping} key={pupil.work.problem}>
         <Sheet
           layout={school.room.layout}
           problem={pupil.work.problem}
@@ -92,15 +99,24 @@ pub view Practice(id: Int, pupil: Pupil) {
           <Finished
             pupil={pupil}
             answer={answer}
-            on.next={if not settle.running { school.go_on(id) }}
+            on.next={
+              @is_tapping = false
+              if not settle.running { school.go_on(id) }
+            }
             on.level={school.set_level(id, value)}
           />
         } else {
           <Keypad
             work={pupil.work}
             direction={school.room.direction}
-            on.stroke={write(value)}
-            on.hand_in={hand_in()}
+            on.stroke={
+              @is_tapping = true
+              write(value)
+            }
+            on.hand_in={
+              @is_tapping = true
+              hand_in()
+            }
           />
         }
       </div>
