@@ -1,0 +1,194 @@
+// One device goes back and forth between releases, while a plain record numbers each solved
+// problem.
+import json
+import ./builder { Level, Target }
+import ./class_file { read_file, save }
+import ./difficulty { Difficulty }
+import ./gathering { News, bring_in, news_in }
+import ./pencil { hand_in, solve, solve_step, strokes }
+import ./releases { Release, as_read_by, as_saved_by }
+
+type Child = sisa | inti
+type Few = Int where 1 <= it <= 3
+
+// A child joins at her first move.
+type Move =
+  | work(Child, Few)
+  | stumble(Child, off_by: Few)
+  | scribble(Child)
+  | assign(Child)
+  | explain
+  | put_back(Child)
+  | save_a_file
+  | hear_from_the_phone
+
+type Moves = List<Move> where it.size <= 6
+
+// Some moves on today's page, and then some in an earlier release.
+type Term = List<(Moves, Release, Moves)> where it.size <= 4
+
+data Device {
+  saved: Classroom = Classroom {},
+  spare: Classroom? = none,
+  first: Classroom = Classroom {},
+}
+
+data World {
+  phone: Classroom = Classroom {},
+  // Whose each solved problem is, among those that this device has heard of.
+  solved: List<Child> = [],
+  // Each file that this device has saved or brought in, and the release that it was in then.
+  files: List<(Text, Release?)> = [],
+  has_put_back: Bool = false,
+}
+
+fn Device.open(edit self) -> Classroom {
+  @keep(caught_up(@saved, @spare, @first, "new"))
+  @saved
+}
+
+fn Device.keep(edit self, room: Classroom) {
+  @saved = json.decode<Classroom>(json.encode(room))
+  @spare = @saved
+}
+
+fn id_of(room: Classroom, child: Child) -> Int? {
+  room.pupils.keys().first_where(id => room.pupils[id].name == child.name)
+}
+
+fn seated(edit room: Classroom, child: Child) -> Int {
+  id_of(room, child) else room.enroll(child.name, :valley, 1)
+}
+
+fn as_read(release: Release?, text: Text) -> Text {
+  if release is some(earlier) { as_read_by(earlier, text) } else { text }
+}
+
+// `release` is none on today's page.
+fn World.play(edit self, edit room: Classroom, move: Move, release: Release?) {
+  has_files = release is not some(earlier) or Int(earlier) > Int(Release.before_files)
+  name = "file-{@files.size}"
+  match move {
+    :work(child, count) => for _ in 0..count {
+      id = seated(edit room, child)
+      solve(edit room.pupils[id])
+      @solved.push(child)
+    }
+    :stumble(child, off_by) => for extra in 0..off_by {
+      id = seated(edit room, child)
+      step = room.pupils[id].work.current_step() else panic("she always goes on")
+      wrong = step.remainder() + off_by + extra
+      _ = hand_in(edit room.pupils[id], "{step.digit()}{step.product()}r{wrong}")
+    }
+    :scribble(child) => {
+      id = seated(edit room, child)
+      room.pupils[id].write(strokes("4")[0])
+    }
+    :assign(child) => {
+      id = seated(edit room, child)
+      room.pupils[id].assign(Target { level: :valley, difficulty: :subtraction, index: 0 }, 1)
+    }
+    :explain => if room.groups().first() is some(group) { room.note_explanation(group) }
+    :put_back(child) => if id_of(room, child) is some(id) {
+      @has_put_back = @has_put_back or room.note() is not none
+      room.put_back(id)
+    }
+    :save_a_file => if has_files {
+      @files.push((as_read(release, json.encode(save(edit room, name))), release))
+    }
+    :hear_from_the_phone => if has_files {
+      id = seated(edit @phone, :sisa)
+      solve(edit @phone.pupils[id])
+      text = json.encode(save(edit @phone, "phone"))
+      bring_in(edit room, read_file(as_read(release, text)), name, 1)
+      @solved.push(:sisa)
+      @files.push((text, release))
+    }
+  }
+}
+
+fn World.check(self, room: Classroom) {
+  var here = copy room, other = Classroom {}
+  latest = read_file(json.encode(save(edit here, "latest")))
+  for (text, release) in @files {
+    if release is none { expect news_in(room, read_file(text), "unused") == News {} }
+    bring_in(edit other, read_file(text), "other", 1)
+  }
+
+  // A device that's given all of those files ends up with the same counts.
+  bring_in(edit other, latest, "other", 1)
+  expect room.pupils.size == Child.all.count(child => id_of(room, child) is not none)
+  for child in Child.all {
+    solved = @solved.count(whose => whose == child)
+    for side in [room, other] {
+      expect (id_of(side, child).map(id => side.pupils[id].solved) else 0) == solved
+    }
+
+    if not @has_put_back { expect open_slips(other, child) == open_slips(room, child) }
+  }
+}
+
+fn open_slips(room: Classroom, child: Child) -> Int {
+  id_of(room, child).map(id => room.pupils[id].skill(:subtraction).open_slips) else 0
+}
+
+// What the screens show of each child.
+fn shown(room: Classroom) -> List<Text> {
+  room.pupils.map((id, pupil) => {
+    skills = Difficulty.all
+      .map(kind => pupil.skill(kind))
+      .map(
+        skill => (
+          skill.open_slips,
+          skill.clean_problems_needed,
+          skill.has_been_met,
+          skill.latest_slip,
+        )
+      )
+    "{id} {pupil.name} {json.encode((skills, pupil.work.problem, pupil.work.lines))}"
+  })
+}
+
+fn play_term(term: Term) {
+  var device = Device {}, world = World {}
+  for (today, release, earlier) in term {
+    var room = device.open()
+    for move in today { world.play(edit room, move, none) }
+    device.keep(room)
+
+    var there = as_saved_by(release, if release == :first { device.first } else { device.saved })
+    for move in earlier {
+      world.play(edit there, move, release)
+      there = as_saved_by(release, there)
+    }
+
+    if release == :first { device.first = there } else { device.saved = there }
+    back = device.open()
+    world.check(back)
+    if release != :first { expect shown(back) == shown(there) }
+
+    // Only a later explanation, putting back or practice takes a child out of the note.
+    if not earlier.any(move => move is :explain | :put_back(_)) {
+      for id in room.note()?.ids else [] {
+        has_practiced = earlier.any(move => move is :work(_, _) | :hear_from_the_phone)
+        expect has_practiced or (back.note()?.ids else []).has(id)
+      }
+    }
+
+    if earlier.is_empty() { expect back == room }
+  }
+}
+
+test "whichever releases open, nothing is lost and nothing counts twice" (term: Term) {
+  set_time_limit(120s)
+  play_term(term)
+}
+
+// A generated term seldom has an explanation to lose.
+test "nor is it when there's a note, whether or not a file has it" (has_file: Bool, term: Term) {
+  set_time_limit(120s)
+  [(_, release, earlier), ..] = term else return
+  opening: List<Move> = [:stumble(:sisa, 3), :stumble(:inti, 3), :assign(:sisa), :explain]
+  today = opening + (if has_file { [Move.save_a_file] } else { [] })
+  play_term([(Moves(today), release, earlier)] + term[1..])
+}
