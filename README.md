@@ -24,21 +24,27 @@ and brings in the files of other devices.
 
 - **The class only travels by file.** It's saved in the browser, so the teacher's list covers this device
   and the files that she has brought in. Clearing the browser's data erases it, and a file is its only
-  backup. If the class can't be read, its text is kept, but no screen brings it back.
+  backup. If neither the class nor its spare copy can be read, its text is kept, but no screen brings it back.
 - **A file can't tell namesakes apart.** Two children with one name, on two devices, become one.
 - **Look-alike names can be paired wrongly.** An early release let in names such as "Ana María" with one space and
   with two. Where their spelling doesn't say who is who, they pair off in the order that they joined. If that's
   wrong, or a device lacks one of them, one child can be given the other's work, which may then count for both.
 - **A file can't remove anyone.** A child who was removed here joins again from a file that has her.
-- **Once files are in use, a device mustn't go back to an earlier release,** even in a tab that was left
-  open. That drops its note of where each count came from, so its work would count twice with any file's.
-  So would the work in the older copy that's described under "The code", if the page falls back on it.
+- **An accent or another apostrophe makes another name.** "José" and "Jose" stay two children, and so do
+  "Ch’aska" and "Ch'aska". No screen renames a child or joins two.
+- **Crossed files can swap two levels.** If two devices set different levels for a child, and each brings in
+  a file that the other had already saved, each takes the other's. Setting it again settles it.
+- **Two copies of the site on one host share a class,** even in different folders.
+- **A full device loses a file that's brought in.** It says that the file came in and that it couldn't save, and
+  a reload loses it. Nor can it save a file.
+- **An earlier release can still open after an update,** from the browser's cache or in an old tab. "Going back
+  to an earlier release", below, says what's lost then.
 - **The desk has no lock.** It only asks before it removes a child. Anyone can press *I've explained it*
   or *Put back*.
 - **A child who's put back stays off the list of a device that has already heard of the explanation,**
   since a file never reopens a slip that's cleared there.
 - **Every device should be updated before *Put back* is relied on with files.** An earlier release passes an
-  explanation on as final, so its file takes her out of the note, or off the list again. It also drops what a
+  explanation on as final, so its file, even one that it saved on this device, takes her out of the note, or off the list again. It also drops what a
   file says about explanations, so that file can be news once more after the update.
 - **Every layout writes the product down,** so none suits a class that subtracts in its head.
 - **A school that wants Spanish first opens the Spanish page,** index.es.html. On a plain host, any other
@@ -87,8 +93,9 @@ finished with no slip of that kind.
 7. **No child is removed without a yes** in a dialog. After any other change from any screen, she's still
    there, with her name and no fewer problems solved, and isn't marked as made up if she was real (the claims
    in app.stet). A new child takes nobody's place (`Classroom.enroll`). This rule doesn't cover the rest of her
-   record, such as her slips. Only tested: that the child who's removed is the one who was asked about, and the
-   only two functions that can write storage, `school.change` and `school.remove_from_earlier`.
+   record, such as her slips, and it judges a change from the class as rule 13 leaves it. Only tested: that the
+   child who's removed is the one who was asked about, and the only two functions that can write storage,
+   `school.change` and `school.remove_from_earlier`.
 8. **A step isn't ready for Enter to hand in straight after its quotient digit,** and a 0 that's alone is
    only ready after one Enter (`Draft.apply`). That the Enter key goes by this, and what the llama says, are
    only tested.
@@ -121,6 +128,10 @@ finished with no slip of that kind.
     last slip, which may be her first since the explanation (`Skill.after_slip`, `Skill.after_clean_problem`).
     Only tested: the note's order, that it lasts until the next explanation, what a file leaves her to get back,
     and how putting her back travels to other devices.
+13. **Whatever an earlier release saves, each child in the spare copy is still there,** with her name and no fewer
+    problems solved (`caught_up`). Only tested: that the spare is kept up to date, that nothing counts twice, that
+    the note stays, and that the children and the work from that visit are added. going_back.tests compares a
+    device with a plain record, over generated terms. It stands in for an earlier release by dropping fields.
 
 **Where the proofs stop.**
 
@@ -271,14 +282,42 @@ heard from all the others, none shows or gives a problem of an assignment that's
 - A file with no children carries the layout to a device with none, once.
 - No file is saved while the device can't store the class, since its work could then count twice.
 
+## Going back to an earlier release
+
+Once today's page has opened on a device, an earlier release can't take anything from it, or make it count
+anything twice. When today's page is back, it has the children who joined there and the problems that were solved
+there. Each child goes on from her problem there, with her slips, practice, own fixes, level and assignment, and
+the layout is kept too. These are lost:
+
+- **A removal.** A child who was removed there comes back as she was before the visit, and so does the sample
+  class. If she joined again, that work is added. A sample class that was opened there isn't kept.
+- **The note of an explanation there,** in a release before *Put back*. Its slips stay cleared, for good. Today's
+  note stays, but a child leaves it if that difficulty was explained to her again, or if she has done her three
+  clean problems.
+- **All but new children and solved problems, in a release from before the class was saved in `:unsent`**
+  (2e24265 and older). That has a class of its own, which lacks today's work. A problem that she finishes there
+  gives way here, but one that she had already finished here counts as two.
+
+Work can still count twice, or be lost, in three cases:
+
+- A release from before files and one that has them open in a row, without today's page in between, and a file is
+  saved or brought in on the one that has them.
+- The device was too full to keep its spare copy up to date.
+- An earlier release had already dropped the device's records before today's page first opened there.
+
 ## The code
 
 In site/src, rules/ has no vars or views, school.stet saves the class, practice/ and teacher/ are the
 screens, and parts/ is what they share. site/catalogs/es.json has the Spanish.
 
-The class is saved in Stet's `:unsent` area. One that an earlier release left in `:local` is carried
-over at the first change. A rollback finds that older copy, without the work that was done since,
-and the page starts again from it if the newer one can't be read. Earlier releases didn't count tries, so
+The class is saved in Stet's `:unsent` area, where earlier releases look too, and again as a spare copy, where
+they don't. They drop the fields that they don't know, including `is_whole`, and rules/going_back.stet then adds
+what they did to the spare. A release that adds a saved field needs a mark and a spare of its own, since this one
+keeps `is_whole`. The spare also stands in for a class that can't be read.
+
+A class that the first release left in `:local` is carried over at the first change, and stays there for that
+release. The page starts again from it if neither newer copy can be read, and its work then counts twice with any
+file's. Earlier releases didn't count tries, so
 a step that they left unfinished starts from those that they kept: her first of each kind, and her last.
 
 Each count that travels is a `Tally`, with a share for each copy of the child that added to it. When a file

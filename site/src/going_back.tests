@@ -1,11 +1,12 @@
 // An earlier release opens for a while, and then today's page is back.
 import json
-import test_tabs { BrowserTab, TabStorageArea, open_tab }
+import test_tabs { BrowserTab, TabStorageArea, css, open_tab, role }
 import ./rules/classroom { Classroom }
 import ./rules/pencil { hand_in, solve, strokes }
 import ./rules/releases { Release, as_saved_by }
 import ./teacher/carrying {
-  carry, explain, note, offer_file, put_back, roll, save_file, short_list,
+  carry, explain, finish_problem, join, note, offer_file, open_desk, put_back, roll, save_file,
+  short_list,
 }
 
 with test_tabs
@@ -16,11 +17,15 @@ fn area_of(release: Release) -> TabStorageArea {
   if release == :first { :local } else { :unsent }
 }
 
-fn work_in(release: Release, tab: BrowserTab, work: fn(edit Classroom)) {
+fn after_work_in(release: Release, tab: BrowserTab, work: fn(edit Classroom)) -> Text {
   text = tab.stored(area_of(release), "classroom") else panic("the class is saved")
   var room = as_saved_by(release, json.decode<Classroom>(text))
   work(edit room)
-  tab.store(area_of(release), "classroom", json.encode(as_saved_by(release, room)), is_heard: false)
+  json.encode(as_saved_by(release, room))
+}
+
+fn work_in(release: Release, tab: BrowserTab, work: fn(edit Classroom)) {
+  tab.store(area_of(release), "classroom", after_work_in(release, tab, work), is_heard: false)
   tab.reload()
 }
 
@@ -76,4 +81,65 @@ test "children who join in an earlier release, and problems that are solved ther
   expect offer_file(tab, file.body) == "Nothing new"
   _ = carry(tab, phone)
   expect roll(phone) == ["Inti 1", "Sisa 2"]
+}
+
+test "a class that's only been looked at since the update is safe too" {
+  set_time_limit(120s)
+  tab = updated_from(:last)
+  explain(tab)
+  file = save_file(tab)
+
+  // This is the device as the last release would have left it.
+  for key in tab.stored_keys(:unsent) {
+    if key != "classroom" { tab.store(:unsent, key, none, is_heard: false) }
+  }
+
+  work_in(:last, tab, _ => {})
+  work_in(:before_files, tab, type_a_figure)
+  expect offer_file(tab, file.body) == "Nothing new" and note(tab) == [subtracting, "Sisa"]
+}
+
+test "an old tab works beside two of today's" {
+  set_time_limit(120s)
+  teacher = updated_from(:before_files)
+  explain(teacher)
+  file = save_file(teacher)
+  sisa = open_tab("/#pupil-1")
+  for _ in 0..2 {
+    teacher.store(
+      :unsent,
+      "classroom",
+      after_work_in(:before_files, teacher, room => solve(edit room.pupils[1])),
+    )
+    finish_problem(sisa)
+    sisa.click("Next problem")
+  }
+
+  expect offer_file(teacher, file.body) == "Nothing new" and roll(teacher) == ["Sisa 5"]
+}
+
+test "a class that can't be read comes back from the spare" {
+  set_time_limit(120s)
+  tab = updated_from(:first)
+  explain(tab)
+  file = save_file(tab)
+  tab.store(:unsent, "classroom", "torn page")
+  tab.reload()
+  expect tab.count(role(:alert)) == 0 and note(tab) == [subtracting, "Sisa"]
+  expect offer_file(tab, file.body) == "Nothing new"
+}
+
+test "a child who's removed is erased from every copy, whatever her id is in the first release" {
+  set_time_limit(120s)
+  tab = updated_from(:first)
+  join(tab, "Killa")
+  work_in(:first, tab, room => _ = room.enroll("Inti", :valley, 1))
+  open_desk(tab, "Class")
+  tab.click("Remove Inti")
+  tab.click(css("dialog button", text: "Remove"))
+  tab.reload()
+  expect roll(tab) == ["Killa 0", "Sisa 1"]
+  for area in [TabStorageArea.local, :unsent] {
+    for key in tab.stored_keys(area) { expect tab.stored(area, key)?.contains("Inti") == false }
+  }
 }

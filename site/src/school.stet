@@ -7,28 +7,50 @@ import ./rules/class_file { ClassFile }
 import ./rules/classroom { Classroom, Group }
 import ./rules/draft { Direction, Stroke }
 import ./rules/gathering { News }
+import ./rules/going_back { caught_up, ids_in_first }
 import ./rules/layout { Layout }
 import ./rules/marking { Mark }
 import ./rules/sample_class { add_sample_class }
 
-// Earlier releases saved the class here. It stands in until the first change, and stays for a
+// The first release saved the class here. It stands in until the first change, and stays for a
 // rollback.
 live earlier = storage.slot("classroom", Classroom {})
 
-// This is the one area that loses nothing when the browser is killed.
-live saved = storage.slot("classroom", @earlier.value, area: :unsent)
+// The class as this release last saved it, where no earlier one looks.
+live spare = storage.slot("spare-classroom", Classroom {}, area: :unsent)
 
-pub live room = @saved.value
-pub live is_unreadable = @saved.is_unreadable or (@saved.found is none and @earlier.is_unreadable)
+// This is the one area that loses nothing when the browser is killed.
+live saved = storage.slot("classroom", @spare.found else @earlier.value, area: :unsent)
+
+var name_if_needed = new_name()
+
+pub live room = caught_up(@saved.value, @spare.found, @earlier.found, @name_if_needed)
+
+pub live is_unreadable = @spare.found is none
+  and (@saved.is_unreadable or (@saved.found is none and @earlier.is_unreadable))
+
+// An earlier release may open again before anything has been changed here.
+task catch_up {
+  if @saved.found is some(found) and not found.is_whole {
+    change(_ => {})
+  }
+}
 
 // Every change to the class is made here, where the claims in app.stet can see it.
 fn change<R: Owned, E>(make_change: pure fn(edit Classroom) -> R fails E) -> R fails E {
-  @saved.change(it => {
+  @spare.read_again()
+  (kept, first, name) = (@spare.found, @earlier.found, @name_if_needed)
+  outcome = @saved.change(it => {
+    it = caught_up(it, kept, first, name)
     var changed = copy it
     answer = make_change(edit changed)
     replace_class(edit it, changed)
     answer
   })
+
+  // An earlier release would start from what's saved, so the spare mustn't get ahead of that.
+  if not @saved.has_failed { @spare.set(@saved.value) }
+  outcome
 }
 
 fn replace_class(edit was: Classroom, take now: Classroom) { was = now }
@@ -72,8 +94,9 @@ pub fn note_explanation(group: Group) { change(it => it.note_explanation(group))
 pub fn put_back(id: Int) { change(it => it.put_back(id)) }
 
 pub fn remove(ids: [Int]) {
+  in_earlier = @earlier.found.map(first => ids_in_first(@room, first, ids))
   change(it => it.remove(ids))
-  if @earlier.found is not none { remove_from_earlier(ids) }
+  if in_earlier is some(same) { remove_from_earlier(same) }
 }
 
 fn remove_from_earlier(ids: [Int]) { @earlier.change(it => it.remove(ids)) }
@@ -99,7 +122,7 @@ fn new_name() -> Text { codec.hex(Random.bytes(8)) }
 pub fn save_to_file() -> ClassFile? {
   name = new_name()
   file = change(it => class_file.save(edit it, name))
-  if @saved.has_failed { none } else { file }
+  if @saved.has_failed or @spare.has_failed { none } else { file }
 }
 
 pub fn news_in(file: ClassFile) -> News { gathering.news_in(@room, file, new_name()) }

@@ -17,15 +17,12 @@ test "on a small phone, the keys stay put as the advice comes and goes" {
 // Inti gets 788888 ÷ 98.
 fn seat_at_summit(tab: BrowserTab, width: Int, height: Int, layout: Str) {
   var saved = tab.stored(:unsent, "classroom") else panic("the class is saved")
-  saved = saved.replace(`7028, "divisor": 7`, `788888, "divisor": 98`).replace("hillside", "summit")
-  tab.store(
-    :unsent,
-    "classroom",
-    saved.replace(`"next_id"`, `"layout": "` + layout + `", "next_id"`),
-  )
+  saved = saved.replace(`7028,"divisor":7`, `788888,"divisor":98`).replace("hillside", "summit")
+  tab.store(:unsent, "classroom", saved.replace("corner", layout))
   tab.resize(width, height)
   tab.click(css(`nav a[href="#home"]`))
   tab.click(css(".tiles strong", text: "Inti"))
+  expect tab.count(css(".sheet-{layout}")) == 1
 }
 
 // These bring out each thing that the llama says, at its longest, in 788888 ÷ 98, which is 8049.

@@ -3,10 +3,12 @@ import json { Json }
 import unicode
 import ./builder { Level }
 import ./difficulty { Difficulty }
+import ./division { Problem }
 import ./draft { Direction }
 import ./layout { Layout }
 import ./pupil { Name, Pupil }
 import ./skill { Skill }
+import ./tally { Source }
 
 pub data Classroom is Json {
   pupils: Map<Int, Pupil> = Map(),
@@ -22,7 +24,13 @@ pub data Classroom is Json {
   empty_files: List<Text> = [],
   // The latest explanation on this device, with everyone who was on its card.
   explained: Group? = none,
+  // An earlier release drops this, which shows that it may have dropped more.
+  is_whole: Bool = false,
+  // Each child in the first release's class, by her id there, as she was when last looked at.
+  seen_in_first: Map<Int, Seen>? = none,
 }
+
+pub data Seen is Json { solved: Size, problem: Problem }
 
 pub type BadName = blank | too_long | taken | taken_by_sample
 
@@ -47,7 +55,7 @@ pub fn Classroom.enroll(edit self, typed: Str, level: Level, seed: Size) -> Int 
   @seat(Pupil(name, level, seed))
 }
 
-fn Classroom.seat(edit self, take pupil: Pupil) -> Int {
+pub fn Classroom.seat(edit self, take pupil: Pupil) -> Int {
   while @pupils.has(@next_id) { @next_id += 1 }
   id = @next_id
   @pupils[id] = pupil
@@ -92,21 +100,23 @@ pub spec fn Classroom.keeps_the_children_of(self, before: Classroom) -> Bool {
   }
 }
 
-// Signs each child's work here. Her id is part of the name, so one who's removed and joins again is
-// a new copy.
+// Her id is part of the name, so one who's removed and joins again is a new copy.
+pub fn source_of(device: Str, id: Int) -> Source { "{device}-{id}" }
+
+// Signs each child's work here.
 pub fn Classroom.sign(edit self, new_name: Str) {
   claim identical(self, Classroom { ..old self, pupils: @pupils, device: @device })
   claim @keeps_the_children_of(old self) and @pupils.size == (old @pupils).size
 
   device = @device else "{new_name}"
-  for id, edit pupil in @pupils { pupil.sign("{device}-{id}") }
+  for id, edit pupil in @pupils { pupil.sign(source_of(device, id)) }
   @device = device
 }
 
 // Who each of another class's children is here, if anyone. An earlier release let in names that
 // look alike. So a spelling that each class has just once comes first, and the rest pair off in
 // order.
-fn Classroom.namesakes(self, names: [Name]) -> List<Int?> {
+pub fn Classroom.namesakes(self, names: [Name]) -> List<Int?> {
   claim result.size == names.size
   claim every index in 0..result.size { result[index] is not some(id) or @pupils.has(id) }
 
@@ -117,7 +127,9 @@ fn Classroom.namesakes(self, names: [Name]) -> List<Int?> {
     }
   }
 
-  here = @pupils.map((id, pupil) => (id, pupil.name, as_it_looks(pupil.name)))
+  here = @pupils
+    .map((id, pupil) => (id, pupil.name, as_it_looks(pupil.name)))
+    .filter(child => not @sample_ids.has(child.0))
   var found = List<Int?>.filled(names.size, none)
   for goes_by_spelling in [true, false] {
     for index, name in names {

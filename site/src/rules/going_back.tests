@@ -1,12 +1,15 @@
 // One device goes back and forth between releases, while a plain record numbers each solved
 // problem.
 import json
+import random
 import ./builder { Level, Target }
 import ./class_file { read_file, save }
 import ./difficulty { Difficulty }
 import ./gathering { News, bring_in, news_in }
 import ./pencil { hand_in, solve, solve_step, strokes }
+import ./pupil { Assignment }
 import ./releases { Release, as_read_by, as_saved_by }
+import ./sample_class { add_sample_class }
 
 type Child = sisa | inti
 type Few = Int where 1 <= it <= 3
@@ -191,4 +194,128 @@ test "nor is it when there's a note, whether or not a file has it" (has_file: Bo
   opening: List<Move> = [:stumble(:sisa, 3), :stumble(:inti, 3), :assign(:sisa), :explain]
   today = opening + (if has_file { [Move.save_a_file] } else { [] })
   play_term([(Moves(today), release, earlier)] + term[1..])
+}
+
+fn busy_moves(edit dice: random.Rng) -> Moves {
+  Moves(List.filled_by(dice.below(7), _ => {
+    child = if dice.below(4) == 0 { Child.inti } else { :sisa }
+    match dice.below(12) {
+      0..=2 => Move.stumble(child, Few(1 + dice.below(3)))
+      3 | 4 => :explain
+      5 => :put_back(child)
+      6 | 7 => :work(child, Few(1 + dice.below(3)))
+      8 => :assign(child)
+      9 => :hear_from_the_phone
+      else => :save_a_file
+    }
+  }))
+}
+
+test "nor in a term that's full of slips, explanations and files" (seed: Size) {
+  set_time_limit(120s)
+  var dice = random.new(seed)
+  play_term(Term(List.filled_by(4, _ => {
+    (busy_moves(edit dice), Release.all[dice.below(Release.all.size)], busy_moves(edit dice))
+  })))
+}
+
+// Sisa has solved one problem, and was explained to. That's in a file, and Inti hasn't joined.
+fn device_with_a_note() -> (Device, World) {
+  var device = Device {}, world = World {}, room = device.open()
+  for move in [Move.work(:sisa, 1), :stumble(:sisa, 3), :explain, :save_a_file] {
+    world.play(edit room, move, none)
+  }
+
+  device.keep(room)
+  (device, world)
+}
+
+fn Device.visit(edit self, release: Release, work: fn(edit Classroom)) {
+  var there = as_saved_by(release, @saved)
+  work(edit there)
+  @saved = as_saved_by(release, there)
+}
+
+test "two earlier releases may open in a row" {
+  (left, known) = device_with_a_note()
+  var device = left, world = known
+  for release in [each(Release.all[1..]), each(Release.all[1..])] {
+    device.visit(release, there => world.play(edit there, :work(:sisa, 1), release))
+  }
+
+  back = device.open()
+  world.check(back)
+  expect back.note()?.ids == [1]
+}
+
+test "the note outlasts a file that's saved in an earlier release" {
+  (left, known) = device_with_a_note()
+  var device = left, world = known
+  release = each(Release.before_ledger, :before_put_back, :last)
+  device.visit(
+    release,
+    there => for move in [Move.work(:sisa, 1), :stumble(:sisa, 1), :save_a_file] {
+      world.play(edit there, move, release)
+    },
+  )
+
+  var back = device.open()
+  back.put_back(1)
+  expect open_slips(back, :sisa) == 3
+}
+
+test "a child who's removed in an earlier release comes back, with her work if she joined again" {
+  (left, known) = device_with_a_note()
+  var device = left, world = known
+  (release, joins_again) = (each(Release.all[1..]), each(false, true))
+  device.visit(release, there => {
+    there.remove([1])
+    if joins_again { world.play(edit there, :work(:sisa, 2), release) }
+  })
+
+  world.check(device.open())
+}
+
+test "a real child who joins in place of the sample class isn't taken for a made-up one" {
+  var device = Device {}, room = device.open()
+  add_sample_class(edit room)
+  device.keep(room)
+  device.visit(:before_files, there => {
+    there.remove(room.sample_ids)
+    _ = there.enroll("Sisa", :valley, 1)
+  })
+
+  var back = device.open()
+  back.remove(room.sample_ids)
+  expect back.pupils.map((id, pupil) => "{id} {pupil.name} {pupil.solved}") == ["7 Sisa 0"]
+}
+
+test "a level, an assignment and a problem from before files travel like any others" {
+  var device = device_with_a_note().0, phone = Classroom {}
+  bring_in(edit phone, save(edit device.saved, "unused"), "phone", 1)
+  target = Target { level: :summit, difficulty: :zero, index: 1 }
+  has_a_step = each(false, true)
+  device.visit(:before_files, there => {
+    there.layout = :roof
+    there.pupils[1].set_level(:hillside, 1)
+    there.pupils[1].assign(target, 1)
+    if has_a_step { solve_step(edit there.pupils[1]) }
+  })
+
+  var back = device.open()
+  bring_in(edit phone, save(edit back, "unused"), "phone", 1)
+  sisa = phone.pupils[1]
+  expect back.layout == :roof and sisa.level == :hillside
+  expect sisa.assigned_work() == Assignment { target, left: 3 } and sisa.work == back.pupils[1].work
+}
+
+test "a problem that she finishes in the first release isn't left for her to finish again" {
+  var device = Device {}
+  _ = device.first.enroll("Sisa", :valley, 1)
+  solve_step(edit device.first.pupils[1])
+  device.saved = device.first
+  _ = device.open()
+  solve(edit device.first.pupils[1])
+  sisa = device.open().pupils[1]
+  expect sisa.solved == 1 and sisa.work.is_untouched()
 }

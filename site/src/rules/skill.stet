@@ -71,12 +71,14 @@ pub fn Skill.after_clean_problem(self) -> Skill {
 
   needed = max(0, @clean_problems_needed - 1)
   practiced = Skill { ..self, clean_problems_needed: needed, has_been_met: true }
-  if needed > 0 { return practiced }
+  if needed > 0 { practiced } else { practiced.cleared_for_good() }
+}
 
-  // No device can put her back for these slips now, even if an explanation cleared them first.
+// No device can put her back for these slips now, even if an explanation cleared them first.
+fn Skill.cleared_for_good(take self) -> Skill {
   var clearings = @clearings
   if edit clearings is some(known) { known.settled = @slips }
-  Skill { ..practiced, open_slips: 0, explained_slips: 0, clearings, cleared_otherwise: none }
+  Skill { ..self, open_slips: 0, explained_slips: 0, clearings, cleared_otherwise: none }
 }
 
 // She leaves the teacher's list, but goes on practicing.
@@ -257,6 +259,42 @@ fn Skill.after_hearing_of(self, cleared_there: Tally) -> Skill {
   explained_slips = cleared.total() - otherwise.total()
   cleared_otherwise = if explained_slips > 0 { some(otherwise) } else { none }
   Skill { ..self, explained_slips, cleared, cleared_otherwise }
+}
+
+// An earlier release was left this skill, and has saved it as `found`. `signer` is the name that it
+// would sign with, if it kept her tallies.
+pub fn Skill.after_visit(self, found: Skill, signer: Source?) -> Skill {
+  claim result.open_slips == found.open_slips
+  claim result.clean_problems_needed == found.clean_problems_needed
+
+  var skill = copy self
+  if signer is some(source) and (found.slips != @slips or found.cleared != @cleared) {
+    skill = skill.signed(source).with_tallies_of(found)
+  }
+
+  // What it didn't sign has to be told from what it shows.
+  has_slipped = found.latest_slip != skill.latest_slip
+    or found.clean_problems_needed > skill.clean_problems_needed
+  has_recovered = found.clean_problems_needed == 0 and @clean_problems_needed > 0
+  fewest_slips = if has_slipped { 1 } else { 0 }
+  if has_recovered or found.open_slips < skill.open_slips + fewest_slips {
+    skill = skill.cleared_for_good()
+  }
+
+  Skill {
+    ..skill,
+    latest_slip: found.latest_slip,
+    open_slips: found.open_slips,
+    clean_problems_needed: found.clean_problems_needed,
+    has_been_met: found.has_been_met,
+    unsigned_slips: skill.unsigned_slips + max(fewest_slips, found.open_slips - skill.open_slips),
+  }
+}
+
+// A release before *Put back* calls this copy's explanation final, so only what it adds is.
+fn Skill.with_tallies_of(self, found: Skill) -> Skill {
+  if @clearings is none or found.clearings is not none { return @merged(found) }
+  @merged(Skill { ..found, clearings: Clearings { settled: found.cleared.beyond(@cleared) } })
 }
 
 // However she was doing before, a slip stays open through two clean problems, and the third clears

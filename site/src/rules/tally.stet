@@ -57,3 +57,10 @@ pub fn Tally.merge(edit self, other: Tally) {
     if share > @share(source) { @shares[source] = share }
   }
 }
+
+// The shares that are larger than the other's.
+pub fn Tally.beyond(self, other: Tally) -> Tally {
+  var shares = @shares
+  shares.retain((source, share) => share > other.share(source))
+  Tally { shares }
+}

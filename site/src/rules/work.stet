@@ -94,6 +94,20 @@ pub fn Work.write(edit self, stroke: Stroke) {
   if not @is_finished() { @draft.apply(stroke, @box_width()) }
 }
 
+pub fn Work.is_marked_as(self, other: Work) -> Bool {
+  (@problem, @lines, @slips, @flagged) == (other.problem, other.lines, other.slips, other.flagged)
+}
+
+// An earlier release was left this work, and has saved it as `found`, perhaps without her tries and
+// her last key.
+pub fn Work.after_visit(self, found: Work) -> Work {
+  claim result.problem == found.problem
+
+  if not (@is_marked_as(found) and found.tries.is_empty()) { return found }
+  is_as_left = found.draft == Draft { ..@draft, last_key: :other }
+  if is_as_left { self } else { Work { ..self, draft: found.draft } }
+}
+
 // The kind of each of her wrong tries at the current step.
 fn Work.wrong_tries(self) -> List<Difficulty> {
   last = @flagged else return []
