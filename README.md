@@ -156,7 +156,8 @@ problems, or if a count is over 2³¹, which leaves room to go on counting.
 Opening without a network (which needs HTTPS and an earlier visit) and keeping the class when the browser
 is killed were only tried by hand. A test measures each worksheet against A4 and letter paper, and others
 that the keys stay put, on upright and sideways screens. test/carry_sixty.py carries sixty children on the built site and
-puts one back, and needs Python.
+puts one back, and needs Python. slow/going_back.py, which the gate doesn't run, builds six earlier releases from
+git, and has the browser's cache go back to each.
 
 ## How it decides
 
@@ -259,7 +260,8 @@ children. For a child who's in both:
   again is a new assignment, of three.
 
 However files are passed around, each solved problem and each slip counts once, and a file that this device
-has saved or brought in changes nothing, unless a child was removed since. A file never removes a child,
+has saved or brought in changes nothing, unless a child was removed since, or an earlier release saved it after
+an explanation. A file never removes a child,
 loses a solved problem, reopens a slip that's cleared here, or clears one that nobody cleared. Each problem
 counts toward its assignment once, and no assignment ends early unless it was replaced. Once every device has
 heard from all the others, none shows or gives a problem of an assignment that's over, except one that's begun.
