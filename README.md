@@ -44,8 +44,8 @@ and brings in the files of other devices.
 - **A child who's put back stays off the list of a device that has already heard of the explanation,**
   since a file never reopens a slip that's cleared there.
 - **Every device should be updated before *Put back* is relied on with files.** An earlier release passes an
-  explanation on as final, so its file, even one that it saved on this device, takes her out of the note, or off the list again. It also drops what a
-  file says about explanations, so that file can be news once more after the update.
+  explanation on as final, so its file, even one that it saved on this device, takes her out of the note, or off the
+  list again. It also drops what a file says about explanations, so that file can be news once more after the update.
 - **Every layout writes the product down,** so none suits a class that subtracts in its head.
 - **A school that wants Spanish first opens the Spanish page,** index.es.html. On a plain host, any other
   first visit is in English. The choice is then remembered. No native speaker has read the Spanish, and
@@ -103,7 +103,8 @@ finished with no slip of that kind.
    are children, and never comes in beside the sample class (`gathering.bring_in`). It only comes in after a
    yes (app.stet). A saved file has each real child, and no other (`save`). Rules 1 and 3 hold for a file's
    children too, and no two of them are matched with one child here (`Classroom.namesakes`). Only tested: that a
-   good file is accepted, that each of its children joins or is merged with the right child, and who the question names.
+   good file is accepted, that each of its children joins or is merged with the right child, and who the
+   question names.
 10. **When two copies of a child are merged, each solved problem, own fix and slip in their records counts
     once** (`Pupil.merge`, `Skill.merged`). No slip that's cleared here is reopened. An open one is cleared
     exactly when the file has it cleared for good, or by an explanation that this device hasn't heard of. Her
@@ -129,9 +130,10 @@ finished with no slip of that kind.
     Only tested: the note's order, that it lasts until the next explanation, what a file leaves her to get back,
     and how putting her back travels to other devices.
 13. **Whatever an earlier release saves, each child in the spare copy is still there,** with her name and no fewer
-    problems solved (`caught_up`). Only tested: that the spare is kept up to date, that nothing counts twice, that
-    the note stays, and that the children and the work from that visit are added. going_back.tests compares a
-    device with a plain record, over generated terms. It stands in for an earlier release by dropping fields.
+    problems solved (`caught_up`). Only tested: that the spare is kept up to date, that an earlier release's
+    saving is noticed, that nothing counts twice, that the note stays, and that the children and the work from that
+    visit are added. going_back.tests compares a device with a plain record, over generated terms. It stands in for
+    an earlier release by dropping fields.
 
 **Where the proofs stop.**
 
@@ -155,9 +157,9 @@ problems, or if a count is over 2³¹, which leaves room to go on counting.
 
 Opening without a network (which needs HTTPS and an earlier visit) and keeping the class when the browser
 is killed were only tried by hand. A test measures each worksheet against A4 and letter paper, and others
-that the keys stay put, on upright and sideways screens. test/carry_sixty.py carries sixty children on the built site and
-puts one back, and needs Python. slow/going_back.py, which the gate doesn't run, builds six earlier releases from
-git, and has the browser's cache go back to each.
+that the keys stay put, on upright and sideways screens. test/carry_sixty.py carries sixty children on the built
+site and puts one back, and needs Python. slow/going_back.py, which the gate doesn't run, builds six earlier
+releases from git, and has the browser's cache go back to each.
 
 ## How it decides
 
@@ -286,10 +288,9 @@ heard from all the others, none shows or gives a problem of an assignment that's
 
 ## Going back to an earlier release
 
-Once today's page has opened on a device, an earlier release can't take anything from it, or make it count
-anything twice. When today's page is back, it has the children who joined there and the problems that were solved
-there. Each child goes on from her problem there, with her slips, practice, own fixes, level and assignment, and
-the layout is kept too. These are lost:
+When today's page is back after an earlier release, it has lost nothing that it had, and nothing counts twice. It
+also has the children who joined there and the problems that were solved there. Each child goes on from her problem
+there, with her slips, practice, own fixes, level and assignment, and the layout is kept too. These are lost:
 
 - **A removal.** A child who was removed there comes back as she was before the visit, and so does the sample
   class. If she joined again, that work is added. A sample class that was opened there isn't kept.
@@ -300,7 +301,7 @@ the layout is kept too. These are lost:
   (2e24265 and older). That has a class of its own, which lacks today's work. A problem that she finishes there
   gives way here, but one that she had already finished here counts as two.
 
-Work can still count twice, or be lost, in three cases:
+There are three exceptions, where work can still count twice or be lost:
 
 - A release from before files and one that has them open in a row, without today's page in between, and a file is
   saved or brought in on the one that has them.

@@ -23,5 +23,13 @@
   .proof p { margin: 0; }
   .equation { font-size: 1.15rem; }
   label { gap: 0; margin: 0; font-size: 0.82rem; }
-  .next { height: auto; padding-inline: 0.4rem; font-size: 1rem; line-height: 1.1; white-space: normal; }
+
+  .next {
+    align-self: end;
+    height: auto;
+    padding-inline: 0.4rem;
+    font-size: 1rem;
+    line-height: 1.1;
+    white-space: normal;
+  }
 }
