@@ -1,12 +1,13 @@
 import test_tabs { css, open_tab, role }
-import ./desk { open_class, press_keys }
+import ./testing/desk { remove_sample_class }
+import ./testing/opening { open_class, open_sample_class, stored_class }
+import ./testing/seat { join, press_keys }
 
 with test_tabs
 
 test "every screen fits a phone, and the class's table fits a laptop" {
   set_time_limit(120s)
-  tab = open_tab("/#teacher")
-  tab.click("Look around with a sample class")
+  tab = open_sample_class()
   tab.click("Class")
   expect not tab.overflows_horizontally(css(".roster"))
 
@@ -27,7 +28,7 @@ test "the widest name fits a phone wherever it's shown" {
   set_time_limit(120s)
   tab = open_class("/#pupil-1")
   name = "W".repeat(30)
-  saved = tab.stored(:unsent, "classroom") else panic("the class is saved")
+  saved = stored_class(tab)
   tab.store(:unsent, "classroom", saved.replace("Sisa", name))
   tab.resize(360, 720)
 
@@ -53,14 +54,9 @@ test "the widest name fits a phone wherever it's shown" {
 }
 
 test "removing the sample class leaves a real child who joined it" {
-  tab = open_tab("/#teacher")
-  tab.click("Look around with a sample class")
-  tab.click("Pupils")
-  tab.type("New here? Write your name", "Nina")
-  tab.click("Start dividing")
-  tab.click("Teacher")
-  tab.click("Remove the sample class")
-  tab.click("OK")
+  tab = open_sample_class()
+  join(tab, "Nina")
+  remove_sample_class(tab)
   expect not tab.is_visible("Remove the sample class")
   tab.click("Pupils")
   expect tab.texts(css(".tiles strong")) == ["Nina"]

@@ -2,12 +2,13 @@
 import json
 import test_tabs { BrowserTab, TabStorageArea, css, open_tab, role }
 import ./rules/classroom { Classroom }
-import ./rules/pencil { hand_in, solve, strokes }
-import ./rules/releases { Release, as_saved_by }
-import ./teacher/carrying {
-  carry, explain, finish_problem, join, note, offer_file, open_desk, put_back, roll, save_file,
-  short_list,
-}
+import ./testing/carrying { carry, offer_file, save_file }
+import ./testing/children { saved_class, saved_sisa }
+import ./testing/desk { explain, note, put_back, remove_child, roll, short_list }
+import ./testing/opening { stored_class }
+import ./testing/pencil { hand_in, solve, strokes }
+import ./testing/releases { Release, as_saved_by }
+import ./testing/seat { finish_problem, join }
 
 with test_tabs
 
@@ -18,7 +19,7 @@ fn area_of(release: Release) -> TabStorageArea {
 }
 
 fn after_work_in(release: Release, tab: BrowserTab, work: fn(edit Classroom)) -> Text {
-  text = tab.stored(area_of(release), "classroom") else panic("the class is saved")
+  text = stored_class(tab, area: area_of(release))
   var room = as_saved_by(release, json.decode<Classroom>(text))
   work(edit room)
   json.encode(as_saved_by(release, room))
@@ -32,15 +33,7 @@ fn work_in(release: Release, tab: BrowserTab, work: fn(edit Classroom)) {
 // In the earlier release, Sisa has solved one problem, and tries 15, 14 and 16 in 7459 ÷ 23.
 fn updated_from(release: Release) -> BrowserTab {
   tab = open_tab("/#teacher")
-  tab.store(
-    area_of(release),
-    "classroom",
-    `{"next_id": 2, "pupils": [[1, {"name": "Sisa", "level": "highland", "solved": 1,`
-      + `"work": {"problem": {"dividend": 7459, "divisor": 23}},`
-      + `"target": {"level": "highland", "difficulty": "subtraction", "index": 1}}]]}`,
-    is_heard: false,
-  )
-
+  tab.store(area_of(release), "classroom", saved_class([saved_sisa(solved: 1)]), is_heard: false)
   work_in(
     release,
     tab,
@@ -134,9 +127,7 @@ test "a child who's removed is erased from every copy, whatever her id is in the
   tab = updated_from(:first)
   join(tab, "Killa")
   work_in(:first, tab, room => _ = room.enroll("Inti", :valley, 1))
-  open_desk(tab, "Class")
-  tab.click("Remove Inti")
-  tab.click(css("dialog button", text: "Remove"))
+  remove_child(tab, "Inti")
   tab.reload()
   expect roll(tab) == ["Killa 0", "Sisa 1"]
   for area in [TabStorageArea.local, :unsent] {

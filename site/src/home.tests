@@ -1,12 +1,14 @@
 import test_tabs { css, open_tab, role }
+import ./testing/desk { remove_child, remove_sample_class }
+import ./testing/opening { open_sample_class }
+import ./testing/seat { join }
 
 with test_tabs
 
 test "children add their names, which are kept in order" {
   tab = open_tab("/")
   for name in ["Sisa", "Álvaro", "inti"] {
-    tab.type("New here? Write your name", name)
-    tab.click("Start dividing")
+    join(tab, name)
     tab.back()
   }
 
@@ -22,8 +24,7 @@ test "a blank name and a repeated one are turned down" {
   expect tab.count(role(:alert)) == 0
   tab.click("Start dividing")
   tab.back()
-  tab.type("New here? Write your name", " sisa")
-  tab.click("Start dividing")
+  join(tab, " sisa")
   expect tab.has_text(role(:alert), "That name is here already.")
   expect tab.texts(css(".tiles strong")) == ["Sisa"]
 }
@@ -40,50 +41,35 @@ test "a saved class that can't be read is reported, and a copy is kept" {
   tab.store(:unsent, "classroom", "torn page")
   tab.reload()
   expect tab.has_text(role(:alert), "couldn’t be read")
-  tab.type("New here? Write your name", "Sisa")
-  tab.click("Start dividing")
+  join(tab, "Sisa")
   expect tab.stored(:unsent, "classroom.unread") == "torn page"
 }
 
 test "a new child starts at the level that she picks" {
   tab = open_tab("/")
-  tab.type("New here? Write your name", "Sisa")
-  tab.type("Where to start", "summit")
-  tab.click("Start dividing")
+  join(tab, "Sisa", level: "summit")
   expect tab.texts(css("h1")) == ["Sisa"] and tab.texts(css(".writing-divisor"))[0].size == 2
   tab.press("4")
   expect tab.texts(css(".box")) == ["4", "", ""]
 }
 
 test "a real Rosa isn't sent to the made-up one, whose work goes with the sample class" {
-  tab = open_tab("/#teacher")
-  tab.click("Look around with a sample class")
-  tab.click("Pupils")
-  tab.type("New here? Write your name", "Rosa")
-  tab.click("Start dividing")
+  tab = open_sample_class()
+  join(tab, "Rosa")
   expect tab.texts(role(:alert))
     == ["A made-up child in the sample class has that name. Add your surname."]
 }
 
 test "the tiles say just which children will go with the sample class" {
-  tab = open_tab("/#teacher")
-  tab.click("Look around with a sample class")
-  tab.click("Class")
+  tab = open_sample_class()
 
   // A real child takes the name of a made-up one who has been removed.
-  tab.click("Remove Rosa")
-  tab.click(css("dialog button", text: "Remove"))
-  for name in ["Rosa", "Nina"] {
-    tab.click("Pupils")
-    tab.type("New here? Write your name", name)
-    tab.click("Start dividing")
-  }
+  remove_child(tab, "Rosa")
+  for name in ["Rosa", "Nina"] { join(tab, name) }
 
   tab.click("Pupils")
   (names, notes) = (tab.texts(css(".tiles strong")), tab.texts(css(".tiles small")))
-  tab.click("Teacher")
-  tab.click("Remove the sample class")
-  tab.click("OK")
+  remove_sample_class(tab)
   tab.click("Pupils")
   kept = tab.texts(css(".tiles strong"))
   expect kept == ["Nina", "Rosa"]

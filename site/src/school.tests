@@ -1,13 +1,14 @@
 import test_tabs { TabStorageArea, css, open_tab, role }
-import ./desk { open_class, press_keys }
+import ./testing/desk { remove_child }
+import ./testing/opening { open_class, stored_class }
+import ./testing/seat { join, press_keys }
 
 with test_tabs
 
 // A test can't kill its browser. Stet copies this area to disk after each write, and no other.
 test "the class is saved where a crash can't undo it" {
   tab = open_tab("/")
-  tab.type("New here? Write your name", "Sisa")
-  tab.click("Start dividing")
+  join(tab, "Sisa")
   expect tab.stored(:unsent, "classroom")?.contains("Sisa") == true
 }
 
@@ -24,11 +25,9 @@ test "a class that an earlier release saved goes on, and is left there for a rol
 
 test "a child who's removed is erased from an earlier release's class too" {
   tab = open_class("/#teacher", area: :local)
-  tab.click("Class")
-  tab.click("Remove Sisa")
-  tab.click(css("dialog button", text: "Remove"))
+  remove_child(tab, "Sisa")
   for area in [TabStorageArea.local, :unsent] {
-    text = tab.stored(area, "classroom") else panic("the class is gone")
+    text = stored_class(tab, area)
     expect text.contains("Inti") and not text.contains("Sisa")
   }
 }
@@ -38,8 +37,7 @@ test "an earlier release's class that can't be read is reported until a new one 
   tab.store(:local, "classroom", "torn page")
   tab.reload()
   expect tab.has_text(role(:alert), "couldn’t be read")
-  tab.type("New here? Write your name", "Sisa")
-  tab.click("Start dividing")
+  join(tab, "Sisa")
   expect tab.count(role(:alert)) == 0 and tab.stored(:local, "classroom") == "torn page"
 }
 

@@ -1,5 +1,6 @@
 import test_tabs { css }
-import ../desk { open_class, press_keys }
+import ../testing/opening { open_class }
+import ../testing/seat { press_keys }
 
 with test_tabs
 

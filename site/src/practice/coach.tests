@@ -1,5 +1,6 @@
 import test_tabs { BrowserTab, css, wait }
-import ../desk { hand_in_steps, open_class, press_keys }
+import ../testing/opening { open_class }
+import ../testing/seat { hand_in_steps, press_keys }
 
 with test_tabs
 

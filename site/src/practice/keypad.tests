@@ -1,5 +1,7 @@
 import test_tabs { BoundingBox, BrowserTab, css, wait }
-import ../desk { hand_in_steps, is_within, middle, open_class, press_keys, tap_at }
+import ../testing/opening { open_class, stored_class }
+import ../testing/seat { hand_in_steps, press_keys }
+import ../testing/touch { is_within, middle, tap_at }
 
 with test_tabs
 
@@ -16,7 +18,7 @@ test "on a small phone, the keys stay put as the advice comes and goes" {
 
 // Inti gets 788888 ÷ 98.
 fn seat_at_summit(tab: BrowserTab, width: Int, height: Int, layout: Str) {
-  var saved = tab.stored(:unsent, "classroom") else panic("the class is saved")
+  var saved = stored_class(tab)
   saved = saved.replace(`7028,"divisor":7`, `788888,"divisor":98`).replace("hillside", "summit")
   tab.store(:unsent, "classroom", saved.replace("corner", layout))
   tab.resize(width, height)

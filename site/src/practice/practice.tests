@@ -1,5 +1,6 @@
 import test_tabs { BrowserTab, css, open_tab, wait }
-import ../desk { open_class, press_keys }
+import ../testing/opening { open_class }
+import ../testing/seat { join, press_keys }
 
 with test_tabs
 
@@ -137,8 +138,7 @@ test "two children work at once in two tabs" {
 test "a name that's typed without spaces doesn't push the sheet off a phone" {
   tab = open_tab("/")
   tab.resize(360, 720)
-  tab.type("New here? Write your name", "MARIADELOSANGELESQUISPEMAMANI")
-  tab.click("Start dividing")
+  join(tab, "MARIADELOSANGELESQUISPEMAMANI")
   expect not tab.overflows_horizontally(css("html"))
 }
 

@@ -1,18 +1,14 @@
 import ./builder { Target }
 import ./gathering { News, bring_in, news_in }
-import ./pencil { hand_in, solve, solve_step, strokes, subtract_wrongly }
 import ./sample_class { add_sample_class }
+import ../testing/children { saved_class, saved_sisa }
+import ../testing/pencil { hand_in, solve, solve_step, strokes, subtract_wrongly }
 
 const first_release: [u8] = embed "first_release.json"
 
 // Sisa has solved one problem. In 7459 ÷ 23, she wrote 74 − 69 = 15, mended it, and is at step 2.
 fn good_file() -> Text {
-  var room = json.decode<Classroom>(
-    `{"pupils": [[1, {"name": "Sisa Ñusta", "level": "highland", "solved": 1,`
-      + `"work": {"problem": {"dividend": 7459, "divisor": 23}},`
-      + `"target": {"level": "highland", "difficulty": "subtraction", "index": 1}}]]}`
-  )
-
+  var room = json.decode<Classroom>(saved_class([saved_sisa(solved: 1, name: "Sisa Ñusta")]))
   edit sisa = room.pupils.get(1) else panic("she was saved")
   _ = hand_in(edit sisa, "369r15")
   solve_step(edit sisa)

@@ -1,5 +1,5 @@
 import ./builder { Target }
-import ./pencil { multiply_wrongly, solve, solve_step, subtract_wrongly }
+import ../testing/pencil { multiply_wrongly, solve, solve_step, subtract_wrongly }
 
 // Two children, as the first release saved them. One is partway through a problem.
 const first_release: [u8] = embed "first_release.json"

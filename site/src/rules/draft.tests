@@ -1,4 +1,4 @@
-import ./pencil { strokes }
+import ../testing/pencil { strokes }
 
 fn after(keys: Str, direction: Direction = :from_left) -> Draft {
   var draft = Draft {}

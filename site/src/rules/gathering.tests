@@ -2,8 +2,8 @@ import json
 import ./class_file { save }
 import ./draft { Direction }
 import ./layout { Layout }
-import ./pencil { solve, subtract_wrongly }
 import ./sample_class { add_sample_class }
+import ../testing/pencil { solve, subtract_wrongly }
 
 fn class_of(children: [(Str, Int)]) -> Classroom {
   var room = Classroom {}

@@ -6,10 +6,10 @@ import ./builder { Level, Target }
 import ./class_file { read_file, save }
 import ./difficulty { Difficulty }
 import ./gathering { News, bring_in, news_in }
-import ./pencil { hand_in, solve, solve_step, strokes }
 import ./pupil { Assignment }
-import ./releases { Release, as_read_by, as_saved_by }
 import ./sample_class { add_sample_class }
+import ../testing/pencil { hand_in, solve, solve_step, strokes }
+import ../testing/releases { Release, as_read_by, as_saved_by }
 
 type Child = sisa | inti
 type Few = Int where 1 <= it <= 3

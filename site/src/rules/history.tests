@@ -1,7 +1,7 @@
 import json
 import ./builder { Level, Target }
-import ./pencil { hand_in, solve, solve_step, strokes, subtract_wrongly }
 import ./pupil { Assignment, Pupil }
+import ../testing/pencil { hand_in, solve, solve_step, strokes, subtract_wrongly }
 
 // One copy of a child, and the name that it signs with.
 data Copy { source: Text, pupil: Pupil }

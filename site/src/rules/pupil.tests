@@ -1,4 +1,4 @@
-import ./pencil { hand_in, multiply_wrongly, solve, solve_step, strokes, subtract_wrongly }
+import ../testing/pencil { hand_in, multiply_wrongly, solve, solve_step, strokes, subtract_wrongly }
 
 test "a child who doesn't slip meets each difficulty in turn" {
   var pupil = Pupil("Sisa", :highland, 1)

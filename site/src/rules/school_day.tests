@@ -7,8 +7,8 @@ import ./difficulty { Difficulty }
 import ./division { Step }
 import ./draft { Stroke }
 import ./marking { Attempt }
-import ./pencil { hand_in, solve, solve_step }
 import ./pupil { Pupil }
+import ../testing/pencil { hand_in, solve, solve_step }
 
 type Child = sisa | inti
 

@@ -7,9 +7,9 @@ import ./class_file { read_file, save }
 import ./classroom { Classroom }
 import ./difficulty { Difficulty }
 import ./gathering { News, bring_in, news_in }
-import ./pencil { hand_in, solve_step }
 import ./pupil { Assignment, Pupil }
 import ./work { Slip, Work }
+import ../testing/pencil { hand_in, solve_step }
 
 type Device = phone | tablet | laptop
 type Few = Int where 1 <= it <= 3

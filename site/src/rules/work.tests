@@ -1,5 +1,5 @@
 import ./division { Dividend, Divisor }
-import ./pencil { strokes }
+import ../testing/pencil { strokes }
 
 // Each word is a run of strokes, which is then handed in.
 fn worked(dividend: Dividend, divisor: Divisor, script: Str) -> Work {

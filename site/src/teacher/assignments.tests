@@ -1,9 +1,9 @@
 // What the desk shows to do, and what Inti is given, as an assignment travels between devices.
 import test_tabs { BrowserTab, TestFile, css }
-import ./carrying {
-  assigned, carry, finish_problem, give, number, offer_file, open_desk, open_device, roll, say_yes,
-  sit_down, solve_problems, solve_step,
-}
+import ../testing/carrying { carry, offer_file, say_yes }
+import ../testing/desk { assigned, give, open_desk, roll }
+import ../testing/opening { open_device }
+import ../testing/seat { finish_problem, number, sit_down, solve_problems, solve_step }
 
 with test_tabs
 

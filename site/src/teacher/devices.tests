@@ -1,12 +1,15 @@
 import json
 import test_tabs { TestFile, css, open_blank_tab, open_tab, role }
-import ../desk { hand_in_steps, press_keys }
 import ../rules/class_file
 import ../rules/classroom { Classroom }
-import ../rules/pencil { solve, subtract_wrongly }
-import ./carrying {
-  assigned, carry, choose_file, give, join, number, offer_file, open_desk, open_device, roll,
-  save_file, say_yes, short_list, sit_down, solve_problems, try_remainders,
+import ../testing/carrying { carry, choose_file, offer_file, save_file, say_yes }
+import ../testing/desk {
+  assigned, give, open_desk, remove_child, remove_sample_class, roll, set_level, short_list,
+}
+import ../testing/opening { open_device, open_sample_class }
+import ../testing/pencil { solve, subtract_wrongly }
+import ../testing/seat {
+  hand_in_steps, join, number, press_keys, sit_down, solve_problems, try_remainders,
 }
 
 with test_tabs
@@ -89,8 +92,7 @@ test "an assignment and a level travel, and are applied once" {
   sit_down(tablet, "Inti")
   hand_in_steps(tablet, ["1 7 0"])
   give(phone, "Inti")
-  open_desk(phone, "Class")
-  phone.type("Level of Sisa", "summit")
+  set_level(phone, "Sisa", "summit")
 
   file = save_file(phone)
   expect offer_file(tablet, file.body) == "The records of Inti and Sisa would change."
@@ -124,9 +126,7 @@ test "work counts once by way of a third device, and a child who joins again add
   expect roll(phone) == ["Inti 0", "Nina 1", "Sisa 3"]
   expect offer_file(phone, file.body) == "Nothing new"
 
-  open_desk(third, "Class")
-  third.click("Remove Nina")
-  third.click(css("dialog button", text: "Remove"))
+  remove_child(third, "Nina")
   join(third, "Nina")
   solve_problems(third, 1)
   _ = carry(third, phone)
@@ -170,8 +170,7 @@ test "a bad file is refused with its reason, and changes nothing" {
 
 test "the sample class stays out of a file, and has to go before one comes in" {
   set_time_limit(120s)
-  (tablet, sampled) = (open_device("tablet"), open_tab("/#teacher", browser: "sampled"))
-  sampled.click("Look around with a sample class")
+  (tablet, sampled) = (open_device("tablet"), open_sample_class("sampled"))
   join(sampled, "Nina")
   expect offer_file(tablet, save_file(sampled).body) == "Nina would join."
   tablet.click("No")
@@ -179,8 +178,7 @@ test "the sample class stays out of a file, and has to go before one comes in" {
   file = save_file(tablet)
   expect offer_file(sampled, file.body)
     == "Remove the sample class first, and then bring the file in."
-  sampled.click("Remove the sample class")
-  sampled.click("OK")
+  remove_sample_class(sampled)
   expect offer_file(sampled, file.body) == "Inti and Sisa would join."
   say_yes(sampled)
   expect roll(sampled) == ["Inti 0", "Nina 0", "Sisa 0"]

@@ -1,16 +1,10 @@
 import test_tabs { BrowserTab, css }
-import ../desk { press_keys }
-import ./carrying {
-  assigned, carry, finish_problem, give, number, open_desk, open_device, roll, short_list, sit_down,
-  try_remainders,
-}
+import ../testing/carrying { carry }
+import ../testing/desk { assigned, give, open_desk, roll, set_level, short_list }
+import ../testing/opening { open_device }
+import ../testing/seat { finish_problem, number, press_keys, sit_down, try_remainders }
 
 with test_tabs
-
-fn set_level(tab: BrowserTab, level: Str) {
-  open_desk(tab, "Class")
-  tab.type("Level of Sisa", level)
-}
 
 fn problem(tab: BrowserTab) -> (Int, Int) {
   sit_down(tab, "Sisa")
@@ -28,7 +22,7 @@ test "a problem that's too hard gives way to a lower level, and her slips in it 
   set_time_limit(120s)
   tab = open_device("tab")
   try_remainders(tab, [15, 14, 16])
-  set_level(tab, "valley")
+  set_level(tab, "Sisa", "valley")
   expect problem(tab).1 <= 9 and roll(tab) == ["Inti 0", "Sisa 0"]
   expect short_list(tab) == ["Sisa 2 slips Wrote 74 − 69 = 16. 7459 ÷ 23, step 1"]
   sit_down(tab, "Sisa")
@@ -38,7 +32,7 @@ test "a problem that's too hard gives way to a lower level, and her slips in it 
 
 test "a figure doesn't tie her to it, whether or not she has rubbed it out" {
   tab = sisa_after(each("3", "3!", "3<"))
-  set_level(tab, "valley")
+  set_level(tab, "Sisa", "valley")
   expect problem(tab).1 <= 9 and tab.texts(css(".box")) == ["", "", ""]
   expect short_list(tab) == []
 }
@@ -46,7 +40,7 @@ test "a figure doesn't tie her to it, whether or not she has rubbed it out" {
 test "she keeps a problem with an accepted step, or one that isn't above her new level" {
   (keys, level) = each(("369 5 ", "valley"), ("3", "summit"))
   tab = sisa_after(keys)
-  set_level(tab, level)
+  set_level(tab, "Sisa", level)
   expect problem(tab) == (7459, 23)
 }
 
@@ -54,7 +48,7 @@ test "neither an assignment nor a file's level takes away a problem that's begun
   set_time_limit(120s)
   (tab, phone) = (sisa_after("3"), open_device("phone"))
   give(tab, "Sisa")
-  set_level(phone, "valley")
+  set_level(phone, "Sisa", "valley")
   _ = carry(phone, tab)
   open_desk(tab, "Class")
   expect tab.value("Level of Sisa") == "valley" and problem(tab) == (7459, 23)
@@ -68,6 +62,6 @@ test "she keeps a problem that the teacher gave, and still has three to do" {
   expect 12 <= given.1 <= 39 and to_do.join("").contains("3 to do")
   sit_down(tab, "Sisa")
   press_keys(tab, "3")
-  set_level(tab, "valley")
+  set_level(tab, "Sisa", "valley")
   expect problem(tab) == given and assigned(tab) == to_do
 }

@@ -1,9 +1,10 @@
 import test_tabs { BrowserTab, css, open_tab }
-import ../desk { hand_in_steps, press_keys }
-import ./carrying {
-  carry, explain, finish_problem, note, offer_file, save_file, open_desk, open_device, put_back,
-  roll, short_list, sit_down, try_remainders,
+import ../testing/carrying { carry, offer_file, save_file }
+import ../testing/desk {
+  explain, note, put_back, remove_child, remove_sample_class, roll, short_list,
 }
+import ../testing/opening { open_device, open_sample_class }
+import ../testing/seat { finish_problem, hand_in_steps, press_keys, sit_down, try_remainders }
 
 with test_tabs
 
@@ -19,8 +20,7 @@ fn explained_to_sisa(device: Str = "tab") -> BrowserTab {
 }
 
 fn zeros_explained_to_sample() -> BrowserTab {
-  tab = open_tab("/#teacher")
-  tab.click("Look around with a sample class")
+  tab = open_sample_class()
   tab.click(css(".lesson-zero button"))
   tab
 }
@@ -91,12 +91,9 @@ test "the next explanation replaces the note" {
 test "a child who's removed leaves the note, and a new sample class doesn't bring it back" {
   set_time_limit(120s)
   tab = zeros_explained_to_sample()
-  open_desk(tab, "Class")
-  tab.click("Remove Inti")
-  tab.click(css("dialog button", text: "Remove"))
+  remove_child(tab, "Inti")
   expect note(tab) == [zeros, "Sisa"]
-  tab.click("Remove the sample class")
-  tab.click("OK")
+  remove_sample_class(tab)
   expect note(tab) == []
   tab.click("Look around with a sample class")
   expect note(tab) == [] and tab.texts(css(".lesson-zero strong")) == ["Sisa", "Inti"]
@@ -178,8 +175,7 @@ test "she leaves the note when a file shows that it was explained to her elsewhe
 
 test "a double click neither undoes an explanation nor puts back a second child" {
   set_time_limit(120s)
-  tab = open_tab("/#teacher")
-  tab.click("Look around with a sample class")
+  tab = open_sample_class()
   tab.double_click(css(".lesson-zero button"))
   expect note(tab) == [zeros, "Sisa", "Inti"]
   tab.double_click("Put back Sisa")

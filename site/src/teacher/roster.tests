@@ -1,5 +1,7 @@
 import test_tabs { css, open_tab, wait }
-import ../desk { open_class, press_keys }
+import ../testing/desk { remove_child, set_level }
+import ../testing/opening { open_class }
+import ../testing/seat { press_keys }
 
 with test_tabs
 
@@ -17,8 +19,7 @@ test "the table shows each child's counts and skills" {
 
 test "the teacher changes a level" {
   tab = open_class("/#teacher")
-  tab.click("Class")
-  tab.type("Level of Sisa", "valley")
+  set_level(tab, "Sisa", "valley")
   expect tab.value("Level of Inti") == "hillside"
   tab.visit("/#pupil-1")
   expect tab.texts(css(".writing-divisor"))[0].size == 1
@@ -32,7 +33,6 @@ test "a child is only removed once the teacher is sure, even while she's at work
   tab.click("Keep")
   wait(1s)
   expect sisa.is_visible("Bring down the 5")
-  tab.click("Remove Sisa")
-  tab.click(css("dialog button", text: "Remove"))
+  remove_child(tab, "Sisa")
   expect sisa.texts(css(".tiles strong")) == ["Inti"]
 }

@@ -1,5 +1,6 @@
 import test_tabs { css }
-import ../desk { open_class, press_keys }
+import ../testing/opening { open_class }
+import ../testing/seat { join, press_keys }
 
 with test_tabs
 
@@ -28,9 +29,8 @@ test "a problem that's under way moves to the class's layout" {
 
 test "a child who joins after the layout is changed takes nobody's place" {
   tab = open_class("/#teacher")
-  for step in ["Layout", "Quotient on top", "Pupils"] { tab.click(step) }
-  tab.type("New here? Write your name", "Killa")
-  tab.click("Start dividing")
+  for step in ["Layout", "Quotient on top"] { tab.click(step) }
+  join(tab, "Killa")
   tab.click("Pupils")
   expect tab.texts(css(".tiles strong")) == ["Inti", "Killa", "Sisa"]
   for (name, problem) in [("Sisa", "7459 ÷ 23"), ("Inti", "7028 ÷ 7")] {

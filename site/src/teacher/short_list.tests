@@ -1,7 +1,9 @@
 import json
 import test_tabs { css, open_tab, role, wait }
-import ../desk { hand_in_steps, is_within, middle, open_class, press_keys, tap_at }
 import ../rules/classroom { Classroom }
+import ../testing/opening { open_class, open_sample_class, stored_class }
+import ../testing/seat { hand_in_steps, press_keys }
+import ../testing/touch { is_within, middle, tap_at }
 
 with test_tabs
 
@@ -129,9 +131,8 @@ test "on a phone, a second tap doesn't explain a second card, and the note is in
 test "on any screen and card, the note comes into sight, and nothing under her finger is pressed" {
   set_time_limit(120s)
   (width, height, copies) = each((360, 640, 1), (360, 640, 10), (640, 360, 1), (1280, 720, 10))
-  tab = open_tab("/#teacher")
-  tab.click("Look around with a sample class")
-  var room = json.decode<Classroom>(tab.stored(:unsent, "classroom") else panic("it's saved"))
+  tab = open_sample_class()
+  var room = json.decode<Classroom>(stored_class(tab))
   for id in 7..=6 * copies { room.pupils[id] = room.pupils[id - 6] }
   tab.store(:unsent, "classroom", json.encode(room))
   tab.resize(width, height)
@@ -157,8 +158,7 @@ test "on any screen and card, the note comes into sight, and nothing under her f
 }
 
 test "a sample class is offered only while there are no pupils" {
-  tab = open_tab("/#teacher", browser: "visitor")
-  tab.click("Look around with a sample class")
+  tab = open_sample_class("visitor")
   expect tab.texts(css(".lesson h2"))
     == ["Zeros in the quotient", "Testing a trial digit", "Remainders left too large"]
   expect tab.texts(css(".lesson strong")) == ["Sisa", "Inti", "Killa", "Mateo"]

@@ -1,9 +1,6 @@
 import test_tabs { BrowserTab, css, role }
-import ../desk { open_class }
-
-fn number(tab: BrowserTab, selector: Str) -> Int {
-  tab.texts(css(selector)).join("").to_int() else panic("there's no number there")
-}
+import ../testing/opening { open_class }
+import ../testing/seat { number }
 
 fn quotient(tab: BrowserTab) -> Text {
   "{number(tab, ".writing-dividend") / number(tab, ".writing-divisor")}"

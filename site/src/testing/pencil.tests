@@ -1,6 +1,7 @@
-import ./draft { Direction, Stroke }
-import ./marking { Mark }
-import ./pupil { Pupil }
+// Works problems for a Pupil directly, in tests of the rules.
+import ../rules/draft { Direction, Stroke }
+import ../rules/marking { Mark }
+import ../rules/pupil { Pupil }
 
 // A figure is written, "<" erases, "!" starts over, e is Enter, and d, p and r move to a box.
 pub fn strokes(keys: Str, direction: Direction = :from_left) -> List<Stroke> {

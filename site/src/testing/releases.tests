@@ -1,6 +1,6 @@
 // Stands in for the earlier releases, each of which saves only the fields that it knows.
 import json
-import ./classroom { Classroom }
+import ../rules/classroom { Classroom }
 
 // Each is named for what came next. The first saved the class in another area.
 pub type Release = first | before_tries | before_files | before_ledger | before_put_back | last
