@@ -1,4 +1,6 @@
-import test_tabs { BrowserTab, css, wait }
+import test_tabs { BrowserTab, css, open_tab, wait }
+import ../testing/children { saved_class, saved_sisa }
+import ../testing/desk { short_list }
 import ../testing/opening { open_class }
 import ../testing/seat { hand_in_steps, press_keys }
 
@@ -129,4 +131,19 @@ test "a double tap or a stray Enter isn't a skipped zero" {
   wait(2s)
   tab.press("enter")
   expect speech(tab)[0] == "How many times does 7 fit in 0?"
+}
+
+test "a round divisor's product is counted on to, and a product by 1 gets no hint" {
+  tab = open_tab("/#pupil-1")
+  sisa = saved_sisa()
+    .replace(`7459, "divisor": 23`, `6459, "divisor": 30`)
+    .replace(`"subtraction", "index": 1`, `"large_remainder", "index": 0`)
+  tab.store(:unsent, "classroom", saved_class([sisa]))
+  tab.reload()
+  hand_in_steps(tab, ["2 50 14"])
+  expect speech(tab) == ["2 × 30 isn’t 50. Multiply again.", "1 × 30 is 30. Add one more 30."]
+  hand_in_steps(tab, ["2 60 4", "1 31 14"])
+  expect speech(tab) == ["1 × 30 isn’t 31. Multiply again."]
+  expect short_list(tab) == ["Sisa 2 slips Wrote 1 × 30 = 31. 6459 ÷ 30, step 2"]
+  expect tab.texts(css(".lesson h2")) == ["Multiplying by the divisor"]
 }

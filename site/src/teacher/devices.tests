@@ -9,7 +9,7 @@ import ../testing/desk {
 import ../testing/opening { open_device, open_sample_class }
 import ../testing/pencil { solve, subtract_wrongly }
 import ../testing/seat {
-  hand_in_steps, join, number, press_keys, sit_down, solve_problems, try_remainders,
+  finish_problem, hand_in_steps, join, number, press_keys, sit_down, solve_problems, try_remainders,
 }
 
 with test_tabs
@@ -131,6 +131,21 @@ test "work counts once by way of a third device, and a child who joins again add
   solve_problems(third, 1)
   _ = carry(third, phone)
   expect roll(phone) == ["Inti 0", "Nina 2", "Sisa 3"]
+}
+
+test "a capital doesn't make another child, but an accent or another apostrophe does" {
+  set_time_limit(120s)
+  (tablet, phone) = (open_tab("/", browser: "tablet"), open_tab("/", browser: "phone"))
+  for name in ["José", "Ch’aska"] {
+    join(tablet, name)
+    finish_problem(tablet)
+  }
+
+  for name in ["JOSÉ", "Jose", "Ch'aska"] { join(phone, name) }
+  expect offer_file(phone, save_file(tablet).body)
+    == "Ch’aska would join. The record of JOSÉ would change."
+  say_yes(phone)
+  expect roll(phone).sorted() == ["Ch'aska 0", "Ch’aska 1", "JOSÉ 1", "Jose 0"]
 }
 
 test "clean problems on one device end her practice on the other" {

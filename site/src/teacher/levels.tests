@@ -1,14 +1,18 @@
-import test_tabs { BrowserTab, css }
-import ../testing/carrying { carry }
-import ../testing/desk { assigned, give, open_desk, roll, set_level, short_list }
+import test_tabs { BrowserTab, css, open_tab }
+import ../testing/carrying { carry, offer_file, save_file, say_yes }
+import ../testing/desk {
+  assigned, explain, give, note, open_desk, put_back, roll, set_level, short_list,
+}
 import ../testing/opening { open_device }
-import ../testing/seat { finish_problem, number, press_keys, sit_down, try_remainders }
+import ../testing/seat {
+  finish_problem, press_keys, problem_shown, sit_down, solve_step, try_remainders,
+}
 
 with test_tabs
 
 fn problem(tab: BrowserTab) -> (Int, Int) {
   sit_down(tab, "Sisa")
-  (number(tab, ".writing-dividend"), number(tab, ".writing-divisor"))
+  problem_shown(tab)
 }
 
 fn sisa_after(keys: Str) -> BrowserTab {
@@ -64,4 +68,75 @@ test "she keeps a problem that the teacher gave, and still has three to do" {
   press_keys(tab, "3")
   set_level(tab, "Sisa", "valley")
   expect problem(tab) == given and assigned(tab) == to_do
+}
+
+test "an own fix goes with the problem that gives way, and counts in one that stays" {
+  set_time_limit(120s)
+  (level, steps, digit, own_fixes) = each(("valley", 3, "", "0"), ("highland", 4, "1", "1"))
+  tab = open_device("tab")
+  sit_down(tab, "Inti")
+  press_keys(tab, "2<1")
+  set_level(tab, "Inti", level)
+  sit_down(tab, "Inti")
+  (dividend, divisor) = problem_shown(tab)
+  expect "{dividend / divisor}".size == steps and tab.texts(css(".box")) == [digit, "", ""]
+  expect ((dividend, divisor) == (7028, 7)) == (level == "highland")
+  finish_problem(tab)
+  open_desk(tab, "Class")
+  expect tab.texts(css("tbody td"))[..3] == ["Inti", "1", own_fixes]
+}
+
+const two_slips = "Sisa 2 slips Wrote 74 − 69 = 16. 7459 ÷ 23, step 1"
+
+test "a lower level leaves her in the note, and putting her back leaves her the easier problem" {
+  set_time_limit(120s)
+  tab = open_device("tab")
+  try_remainders(tab, [15, 14, 16])
+  explain(tab)
+  set_level(tab, "Sisa", "valley")
+  easier = problem(tab)
+  expect easier.1 <= 9 and note(tab)[1..] == ["Sisa"]
+  put_back(tab, "Sisa")
+  expect short_list(tab) == [two_slips] and problem(tab) == easier
+}
+
+fn level_of_sisa(tab: BrowserTab) -> Text {
+  open_desk(tab, "Class")
+  tab.value("Level of Sisa")
+}
+
+test "a file brings the lower level, and its problem only once she has had a step of it accepted" {
+  set_time_limit(120s)
+  (tablet, phone) = (open_device("tablet"), open_tab("/", browser: "phone"))
+  try_remainders(tablet, [15, 14, 16])
+  _ = carry(tablet, phone)
+  set_level(phone, "Sisa", "valley")
+  _ = carry(phone, tablet)
+  expect level_of_sisa(tablet) == "valley" and problem(tablet) == (7459, 23)
+
+  easier = problem(phone)
+  _ = solve_step(phone)
+  _ = carry(phone, tablet)
+  expect easier.1 <= 9 and problem(tablet) == easier and tablet.count(css(".writing-quotient")) == 1
+  for tab in [tablet, phone] { expect short_list(tab) == [two_slips] }
+}
+
+test "files that cross swap two levels, and setting one again settles it" {
+  set_time_limit(120s)
+  (tablet, phone) = (open_device("tablet"), open_tab("/", browser: "phone"))
+  _ = carry(tablet, phone)
+  set_level(phone, "Sisa", "summit")
+  set_level(tablet, "Sisa", "valley")
+  crossed = [(phone, save_file(tablet)), (tablet, save_file(phone))]
+  for (tab, file) in crossed {
+    _ = offer_file(tab, file.body)
+    say_yes(tab)
+  }
+
+  expect level_of_sisa(phone) == "valley" and level_of_sisa(tablet) == "summit"
+  set_level(phone, "Sisa", "hillside")
+  _ = carry(phone, tablet)
+  for (tab, file) in crossed {
+    expect level_of_sisa(tab) == "hillside" and offer_file(tab, file.body) == "Nothing new"
+  }
 }

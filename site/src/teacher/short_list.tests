@@ -2,7 +2,7 @@ import json
 import test_tabs { css, open_tab, role, wait }
 import ../rules/classroom { Classroom }
 import ../testing/opening { open_class, open_sample_class, stored_class }
-import ../testing/seat { hand_in_steps, press_keys }
+import ../testing/seat { hand_in_steps, press_keys, problem_shown, sit_down }
 import ../testing/touch { is_within, middle, tap_at }
 
 with test_tabs
@@ -170,4 +170,21 @@ test "the teacher is told when the class can't be read, and not just that nobody
   tab.store(:unsent, "classroom", "torn page")
   tab.reload()
   expect tab.texts(role(:alert)).any(alert => alert.contains("couldn’t be read"))
+}
+
+test "README.md's example runs as shown" {
+  tab = open_sample_class()
+  sit_down(tab, "Sisa")
+  expect problem_shown(tab) == (7856, 13)
+  press_keys(tab, "6 78 0 ")
+  tab.click("Bring down the 6")
+  expect tab.texts(css(".speech p"))
+    == ["13 doesn’t fit in 5. Write 0 in the quotient before you go on."]
+
+  press_keys(tab, "0  4 52 4 ")
+  expect tab.is_visible("13 × 604 + 4 = 7856")
+  tab.click("Teacher")
+  expect tab.texts(css(".lesson-zero h2")) == ["Zeros in the quotient"]
+  expect tab.texts(css(".lesson-zero .evidence"))[0]
+    == "Sisa 4 slips Wrote no 0 when 13 didn’t fit in 5. 7856 ÷ 13, step 2"
 }

@@ -47,7 +47,7 @@ pub fn number(tab: BrowserTab, selector: Str) -> Int {
 
 // Works the next step of the problem on the screen, and returns whether it was the last.
 pub fn solve_step(tab: BrowserTab) -> Bool {
-  (dividend, divisor) = (number(tab, ".writing-dividend"), number(tab, ".writing-divisor"))
+  (dividend, divisor) = problem_shown(tab)
   later_steps = "{dividend / divisor}".size - 1 - tab.count(css(".writing-quotient"))
   head = dividend / 10.pow(later_steps)
   digit = head / divisor % 10
@@ -65,4 +65,9 @@ pub fn solve_problems(tab: BrowserTab, count: Int) {
     finish_problem(tab)
     tab.click("Next problem")
   }
+}
+
+// The dividend and the divisor.
+pub fn problem_shown(tab: BrowserTab) -> (Int, Int) {
+  (number(tab, ".writing-dividend"), number(tab, ".writing-divisor"))
 }
