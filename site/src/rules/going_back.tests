@@ -2,11 +2,11 @@
 // problem.
 import json
 import random
+import ./assignment { Assignment }
 import ./builder { Level, Target }
 import ./class_file { read_file, save }
 import ./difficulty { Difficulty }
 import ./gathering { News, bring_in, news_in }
-import ./pupil { Assignment }
 import ./sample_class { add_sample_class }
 import ../testing/pencil { hand_in, solve, solve_step, strokes }
 import ../testing/releases { Release, as_read_by, as_saved_by }

@@ -1,6 +1,7 @@
 // What lets two copies of a child be put together, with no help from a clock. Work is only entered
 // here when it's signed, which is when a file is saved or brought in.
 import json { Json }
+import ./assignment { problems_in_an_assignment }
 import ./choices { Choice, Choices }
 import ./ledger { Entry, Floor, Ledger }
 import ./tally { Source, Tally }
@@ -27,8 +28,15 @@ pub fn History.carries_on_from(self, other: History) -> Bool {
   @path.covers(other.path) and not other.path.covers(@path)
 }
 
-// Enters the problems that she has solved here, which brought her latest assignment to `done`.
-pub fn History.sign_solved(edit self, source: Source, count: Size, done: Int) {
+// What's left of her latest assignment, by the work of every device that this has heard from.
+pub fn History.problems_left(self) -> Size {
+  latest = @assignments.latest else return 0
+  if latest.is_in(@assignments.replaced) { return 0 }
+  max(0, problems_in_an_assignment - @ledger.done(latest))
+}
+
+// Enters the problems that she has solved here, after which her latest assignment has `left`.
+pub fn History.sign_solved(edit self, source: Source, count: Size, left: Int) {
   first = Int(@solved.share(source)) + 1
   @solved.add(source, count)
   if count > 0 and @set_aside.take() is some(assignment) {
@@ -37,17 +45,19 @@ pub fn History.sign_solved(edit self, source: Source, count: Size, done: Int) {
 
   // No copy hears of some of these problems without the rest, so their order doesn't matter.
   if @assignments.latest is some(assignment) {
-    for back in 1..=min(count, done - @ledger.done(assignment)) {
+    unentered = problems_in_an_assignment - left - @ledger.done(assignment)
+    for back in 1..=min(count, unentered) {
       @ledger.add(Entry { assignment, source, number: first + count - back })
     }
   }
 
-  if @floor(done) is some(floor) { @ledger.raise_to(floor) }
+  if @floor(left) is some(floor) { @ledger.raise_to(floor) }
   @ledger.forget(@assignments.replaced)
 }
 
-// What a copy that has `done` of its latest assignment shows, even if its ledger doesn't.
-pub fn History.floor(self, done: Int) -> Floor? {
+// What a copy that has `left` of its latest assignment has done, even if its ledger doesn't say so.
+pub fn History.floor(self, left: Int) -> Floor? {
+  done = problems_in_an_assignment - left
   if done <= 0 { return none }
   Floor { assignment: try @assignments.latest, done: u8(done), among: @solved }
 }

@@ -1,6 +1,7 @@
 import json
+import ./assignment { Assignment }
 import ./builder { Level, Target }
-import ./pupil { Assignment, Pupil }
+import ./pupil { Pupil }
 import ../testing/pencil { hand_in, solve, solve_step, strokes, subtract_wrongly }
 
 // One copy of a child, and the name that it signs with.

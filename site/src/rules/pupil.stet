@@ -1,5 +1,6 @@
 // One child: the problem that she's on, and how she's doing. Each larger job is a part, in pupil/.
 import json { Json }
+import ./assignment { Assignment, Waiting, problems_in_an_assignment }
 import ./builder { Level, Target, build }
 import ./difficulty { Difficulty }
 import ./division { Problem }
@@ -15,12 +16,8 @@ part pupil/catching_up, pupil/fairness
 
 pub type Name = Text where 1 <= it.char_count() <= 30
 
-pub const problems_in_an_assignment = 3
-
 pub type Reason = variety | own_slip | teacher
 pub Reason is Json
-
-pub data Assignment is Json { target: Target, left: Size }
 
 pub type Pupil {
   pub readonly name: Name,
@@ -28,8 +25,7 @@ pub type Pupil {
   pub readonly work: Work,
   pub readonly target: Target,
   pub readonly reason: Reason = :variety,
-  // The teacher's problems that haven't been put in front of her yet.
-  pub readonly assignment: Assignment? = none,
+  waiting: Waiting? = none,
   // A file cut her assignment short, and the problem in front of her isn't one of what's left.
   is_left_over: Bool = false,
   pub readonly solved: Size = 0,
@@ -50,7 +46,7 @@ pub type Pupil {
   // Nothing that she or the teacher does makes her another child, or takes a solved problem away.
   claim every pub method { @name == old @name and @solved >= old @solved }
 
-pub Pupil is Json
+pub Pupil is Json { waiting as "assignment" }
 
 pub fn Pupil.new(name: Name, level: Level, seed: Size) -> Pupil {
   claim every difficulty: Difficulty { result.skill(difficulty) == Skill {} }

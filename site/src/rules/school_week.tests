@@ -2,12 +2,13 @@
 // thing that ever happened a number of its own, and keeps them all.
 import json
 import random
+import ./assignment { Assignment }
 import ./builder { Level, Target, build }
 import ./class_file { read_file, save }
 import ./classroom { Classroom }
 import ./difficulty { Difficulty }
 import ./gathering { News, bring_in, news_in }
-import ./pupil { Assignment, Pupil }
+import ./pupil { Pupil }
 import ./work { Slip, Work }
 import ../testing/pencil { hand_in, solve_step }
 

@@ -3,8 +3,8 @@ import messages
 import text_search
 import widgets/combobox
 import ../names { difficulty_name }
+import ../rules/assignment { problems_in_an_assignment }
 import ../rules/builder { Target }
-import ../rules/pupil { problems_in_an_assignment }
 import ../school
 
 table Say          | text: Literal? {

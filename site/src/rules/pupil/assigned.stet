@@ -9,69 +9,58 @@ pub fn Pupil.assign(edit self, target: Target, seed: Size) {
 
   // She has three to do, of which the first may be in front of her at once.
   claim if old @work.is_begun() {
-    @assignment == Assignment { target, left: 3 }
+    @waiting == Waiting { target, count: 3 }
   } else {
-    @reason == :teacher and @target == target and @assignment == Assignment { target, left: 2 }
+    @reason == :teacher and @target == target and @waiting == Waiting { target, count: 2 }
   }
 
-  @assignment = Assignment { target, left: problems_in_an_assignment }
+  @waiting = Waiting { target, count: problems_in_an_assignment }
   @history.assignments.has_unsigned = true
   if @work.is_untouched() { @start_next(seed) }
 }
 
-// What's left of the teacher's latest assignment, counting the problem that she's on.
+// The teacher's latest assignment, unless none of it is left.
 pub fn Pupil.assigned_work(self) -> Assignment? {
-  left = @to_do()
-  if left > 0 {
-    Assignment { target: @assignment?.target else @target, left }
-  } else {
-    none
-  }
+  left = @problems_left()
+  if left > 0 { Assignment { target: @waiting?.target else @target, left } } else { none }
 }
 
-fn Pupil.to_do(self) -> Int {
-  (@assignment?.left else 0) + (if @is_on_assignment() { 1 } else { 0 })
+// What's left on this copy. After a merge her history may know of more that are done, and
+// `shorten_assignment` then brings this down to match.
+fn Pupil.problems_left(self) -> Int {
+  (@waiting?.count else 0) + (if @is_on_assignment() { 1 } else { 0 })
 }
-
-fn Pupil.done(self) -> Int { problems_in_an_assignment - @to_do() }
 
 // Only a class or a file that was edited by hand could have any other.
 pub fn Pupil.has_a_fair_assignment(self) -> Bool {
-  1 <= (@assignment?.left else 1) <= problems_in_an_assignment
+  1 <= (@waiting?.count else 1) <= problems_in_an_assignment
 }
 
 // While all three are waiting, a problem of the same kind is from an earlier assignment.
 fn Pupil.is_on_assignment(self) -> Bool {
   @reason == :teacher
     and not (@is_left_over or @work.is_finished())
-    and (@assignment is not some(rest)
-      or (rest.target == @target and rest.left < problems_in_an_assignment))
-}
-
-// What her history leaves of her latest assignment, with the work of every device that it knows of.
-fn Pupil.left_by_history(self) -> Size {
-  latest = @history.assignments.latest else return 0
-  if latest.is_in(@history.assignments.replaced) { return 0 }
-  max(0, problems_in_an_assignment - @history.ledger.done(latest))
+    and (@waiting is not some(rest)
+      or (rest.target == @target and rest.count < problems_in_an_assignment))
 }
 
 fn Pupil.shorten_assignment(edit self, seed: Size) {
-  claim @to_do() == min((old self).to_do(), @left_by_history())
+  claim @problems_left() == min((old self).problems_left(), @history.problems_left())
   claim identical(@history, old @history) and identical(@skills, old @skills) and @name == old @name
   claim @solved == old @solved and @self_corrections == old @self_corrections
   claim if old @work.is_begun() { identical(@work, old @work) }
 
   // A problem of an assignment that's over gives way, unless it's begun.
-  claim if (old self).to_do() > 0 and @to_do() == 0 {
-    @assignment is none and (@reason != :teacher or @work.is_begun())
+  claim if (old self).problems_left() > 0 and @problems_left() == 0 {
+    @waiting is none and (@reason != :teacher or @work.is_begun())
   }
 
-  left = @left_by_history()
+  left = @history.problems_left()
   due = @assigned_work() else return
   if due.left <= left { return }
 
   @is_left_over = left == 0 or not @is_on_assignment()
-  waiting = if @is_left_over { left } else { left - 1 }
-  @assignment = if waiting > 0 { Assignment { ..due, left: waiting } } else { none }
+  count = if @is_left_over { left } else { left - 1 }
+  @waiting = if count > 0 { Waiting { target: due.target, count } } else { none }
   if @is_left_over and @work.is_untouched() { @start_next(seed) }
 }

@@ -47,7 +47,7 @@ fn Pupil.history_leading_to(self, now: Pupil) -> History {
 
   if now.level != @level { history.levels.has_unsigned = true }
   if now.assigned_work() is some(due)
-      and (due.left > @to_do() or @assigned_work()?.target != due.target) {
+      and (due.left > @problems_left() or @assigned_work()?.target != due.target) {
     history.assignments.has_unsigned = true
   }
 

@@ -70,8 +70,8 @@ pub fn Pupil.hand_in(edit self) -> Mark {
   claim @solved == old @solved + (if @work.is_finished() { 1 } else { 0 })
 
   // Finishing a problem of her assignment takes one off what's to do, and nothing else here does.
-  claim @to_do()
-    == (old self).to_do()
+  claim @problems_left()
+    == (old self).problems_left()
       - (if @work.is_finished() and (old self).is_on_assignment() { 1 } else { 0 })
 
   if @work.new_slip() is some(slip) {

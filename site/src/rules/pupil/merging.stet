@@ -38,10 +38,11 @@ pub fn Pupil.merge(edit self, filed: Pupil, seed: Size) {
 
   // The desk shows no more than is left. Her assignment never gets longer, and isn't cut any
   // further.
-  claim @history == old @history or @to_do() <= @left_by_history()
+  claim @history == old @history or @problems_left() <= @history.problems_left()
   claim if @history != old @history and hers.has_a_fair_assignment() {
     is_the_same = @history.assignments.latest == hers.history.assignments.latest
-    @to_do() == min(if is_the_same { hers.to_do() } else { 3 }, @left_by_history())
+    @problems_left()
+      == min(if is_the_same { hers.problems_left() } else { 3 }, @history.problems_left())
   }
 
   // The same copy again changes nothing.
@@ -70,7 +71,7 @@ pub fn Pupil.merge(edit self, filed: Pupil, seed: Size) {
   // A file that an earlier release brought in is still nothing new, though more is read from it
   // now.
   if @history == known { return }
-  if filed.history.floor(filed.done()) is some(floor) { @history.ledger.raise_to(floor) }
+  if filed.history.floor(filed.problems_left()) is some(floor) { @history.ledger.raise_to(floor) }
   @shorten_assignment(seed)
 }
 
@@ -156,7 +157,7 @@ fn Pupil.follow_choices(edit self, other: Pupil, seed: Size) {
   claim if old @work.is_begun() { identical(@work, old @work) }
   claim if (old self).has_a_fair_assignment() {
     is_the_same = @history.assignments.latest == (old @history).assignments.latest
-    @to_do() == if is_the_same { (old self).to_do() } else { 3 }
+    @problems_left() == if is_the_same { (old self).problems_left() } else { 3 }
   }
 
   claim @history.has_heard_choices(other.history) and @history.has_heard_choices(old @history)

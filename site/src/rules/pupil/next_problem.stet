@@ -9,12 +9,12 @@ pub fn Pupil.go_on(edit self, seed: Size) {
 
   // The teacher's problems come first, and then those for a slip that she's still practicing.
   claim if old @work.is_finished() {
-    if old @assignment is some(assigned) {
+    if old @waiting is some(assigned) {
       @reason == :teacher
         and @target == assigned.target
-        and (@assignment is none) == (assigned.left <= 1)
-        and (@assignment is not some(rest)
-          or (rest.target == assigned.target and rest.left == assigned.left - 1))
+        and (@waiting is none) == (assigned.count <= 1)
+        and (@waiting is not some(rest)
+          or (rest.target == assigned.target and rest.count == assigned.count - 1))
     } else if any _, skill in @skills { skill.clean_problems_needed > 0 } {
       @reason == :own_slip and any _, skill in @skills { is_practice_for(skill, @target) }
     } else {
@@ -77,10 +77,8 @@ spec fn Pupil.has_the_counts_of(self, before: Pupil) -> Bool {
 }
 
 fn Pupil.start_next(edit self, seed: Size) {
-  if @assignment.take() is some(assigned) {
-    if assigned.left > 1 {
-      @assignment = Assignment { ..assigned, left: assigned.left - 1 }
-    }
+  if @waiting.take() is some(assigned) {
+    if assigned.count > 1 { @waiting = Waiting { ..assigned, count: assigned.count - 1 } }
 
     @start(assigned.target, :teacher, seed)
   } else if @weakest_skill()?.latest_slip is some(slip) {

@@ -51,6 +51,6 @@ pub fn Pupil.sign(edit self, source: Source) {
   @history.has_unsigned_step = false
   if @history.levels.has_unsigned { @history.levels.sign(source) }
   if @has_unsigned_assignment() { @history.assignments.sign(source) }
-  @history.sign_solved(source, @solved - @history.solved.total(), @done())
+  @history.sign_solved(source, @solved - @history.solved.total(), @problems_left())
   for _, edit skill in @skills { skill = skill.signed(source) }
 }
