@@ -79,14 +79,14 @@ pub fn go_on(id: Int) {
   change(it => if edit it.pupils.get(id) is some(pupil) { pupil.go_on(seed) })
 }
 
-pub fn set_level(id: Int, level: Level) {
+pub fn pick_own_level(id: Int, level: Level) {
   seed = new_seed()
-  change(it => if edit it.pupils.get(id) is some(pupil) { pupil.set_level(level, seed) })
+  change(it => if edit it.pupils.get(id) is some(pupil) { pupil.change_level(level, seed) })
 }
 
-pub fn place_at(id: Int, level: Level) {
+pub fn set_level_as_teacher(id: Int, level: Level) {
   seed = new_seed()
-  change(it => if edit it.pupils.get(id) is some(pupil) { pupil.place_at(level, seed) })
+  change(it => if edit it.pupils.get(id) is some(pupil) { pupil.set_level_as_teacher(level, seed) })
 }
 
 pub fn note_explanation(group: Group) { change(it => it.note_explanation(group)) }

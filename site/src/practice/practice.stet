@@ -103,7 +103,7 @@ pub view Practice(id: Int, pupil: Pupil) {
               @is_tapping = false
               if not settle.running { school.go_on(id) }
             }
-            on.level={school.set_level(id, value)}
+            on.level={school.pick_own_level(id, value)}
           />
         } else {
           <Keypad

@@ -297,7 +297,7 @@ test "a level, an assignment and a problem from before files travel like any oth
   has_a_step = each(false, true)
   device.visit(:before_files, there => {
     there.layout = :roof
-    there.pupils[1].set_level(:hillside, 1)
+    there.pupils[1].change_level(:hillside, 1)
     there.pupils[1].assign(target, 1)
     if has_a_step { solve_step(edit there.pupils[1]) }
   })

@@ -100,7 +100,7 @@ fn apart(source: Str) -> Copy {
 
 test "the teacher's choices outlast each file that she goes on from, until it has had them" {
   var phone = sisa("phone"), tablet = sisa("tablet")
-  phone.pupil.set_level(:summit, 1)
+  phone.pupil.change_level(:summit, 1)
   phone.pupil.assign(zeros, 1)
   for _ in 0..2 {
     solve_step(edit tablet.pupil)
@@ -111,17 +111,17 @@ test "the teacher's choices outlast each file that she goes on from, until it ha
 
   carry(edit phone, edit tablet)
   for _ in 0..2 { solve(edit tablet.pupil) }
-  tablet.pupil.set_level(:valley, 1)
+  tablet.pupil.change_level(:valley, 1)
   carry(edit tablet, edit phone)
   expect phone.pupil.level == :valley and phone.pupil.assigned_work()?.left == 2
 }
 
 test "an older file doesn't bring back a choice that was replaced or finished" {
   var phone = apart("phone"), tablet = apart("tablet")
-  phone.pupil.set_level(:summit, 1)
+  phone.pupil.change_level(:summit, 1)
   phone.pupil.assign(zeros, 1)
   older = saved(edit phone)
-  phone.pupil.set_level(:valley, 1)
+  phone.pupil.change_level(:valley, 1)
   is_replaced = each(true, false)
   if is_replaced {
     phone.pupil.assign(products, 1)
@@ -147,8 +147,8 @@ test "an assignment that's known to be replaced is over on a copy that had it, a
 
 test "of two levels that were set apart, the one that's carried first stands on both" {
   var phone = sisa("phone"), tablet = sisa("tablet")
-  phone.pupil.set_level(:summit, 1)
-  tablet.pupil.set_level(:valley, 1)
+  phone.pupil.change_level(:summit, 1)
+  tablet.pupil.change_level(:valley, 1)
   older = saved(edit tablet)
   carry(edit phone, edit tablet)
   carry(edit tablet, edit phone)

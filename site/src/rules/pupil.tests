@@ -60,7 +60,7 @@ test "the teacher's three problems wait for one that's begun, and come before he
   for _ in 0..3 {
     solve(edit pupil)
     pupil.go_on(9)
-    pupil.set_level(:hillside, 9)
+    pupil.change_level(:hillside, 9)
     expect (pupil.target, pupil.reason) == (target, :teacher)
   }
 
@@ -70,10 +70,10 @@ test "the teacher's three problems wait for one that's begun, and come before he
 
 test "a new level replaces a problem only if it's untouched" {
   var pupil = Pupil("Sisa", :valley, 1)
-  pupil.set_level(:summit, 2)
+  pupil.change_level(:summit, 2)
   expect pupil.work.problem.divisor >= 23
   for stroke in strokes("7!") { pupil.write(stroke) }
-  pupil.set_level(:valley, 3)
+  pupil.change_level(:valley, 3)
   expect pupil.work.problem.divisor >= 23
   solve(edit pupil)
   expect pupil.work.problem.divisor <= 9
@@ -117,7 +117,7 @@ test "a slip at a step that her new level lacks is practiced at its last step" {
   var pupil = Pupil("Sisa", :summit, 1)
   for _ in 0..3 { solve_step(edit pupil) }
   subtract_wrongly(edit pupil)
-  pupil.set_level(:valley, 2)
+  pupil.change_level(:valley, 2)
   solve(edit pupil)
   expect pupil.target == Target { level: :valley, difficulty: :subtraction, index: 2 }
 }
@@ -129,7 +129,7 @@ test "her practice goes back to the step of her slip when her level has it again
   solve(edit pupil)
 
   // The arrow key in the teacher's list of levels passes through one that has only three steps.
-  for level in [Level.highland, :summit] { pupil.set_level(level, 2) }
+  for level in [Level.highland, :summit] { pupil.change_level(level, 2) }
   expect pupil.target == Target { level: :summit, difficulty: :subtraction, index: 3 }
 }
 

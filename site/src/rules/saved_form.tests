@@ -38,7 +38,7 @@ fn class_with_every_field() -> Classroom {
   tablet.pupils[1].assign(Target { ..zeros, index: 2 }, 2)
   bring_in(edit phone, save(edit tablet, "unused"), "unused", 1)
   phone.put_back(1)
-  phone.pupils[1].set_level(:summit, 1)
+  phone.pupils[1].change_level(:summit, 1)
   solve_step(edit phone.pupils[1])
   _ = hand_in(edit phone.pupils[1], "5!11r1")
   phone

@@ -19,7 +19,7 @@ type Move =
   | do_problems(Few)
   | get_assigned(Target)
   | change_level(Level)
-  | get_placed(Level)
+  | get_level_from_teacher(Level)
 
 type Few = Int where 1 <= it <= 3
 
@@ -126,13 +126,13 @@ fn play(edit pupil: Pupil, child: Child, move: Move, edit diary: Diary) {
     :do_a_step => finish_problem(edit pupil, child, edit diary)
     :do_problems(count) => for _ in 0..count { finish_problem(edit pupil, child, edit diary) }
     :get_assigned(target) => pupil.assign(target, diary.size)
-    :change_level(level) => pupil.set_level(level, diary.size)
-    :get_placed(level) => {
+    :change_level(level) => pupil.change_level(level, diary.size)
+    :get_level_from_teacher(level) => {
       if index == 0 and pupil.reason != :teacher and Int(pupil.target.level) > Int(level) {
         diary.push((child, pupil.target.difficulty, :gave_way))
       }
 
-      pupil.place_at(level, diary.size)
+      pupil.set_level_as_teacher(level, diary.size)
     }
   }
 }

@@ -151,7 +151,7 @@ fn gathered(sisa: Pupil, here: Record, file: Carried) -> (Record, Pupil, Bool) {
   record.practice = List.filled_by(5, kind => add_up(here.practice[kind], filed.practice[kind]))
 
   has_new_level = record.levels.hear(other.record.levels, true)
-  if has_new_level { hers.set_level(other.sisa.level, 1) }
+  if has_new_level { hers.change_level(other.sisa.level, 1) }
   if record.assignments.hear(other.record.assignments, other.record.to_do() is not none) {
     record.assignment = other.record.assignment
   }
@@ -245,7 +245,7 @@ fn play(edit sisa: Pupil, edit record: Record, move: Move, number: Int) {
       if sisa.work.is_untouched() { record.start_problem() }
     }
     :change_level(level) => {
-      sisa.set_level(level, number)
+      sisa.change_level(level, number)
       record.levels.make(number)
     }
   }
@@ -271,7 +271,7 @@ fn Desk.bring_in(edit self, files: [Carried], index: Int, new_name: Str) {
   } else {
     // The coach's own problem is built from her work on both devices.
     var expected = copy sisa
-    expected.set_level(hers.level, 1)
+    expected.change_level(hers.level, 1)
     expect sisa.work.is_untouched() and (sisa.work, sisa.reason) == (expected.work, expected.reason)
   }
 

@@ -52,7 +52,7 @@ pub view Roster() {
           aria-label={say(:level_of(row.name))}
           level={row.level}
           has_examples={false}
-          on.choose={school.place_at(row.id, value)}
+          on.choose={school.set_level_as_teacher(row.id, value)}
         />
       } else if field == "actions" {
         <button

@@ -165,7 +165,7 @@ fn Pupil.follow_choices(edit self, other: Pupil, seed: Size) {
 
   var history = copy @history
   due = other.assigned_work()
-  if history.levels.merge(other.history.levels, true) { @set_level(other.level, seed) }
+  if history.levels.merge(other.history.levels, true) { @change_level(other.level, seed) }
   if history.assignments.merge(other.history.assignments, due is not none) and due is some(given) {
     if @is_on_assignment() and not @work.is_untouched() {
       history.set_aside = @history.assignments.latest

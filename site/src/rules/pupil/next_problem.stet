@@ -40,8 +40,8 @@ spec fn is_practice_for(skill: Skill, target: Target) -> Bool {
     and target == Target.near(target.level, slip.difficulty, slip.index)
 }
 
-// A level that she picks herself, or that comes in a file.
-pub fn Pupil.set_level(edit self, level: Level, seed: Size) {
+// A level that she picks herself, or that comes in a file, takes away no problem that's begun.
+pub fn Pupil.change_level(edit self, level: Level, seed: Size) {
   claim @has_the_counts_of(old self) and @level == level
   claim if old @work.is_begun() or old @reason == :teacher { identical(@work, old @work) }
   claim if (old self).has_a_fair_assignment() { @assigned_work() == (old self).assigned_work() }
@@ -51,8 +51,8 @@ pub fn Pupil.set_level(edit self, level: Level, seed: Size) {
   if @work.is_untouched() and @reason != :teacher { @start_next(seed) }
 }
 
-// A level that the teacher sets on the desk.
-pub fn Pupil.place_at(edit self, level: Level, seed: Size) {
+// A level that's set on the desk also takes away one that's too hard.
+pub fn Pupil.set_level_as_teacher(edit self, level: Level, seed: Size) {
   claim @has_the_counts_of(old self) and @level == level
   claim if (old self).has_a_fair_assignment() { @assigned_work() == (old self).assigned_work() }
 
@@ -65,7 +65,7 @@ pub fn Pupil.place_at(edit self, level: Level, seed: Size) {
     identical(@work, old @work)
   }
 
-  @set_level(level, seed)
+  @change_level(level, seed)
   is_too_hard = Int(@target.level) > Int(level)
   if is_too_hard and @work.lines.is_empty() and @reason != :teacher { @start_next(seed) }
 }
