@@ -83,7 +83,12 @@ fn can_go_on_counting(pupil: Pupil) -> Bool {
     history.assignments.known,
   ]
   tallies.all(tally => tally.total() <= largest_count)
-    and Difficulty.all.all(difficulty => pupil.skill(difficulty).slips.total() <= largest_count)
+    and Difficulty.all.all(difficulty => has_room_to_count(pupil.skill(difficulty)))
+}
+
+fn has_room_to_count(skill: Skill) -> Bool {
+  skill.slips.total() <= largest_count
+    and skill.why_cleared().latest.all((_, explanation) => explanation.number <= largest_count)
 }
 
 fn is_true_work(work: Work) -> Bool {
@@ -98,20 +103,11 @@ fn is_slip_in(work: Work, slip: Slip) -> Bool {
 }
 
 fn is_true_skill(skill: Skill, difficulty: Difficulty) -> Bool {
-  if not (skill.slips.covers(skill.cleared) and has_true_clearings(skill)) { return false }
+  if not skill.has_true_tallies() { return false }
   slip = skill.latest_slip else return skill.slips.is_empty()
   slip.difficulty == difficulty
     and is_true_slip(slip)
     and skill.clean_problems_needed <= clean_problems_to_recover
-}
-
-fn has_true_clearings(skill: Skill) -> Bool {
-  otherwise = skill.cleared_otherwise else skill.cleared
-  clearings = skill.why_cleared()
-  clearings.is_within(skill.cleared)
-    and clearings.latest.all((_, explanation) => explanation.number <= largest_count)
-    and skill.cleared.covers(otherwise)
-    and skill.explained_slips == skill.cleared.total() - otherwise.total()
 }
 
 // An earlier release blamed some wrong digits where a 0 belongs on her guess or her product.

@@ -7,7 +7,6 @@ import ./division { Problem }
 import ./draft { Direction }
 import ./layout { Layout }
 import ./pupil { Name, Pupil }
-import ./skill { Skill }
 import ./tally { Source }
 
 pub data Classroom is Json {
@@ -278,15 +277,13 @@ pub proof fn putting_back_undoes_it(before: Classroom, group: Group, id: Int) {
   require group.ids.has(id) and before.pupils.has(id)
 
   spec was = before.pupils[id]
+  spec skill = was.skill(group.difficulty)
+  spec as_it_was = skill.recounted(open: skill.open_slips, explained: 0)
 
   claim if explain_and_put_back(before, group, id) returns after {
     after.pupils.get(id) is some(pupil)
       and pupil.differs_only_in(group.difficulty, was)
-      and identical(pupil.skill(group.difficulty), Skill {
-        ..was.skill(group.difficulty),
-        explained_slips: 0,
-        cleared_otherwise: none,
-      })
+      and identical(pupil.skill(group.difficulty), as_it_was)
   }
 }
 

@@ -49,13 +49,13 @@ pub type Pupil {
 pub Pupil is Json { waiting as "assignment" }
 
 pub fn Pupil.new(name: Name, level: Level, seed: Size) -> Pupil {
-  claim every difficulty: Difficulty { result.skill(difficulty) == Skill {} }
+  claim every difficulty: Difficulty { result.skill(difficulty) == Skill() }
 
   target = varied_target(level, 0, seed)
   Pupil { name, level, target, work: Work(build(target, seed)) }
 }
 
-pub fn Pupil.skill(self, difficulty: Difficulty) -> Skill { @skills.get(difficulty) else Skill {} }
+pub fn Pupil.skill(self, difficulty: Difficulty) -> Skill { @skills.get(difficulty) else Skill() }
 
 pub fn Pupil.write(edit self, stroke: Stroke) {
   claim identical(self, Pupil { ..old self, work: @work })
@@ -66,12 +66,8 @@ pub fn Pupil.write(edit self, stroke: Stroke) {
 
 pub spec fn Pupil.has_had_explained(self, difficulty: Difficulty, before: Pupil) -> Bool {
   was = before.skill(difficulty)
-  @differs_only_in(difficulty, before) and identical(@skill(difficulty), Skill {
-    ..was,
-    open_slips: 0,
-    explained_slips: was.open_slips,
-    cleared_otherwise: none,
-  })
+  @differs_only_in(difficulty, before)
+    and identical(@skill(difficulty), was.recounted(open: 0, explained: was.open_slips))
 }
 
 pub fn Pupil.note_explanation(edit self, difficulty: Difficulty) {

@@ -29,16 +29,7 @@ pub fn Pupil.sign(edit self, source: Source) {
     and @history.self_corrections.total() == @self_corrections
   claim identical(self, Pupil { ..old self, skills: @skills, history: @history })
   claim every difficulty: Difficulty {
-    (before, after) = ((old self).skill(difficulty), @skill(difficulty))
-    identical(after, Skill {
-      ..before,
-      slips: after.slips,
-      cleared: after.cleared,
-      unsigned_slips: 0,
-      clearings: after.clearings,
-      cleared_otherwise: after.cleared_otherwise,
-      has_unsigned_put_back: false,
-    })
+    @skill(difficulty).is_signing_of((old self).skill(difficulty))
   }
 
   // It gives no other copy's work to this one, or this one's to another.
@@ -52,5 +43,12 @@ pub fn Pupil.sign(edit self, source: Source) {
   if @history.levels.has_unsigned { @history.levels.sign(source) }
   if @has_unsigned_assignment() { @history.assignments.sign(source) }
   @history.sign_solved(source, @solved - @history.solved.total(), @problems_left())
-  for _, edit skill in @skills { skill = skill.signed(source) }
+  for _, edit skill in @skills {
+    invariant every difficulty, done in @skills {
+      before = (old @skills)[difficulty]
+      if _rest.has(difficulty) { identical(done, before) } else { done.is_signing_of(before) }
+    }
+
+    skill = skill.signed(source)
+  }
 }
