@@ -1,15 +1,16 @@
 #!/usr/bin/env python3
 """Builds the earlier releases from git, updates each on a plain host, and lets the browser's cache go back to it.
 
-The page tests only stand in for those releases. Run this from the project's top.
+The page tests only stand in for those releases. Run this from the project's top, with releases' names to try only those.
 """
-import json, os, pathlib, shutil, subprocess, sys, tempfile, time
+import json, os, pathlib, re, shutil, subprocess, sys, tempfile, time
 
 sys.dont_write_bytecode = True
 sys.path.insert(0, "test")
 from browser import Chromium, Device, plain_host
 
-RELEASES = ["2e24265", "ce4761f", "bbda664", "6e75699", "060c497", "d303f9e"]
+TABLE = pathlib.Path("site/src/rules/releases/release.stet").read_text()
+COMMITS = dict(re.findall(r'^ +(\w+) +\| "([0-9a-f]{7})"', TABLE, re.MULTILINE))
 SISA = {
     "name": "Sisa", "level": "highland", "solved": 1,
     "work": {"problem": {"dividend": 7459, "divisor": 23}},
@@ -32,9 +33,7 @@ def scripts_of(device):
     return device.run("return [...document.scripts].map(it => it.src)")
 
 
-def try_release(browser, address, folder, earlier, today):
-    publish(earlier, folder / "host", age=86400)
-
+def tablet_with_a_stuck_child(browser, address):
     # The sample class shows where this release saves the class.
     tablet = Device(browser, address)
     tablet.desk("Who needs what", "await press('Look around with a sample class'); await pause(200)")
@@ -42,6 +41,12 @@ def try_release(browser, address, folder, earlier, today):
     tablet.leave_by(f"localStorage[Object.keys(localStorage).find(it => it.endsWith('classroom'))] = {saved}; location.reload()")
     tablet.open("pupil-1")
     tablet.press_keys("369 15 !369 14 !369 16 ")
+    return tablet
+
+
+def go_back_by_cache(browser, address, folder, earlier, today):
+    publish(earlier, folder / "host", age=86400)
+    tablet = tablet_with_a_stuck_child(browser, address)
     tablet.switch_to("es")
     before = scripts_of(tablet)
     tablet.switch_to("en")
@@ -62,7 +67,7 @@ def try_release(browser, address, folder, earlier, today):
     publish(today, folder / "host", age=0)
     tablet.reload()
 
-    # The two oldest releases only counted her first try.
+    # A release before :tries only counted her first try.
     if not tablet.slips():
         tablet.open("pupil-1")
         tablet.press_keys("!369 17 ")
@@ -82,13 +87,39 @@ def try_release(browser, address, folder, earlier, today):
     assert tablet.slips() == ["2 slips"], tablet.slips()
 
 
+def pass_both_ways(browser, address, folder, earlier, today):
+    """For a release that saves just as today's page does, and so loses nothing."""
+    def switch_to(site, age):
+        before = scripts_of(tablet)
+        publish(site, folder / "host", age)
+        tablet.reload()
+        assert scripts_of(tablet) != before, "the other release didn't open"
+
+    publish(earlier, folder / "host", age=120)
+    tablet = tablet_with_a_stuck_child(browser, address)
+    tablet.explain()
+    first = tablet.save(folder / "first.json")
+
+    switch_to(today, age=60)
+    found = (tablet.note(), tablet.bring_in(first))
+    assert found == (["Sisa"], "Nothing new"), found
+    tablet.put_back()
+    second = tablet.save(folder / "second.json")
+
+    switch_to(earlier, age=0)
+    found = (tablet.roll(), tablet.slips(), tablet.bring_in(first), tablet.bring_in(second))
+    assert found == ("Sisa 1", ["2 slips"], "Nothing new", "Nothing new"), found
+
+
 today = build(".")
 with tempfile.TemporaryDirectory() as top, Chromium() as browser:
-    for release in sys.argv[1:] or RELEASES:
+    for release in sys.argv[1:] or COMMITS:
         folder = pathlib.Path(top, release)
         folder.mkdir()
-        source = subprocess.run(["git", "archive", release], check=True, capture_output=True).stdout
+        source = subprocess.run(["git", "archive", COMMITS[release]], check=True, capture_output=True).stdout
         subprocess.run(["tar", "-x", "-C", folder], input=source, check=True)
-        with plain_host(folder / "host") as address:
-            try_release(browser, address, folder, build(folder), today)
+        earlier = build(folder)
+        for play in [go_back_by_cache] + [pass_both_ways] * (release == "spare_copy"):
+            with plain_host(folder / "host") as address:
+                play(browser, address, folder, earlier, today)
         print(f"{release}: nothing was lost, and nothing counted twice.", flush=True)

@@ -41,7 +41,7 @@ claim before school.replace_class(was, now) {
     and every id in now.sample_ids { was.sample_ids.has(id) or not was.pupils.has(id) }
 }
 
-claim never uses Storage.set except [school.change, school.remove_from_earlier]
+claim never uses Storage.set except [school.change, school.remove_from_first_release]
 
 table Say    | text: Literal? {
   title      | `Long Division Step Coach`

@@ -2,12 +2,13 @@
 import json
 import test_tabs { BrowserTab, TabStorageArea, css, open_tab, role }
 import ./rules/classroom { Classroom }
+import ./rules/releases/release { Release }
 import ./testing/carrying { carry, offer_file, save_file }
 import ./testing/children { saved_class, saved_sisa }
 import ./testing/desk { explain, note, put_back, remove_child, roll, short_list }
 import ./testing/opening { stored_class }
 import ./testing/pencil { hand_in, solve, strokes }
-import ./testing/releases { Release, as_saved_by }
+import ./testing/releases { as_saved_by, earlier_releases }
 import ./testing/seat { finish_problem, join }
 
 with test_tabs
@@ -47,7 +48,7 @@ fn type_a_figure(edit room: Classroom) { room.pupils[1].write(strokes("4")[0]) }
 
 test "one figure in an earlier release doesn't lose the note, or make her work count twice" {
   set_time_limit(120s)
-  release = each(Release.all)
+  release = each(earlier_releases())
   tab = updated_from(release)
   explain(tab)
   file = save_file(tab)
@@ -60,7 +61,7 @@ test "one figure in an earlier release doesn't lose the note, or make her work c
 
 test "children who join in an earlier release, and problems that are solved there, are kept" {
   set_time_limit(120s)
-  release = each(Release.all)
+  release = each(earlier_releases())
   (tab, phone) = (updated_from(release), open_tab("/", browser: "phone"))
   explain(tab)
   file = carry(tab, phone)
@@ -78,23 +79,23 @@ test "children who join in an earlier release, and problems that are solved ther
 
 test "a class that's only been looked at since the update is safe too" {
   set_time_limit(120s)
-  tab = updated_from(:last)
+  tab = updated_from(:put_back)
   explain(tab)
   file = save_file(tab)
 
-  // This is the device as the last release would have left it.
+  // This is the device as the release :put_back would have left it.
   for key in tab.stored_keys(:unsent) {
     if key != "classroom" { tab.store(:unsent, key, none, is_heard: false) }
   }
 
-  work_in(:last, tab, _ => {})
-  work_in(:before_files, tab, type_a_figure)
+  work_in(:put_back, tab, _ => {})
+  work_in(:tries, tab, type_a_figure)
   expect offer_file(tab, file.body) == "Nothing new" and note(tab) == [subtracting, "Sisa"]
 }
 
 test "an old tab works beside two of today's" {
   set_time_limit(120s)
-  teacher = updated_from(:before_files)
+  teacher = updated_from(:tries)
   explain(teacher)
   file = save_file(teacher)
   sisa = open_tab("/#pupil-1")
@@ -102,7 +103,7 @@ test "an old tab works beside two of today's" {
     teacher.store(
       :unsent,
       "classroom",
-      after_work_in(:before_files, teacher, room => solve(edit room.pupils[1])),
+      after_work_in(:tries, teacher, room => solve(edit room.pupils[1])),
     )
     finish_problem(sisa)
     sisa.click("Next problem")
@@ -133,4 +134,20 @@ test "a child who's removed is erased from every copy, whatever her id is in the
   for area in [TabStorageArea.local, :unsent] {
     for key in tab.stored_keys(area) { expect tab.stored(area, key)?.contains("Inti") == false }
   }
+}
+
+// slow/going_back.py plays this with the real release, whose saved form is today's.
+test "a class and its files pass both ways with the release :spare_copy" {
+  set_time_limit(120s)
+  tab = updated_from(:first)
+  explain(tab)
+  first = save_file(tab)
+  work_in(:spare_copy, tab, _ => {})
+  expect note(tab) == [subtracting, "Sisa"] and offer_file(tab, first.body) == "Nothing new"
+  put_back(tab, "Sisa")
+  second = save_file(tab)
+  work_in(:spare_copy, tab, _ => {})
+  expect roll(tab) == ["Sisa 1"]
+  expect short_list(tab) == ["Sisa 2 slips Wrote 74 − 69 = 16. 7459 ÷ 23, step 1"]
+  for file in [first, second] { expect offer_file(tab, file.body) == "Nothing new" }
 }

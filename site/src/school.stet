@@ -7,27 +7,27 @@ import ./rules/class_file { ClassFile }
 import ./rules/classroom { Classroom, Group }
 import ./rules/draft { Direction, Stroke }
 import ./rules/gathering { News }
-import ./rules/going_back { caught_up, ids_in_first }
+import ./rules/releases/going_back { caught_up, ids_in_first }
 import ./rules/layout { Layout }
 import ./rules/marking { Mark }
 import ./rules/sample_class { add_sample_class }
 
 // The first release saved the class here. It stands in until the first change, and stays for a
 // rollback.
-live earlier = storage.slot("classroom", Classroom {})
+live first_release = storage.slot("classroom", Classroom {})
 
-// The class as this release last saved it, where no earlier one looks.
+// The class as today's page last saved it, where no release before :spare_copy looks.
 live spare = storage.slot("spare-classroom", Classroom {}, area: :unsent)
 
 // This is the one area that loses nothing when the browser is killed.
-live saved = storage.slot("classroom", @spare.found else @earlier.value, area: :unsent)
+live saved = storage.slot("classroom", @spare.found else @first_release.value, area: :unsent)
 
 var name_if_needed = new_name()
 
-pub live room = caught_up(@saved.value, @spare.found, @earlier.found, @name_if_needed)
+pub live room = caught_up(@saved.value, @spare.found, @first_release.found, @name_if_needed)
 
 pub live is_unreadable = @spare.found is none
-  and (@saved.is_unreadable or (@saved.found is none and @earlier.is_unreadable))
+  and (@saved.is_unreadable or (@saved.found is none and @first_release.is_unreadable))
 
 // An earlier release may open again before anything has been changed here.
 task catch_up {
@@ -39,7 +39,7 @@ task catch_up {
 // Every change to the class is made here, where the claims in app.stet can see it.
 fn change<R: Owned, E>(make_change: pure fn(edit Classroom) -> R fails E) -> R fails E {
   @spare.read_again()
-  (kept, first, name) = (@spare.found, @earlier.found, @name_if_needed)
+  (kept, first, name) = (@spare.found, @first_release.found, @name_if_needed)
   outcome = @saved.change(it => {
     it = caught_up(it, kept, first, name)
     var changed = copy it
@@ -94,12 +94,12 @@ pub fn note_explanation(group: Group) { change(it => it.note_explanation(group))
 pub fn put_back(id: Int) { change(it => it.put_back(id)) }
 
 pub fn remove(ids: [Int]) {
-  in_earlier = @earlier.found.map(first => ids_in_first(@room, first, ids))
+  in_first = @first_release.found.map(first => ids_in_first(@room, first, ids))
   change(it => it.remove(ids))
-  if in_earlier is some(same) { remove_from_earlier(same) }
+  if in_first is some(same) { remove_from_first_release(same) }
 }
 
-fn remove_from_earlier(ids: [Int]) { @earlier.change(it => it.remove(ids)) }
+fn remove_from_first_release(ids: [Int]) { @first_release.change(it => it.remove(ids)) }
 
 // Each child gets problems of her own, so neighbors can't copy.
 pub fn assign(ids: [Int], target: Target) {

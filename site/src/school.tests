@@ -12,7 +12,7 @@ test "the class is saved where a crash can't undo it" {
   expect tab.stored(:unsent, "classroom")?.contains("Sisa") == true
 }
 
-test "a class that an earlier release saved goes on, and is left there for a rollback" {
+test "a class that the first release saved goes on, and is left there for a rollback" {
   tab = open_class("/#pupil-1", area: :local)
   before = tab.stored(:local, "classroom")
   press_keys(tab, "369 5 ")
@@ -23,7 +23,7 @@ test "a class that an earlier release saved goes on, and is left there for a rol
   expect tab.stored(:local, "classroom") == before
 }
 
-test "a child who's removed is erased from an earlier release's class too" {
+test "a child who's removed is erased from the first release's class too" {
   tab = open_class("/#teacher", area: :local)
   remove_child(tab, "Sisa")
   for area in [TabStorageArea.local, :unsent] {
@@ -32,7 +32,7 @@ test "a child who's removed is erased from an earlier release's class too" {
   }
 }
 
-test "an earlier release's class that can't be read is reported until a new one begins, and kept" {
+test "a first release's class that can't be read is reported until a new one begins, and kept" {
   tab = open_tab("/")
   tab.store(:local, "classroom", "torn page")
   tab.reload()

@@ -110,7 +110,7 @@ fn is_true_skill(skill: Skill, difficulty: Difficulty) -> Bool {
     and skill.clean_problems_needed <= clean_problems_to_recover
 }
 
-// An earlier release blamed some wrong digits where a 0 belongs on her guess or her product.
+// A release before :tries blamed some wrong digits where a 0 belongs on her guess or her product.
 fn is_true_slip(slip: Slip) -> Bool {
   :slip(blamed) = mark(slip.problem, slip.index, slip.attempt) else return false
   blamed == slip.difficulty or (blamed == :zero and slip.difficulty is :trial_guess | :product)

@@ -3,6 +3,7 @@ import ./gathering { News, bring_in, news_in }
 import ./sample_class { add_sample_class }
 import ../testing/children { saved_class, saved_sisa }
 import ../testing/pencil { hand_in, solve, solve_step, strokes, subtract_wrongly }
+import ../testing/releases { as_read_by }
 
 const first_release: [u8] = embed "first_release.json"
 
@@ -42,7 +43,7 @@ test "a class that the first release saved makes a good file" {
   expect read_file(json.encode(save(edit room, "tablet"))).pupils.size == 2
 }
 
-test "a slip keeps the blame that an earlier release gave it" {
+test "a slip keeps the blame that it was given before :tries" {
   var room = json.decode<Classroom>(
     first_release
       .replace(`"zero",{"latest`, `"trial_guess",{"latest`)
@@ -136,9 +137,9 @@ test "a file is refused if it counts a problem that wasn't solved, or wasn't giv
   ) fails BadFile.breaks_a_rule
 }
 
-test "a file is refused if an earlier release's count rests on work that it lacks" {
+test "a file is refused if a count from before :ledger rests on work that it lacks" {
   var room = Classroom {}
-  bring_in(edit room, read_file(half_done_file().replace("ledger", "unknown")), "phone", 1)
+  bring_in(edit room, read_file(as_read_by(:files, half_done_file())), "phone", 1)
   good = json.encode(save(edit room, "phone"))
   (was, now) = each(
     (`"number":1},"done"`, `"number":2},"done"`),

@@ -23,7 +23,7 @@ pub data Classroom is Json {
   empty_files: List<Text> = [],
   // The latest explanation on this device, with everyone who was on its card.
   explained: Group? = none,
-  // An earlier release drops this, which shows that it may have dropped more.
+  // A release before :spare_copy drops this, which shows that it may have dropped more.
   is_whole: Bool = false,
   // Each child in the first release's class, by her id there, as she was when last looked at.
   seen_in_first: Map<Int, Seen>? = none,
@@ -112,7 +112,7 @@ pub fn Classroom.sign(edit self, new_name: Str) {
   @device = device
 }
 
-// Who each of another class's children is here, if anyone. An earlier release let in names that
+// Who each of another class's children is here, if anyone. The first release let in names that
 // look alike. So a spelling that each class has just once comes first, and the rest pair off in
 // order.
 pub fn Classroom.namesakes(self, names: [Name]) -> List<Int?> {
@@ -146,7 +146,7 @@ pub fn Classroom.namesakes(self, names: [Name]) -> List<Int?> {
 }
 
 // Each child from a file joins, or is merged with the one who has her name.
-pub fn Classroom.take_in(edit self, filed: [Pupil], seed: Size) {
+pub fn Classroom.add_from_file(edit self, filed: [Pupil], seed: Size) {
   claim identical(self, Classroom { ..old self, pupils: @pupils, next_id: @next_id })
   claim @keeps_the_children_of(old self) and @next_id >= old @next_id
 

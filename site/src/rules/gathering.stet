@@ -25,7 +25,7 @@ pub fn bring_in(edit room: Classroom, file: ClassFile, new_name: Str, seed: Size
     if file.pupils.is_empty() { room.empty_files.push(file.id) }
   }
 
-  room.take_in(file.pupils, seed)
+  room.add_from_file(file.pupils, seed)
 }
 
 // This tries the file on a copy of the class, so that it can't say one thing and do another.

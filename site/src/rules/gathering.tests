@@ -41,7 +41,7 @@ test "a child who was removed joins again, and her later work adds to what other
   expect roll(phone) == ["2 Nina 3"]
 }
 
-test "look-alikes that an earlier release let in stay two, out and back" {
+test "look-alikes that the first release let in stay two, out and back" {
   var room = class_of([("Ana María", 1), ("Other", 0)])
   for _ in 0..2 {
     subtract_wrongly(edit room.pupils[2])

@@ -3,6 +3,7 @@ import ./assignment { Assignment }
 import ./builder { Level, Target }
 import ./pupil { Pupil }
 import ../testing/pencil { hand_in, solve, solve_step, strokes, subtract_wrongly }
+import ../testing/releases { as_saved_by }
 
 // One copy of a child, and the name that it signs with.
 data Copy { source: Text, pupil: Pupil }
@@ -78,7 +79,7 @@ test "working on two devices leaves her a problem on each, even if one try was f
   }
 }
 
-test "the same counts from an earlier release on two devices are different work" {
+test "the same counts from before :files on two devices are different work" {
   text = json.encode(sisa("").pupil).replace(`"solved":0`, `"solved":5`)
   var phone = Copy { source: "phone", pupil: json.decode<Pupil>(text) }
   var tablet = Copy { ..phone, source: "tablet" }
@@ -156,12 +157,11 @@ test "of two levels that were set apart, the one that's carried first stands on 
   expect (phone.pupil.level, tablet.pupil.level) == (Level.summit, Level.summit)
 }
 
-test "an assignment that an earlier release left half done travels with what's left, once" {
+test "an assignment that the release :tries left half done travels with what's left, once" {
   var given = sisa("").pupil
   given.assign(zeros, 1)
   solve(edit given)
-  text = json.encode(given).replace(`"history"`, `"unknown"`)
-  var phone = Copy { source: "phone", pupil: json.decode<Pupil>(text) }, tablet = apart("tablet")
+  var phone = Copy { source: "phone", pupil: as_saved_by(:tries, given) }, tablet = apart("tablet")
   carry(edit phone, edit tablet)
   expect tablet.pupil.assigned_work() == Assignment { target: zeros, left: 2 }
   for _ in 0..2 { solve(edit tablet.pupil) }
@@ -220,37 +220,32 @@ test "her history doesn't grow with each assignment" {
   }
 }
 
-// As the last release would keep her, which had files but no ledger.
-fn without_ledger(pupil: Pupil) -> Pupil {
-  json.decode<Pupil>(json.encode(pupil).replace(`"ledger"`, `"unknown"`))
-}
-
-fn saved_earlier(edit side: Copy) -> Pupil {
-  side.pupil = without_ledger(saved(edit side))
+fn saved_before_ledger(edit side: Copy) -> Pupil {
+  side.pupil = as_saved_by(:files, saved(edit side))
   side.pupil
 }
 
-test "a file of the last release says what's left, and that's passed on" {
+test "a file of the release :files says what's left, and that's passed on" {
   var phone = apart("phone"), tablet = sisa("tablet"), third = apart("third")
   tablet.pupil.assign(zeros, 1)
   carry(edit tablet, edit phone)
   carry(edit tablet, edit third)
   done = each(0..=3)
   for _ in 0..done { solve(edit tablet.pupil) }
-  file = saved_earlier(edit tablet)
+  file = saved_before_ledger(edit tablet)
   _ = bring_in(edit phone, file)
   carry(edit phone, edit third)
   for side in [phone, tablet, third] { expect to_do(side) == 3 - done }
   expect not bring_in(edit phone, file) and not bring_in(edit tablet, file)
 }
 
-test "a problem that the last release left on two copies counts once, and later ones add to it" {
+test "a problem that the release :files left on two copies counts once, and later ones add to it" {
   var phone = sisa("phone"), tablet = sisa("tablet")
   phone.pupil.assign(zeros, 1)
   solve(edit phone.pupil)
   carry(edit phone, edit tablet)
-  first = saved_earlier(edit phone)
-  _ = saved_earlier(edit tablet)
+  first = saved_before_ledger(edit phone)
+  _ = saved_before_ledger(edit tablet)
   is_on_both = each(false, true)
   solve(edit phone.pupil)
   if is_on_both { solve(edit tablet.pupil) }
@@ -270,11 +265,11 @@ test "a problem counts once if it comes back from a device that hasn't been upda
   solve(edit phone.pupil)
   var tablet = Copy { source: "tablet", pupil: saved(edit phone) }
   solve(edit tablet.pupil)
-  _ = bring_in(edit phone, saved_earlier(edit tablet))
+  _ = bring_in(edit phone, saved_before_ledger(edit tablet))
   expect to_do(phone) == 1
 }
 
-// As the last release saved him, once the tablet's three problems had been carried to the phone.
+// As the release :files saved him, once the tablet's three problems had been carried to the phone.
 fn inti(source: Str, problem: Str) -> Copy {
   pupil = json.decode<Pupil>(
     `{"name": "Inti", "level": "valley", "solved": 5, `
@@ -289,7 +284,7 @@ fn inti(source: Str, problem: Str) -> Copy {
   Copy { source, pupil }
 }
 
-test "work that the last release wrongly left to do goes with the next file, but not an old one" {
+test "work that the release :files wrongly left to do goes with the next file, but not an old one" {
   target = json.encode(zeros)
   var phone = inti(
     "phone",

@@ -6,7 +6,7 @@ import ./tally { Source, Tally }
 // The nth solved problem that one copy signed. It has that name on every device.
 pub data Entry is Json { assignment: Choice, source: Source, number: Size }
 
-// An earlier release didn't say which problems were an assignment's, only that this many of those
+// The release :files didn't say which problems were an assignment's, only that this many of those
 // that a copy knew of were. Two such counts may be of the same problems, so they're never added.
 pub data Floor is Json { assignment: Choice, done: u8, among: Tally }
 
@@ -30,7 +30,8 @@ fn Ledger.done_from(self, floor: Floor) -> Int {
     + @entries.count(entry => entry.assignment == floor.assignment and not entry.is_in(floor.among))
 }
 
-// A floor is only kept if it shows more than the ledger has, so only an earlier release's ever is.
+// A floor is only kept if it shows more than the ledger has, so only work from before :ledger needs
+// one.
 pub fn Ledger.raise_to(edit self, floor: Floor) {
   claim identical(@entries, old @entries)
   claim every kept in old @floors { @floors.has(kept) }

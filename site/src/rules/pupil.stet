@@ -7,12 +7,13 @@ import ./division { Problem }
 import ./draft { Stroke }
 import ./history { History }
 import ./marking { Attempt, Mark, is_blamed, is_fair, is_right, mark }
+import ./releases/release { Release }
 import ./skill { Skill }
 import ./tally { Source }
 import ./work { Slip, Work, after_handing_in }
 
 part pupil/credit, pupil/next_problem, pupil/assigned, pupil/signing, pupil/merging
-part pupil/catching_up, pupil/fairness
+part releases/pupil_after_visit, pupil/fairness
 
 pub type Name = Text where 1 <= it.char_count() <= 30
 

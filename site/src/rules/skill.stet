@@ -1,10 +1,11 @@
 // How one child is doing with one difficulty.
 import json { Json }
 import ./clearings { Clearings }
+import ./releases/release { Release }
 import ./tally { Source, Tally }
 import ./work { Slip }
 
-part skill/signing, skill/merging, skill/catching_up
+part skill/signing, skill/merging, releases/skill_after_visit
 
 // One slip may be an accident, so it takes a second to call the teacher over.
 pub const slips_for_an_explanation = 2

@@ -1,5 +1,6 @@
 import ./division { Problem }
 import ./marking { Attempt, Written }
+import ../testing/releases { as_saved_by }
 
 // She wrote 74 − 69 as `remainder`.
 fn slip(remainder: Written) -> Slip {
@@ -55,15 +56,11 @@ test "her practice follows the copy with slips that the other lacks" {
   }
 }
 
-test "an earlier release's practice travels, even if its slips had been explained" {
+test "practice from before :files travels, even if its slips had been explained" {
   open_slips = each(0, 3)
-  earlier = Skill {
-    latest_slip: slip(15),
-    open_slips,
-    clean_problems_needed: 2,
-    has_been_met: true,
-  }
-
+  practiced = after_slips(Skill {}, [17, 16, 15]).after_clean_problem()
+  earlier =
+    as_saved_by(:tries, if open_slips == 0 { practiced.after_explanation() } else { practiced })
   both = Skill {}.merged(earlier.signed("tablet"))
   expect (both.open_slips, both.clean_problems_needed) == (open_slips, 2)
   expect both.latest_slip == slip(15) and both.has_been_met
@@ -100,14 +97,9 @@ test "practice on a copy that heard of the explanation clears the slips that she
   expect phone.merged(after_slips(tablet, [17]).signed("tablet")).open_slips == 1
 }
 
-test "what an earlier release cleared stays cleared when she's put back" {
-  earlier = Skill {
-    ..after_slips(Skill {}, [15, 16]).after_explanation().signed("tablet"),
-    explained_slips: 0,
-    clearings: none,
-    cleared_otherwise: none,
-  }
-
+test "what was cleared before :put_back stays cleared when she's put back" {
+  earlier =
+    as_saved_by(:ledger, after_slips(Skill {}, [15, 16]).after_explanation().signed("tablet"))
   phone = after_slips(earlier, [6, 7, 8]).after_explanation().signed("phone")
   back = phone.merged(earlier).after_putting_back().signed("phone")
   expect back.open_slips == 3 and back.merged(earlier) == back

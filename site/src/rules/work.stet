@@ -5,6 +5,8 @@ import ./division { Digit, Problem, Step, digit_count, each_step_adds_a_digit, q
 import ./draft { Draft, Stroke }
 import ./marking { Attempt, Mark, Written, is_blamed, is_fair, is_right, mark }
 
+part releases/work_after_visit
+
 // A step as she wrote it, once it has been marked right.
 pub data Line is Json {
   digit: Digit,
@@ -37,7 +39,7 @@ pub type Work {
   pub readonly slips: List<Slip> = [],
   // What was wrong with the current step when it was last handed in.
   pub readonly flagged: Slip? = none,
-  // Read this through `wrong_tries`, since an earlier release didn't save it.
+  // Read this through `wrong_tries`, since a release before :tries didn't save it.
   tries: List<Difficulty> = [],
 }
   claim @lines.size <= @problem.step_count()
@@ -94,26 +96,12 @@ pub fn Work.write(edit self, stroke: Stroke) {
   if not @is_finished() { @draft.apply(stroke, @box_width()) }
 }
 
-pub fn Work.is_marked_as(self, other: Work) -> Bool {
-  (@problem, @lines, @slips, @flagged) == (other.problem, other.lines, other.slips, other.flagged)
-}
-
-// An earlier release was left this work, and has saved it as `found`, perhaps without her tries and
-// her last key.
-pub fn Work.after_visit(self, found: Work) -> Work {
-  claim result.problem == found.problem
-
-  if not (@is_marked_as(found) and found.tries.is_empty()) { return found }
-  is_as_left = found.draft == Draft { ..@draft, last_key: :other }
-  if is_as_left { self } else { Work { ..self, draft: found.draft } }
-}
-
 // The kind of each of her wrong tries at the current step.
 fn Work.wrong_tries(self) -> List<Difficulty> {
   last = @flagged else return []
   if not @tries.is_empty() { return @tries }
 
-  // An earlier release only kept her first try of each kind, and her last.
+  // A release before :tries only kept her first try of each kind, and her last.
   var known = @slips.filter(slip => slip.index == last.index)
   if known.last() != last { known.push(last) }
   known.map(slip => slip.difficulty)
@@ -239,8 +227,8 @@ pub fn Work.unmended_slip(self) -> Slip? {
   if @flagged?.attempt == @draft.attempt() { @flagged } else { none }
 }
 
-// An earlier release blamed some wrong digits where a 0 belongs on her guessing. If it left the
-// problem unfinished, she has still missed the zero.
+// A release before :tries blamed some wrong digits where a 0 belongs on her guessing. If it left
+// the problem unfinished, she has still missed the zero.
 pub fn Work.has_stumbled_on(self, difficulty: Difficulty) -> Bool {
   @slips.any(
     slip => slip.difficulty == difficulty or (difficulty == :zero and slip.misses_a_zero())

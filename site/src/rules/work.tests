@@ -1,5 +1,6 @@
 import ./division { Dividend, Divisor }
 import ../testing/pencil { strokes }
+import ../testing/releases { as_read_by, as_saved_by }
 
 // Each word is a run of strokes, which is then handed in.
 fn worked(dividend: Dividend, divisor: Divisor, script: Str) -> Work {
@@ -79,7 +80,7 @@ test "numbers that come back after other ones are a new try, and rubbing out mak
   expect work.wrong_tries() == [:subtraction, :product, :subtraction]
 }
 
-test "work that an earlier release saved keeps the tries that it shows" {
+test "work from before :tries keeps the tries that it shows" {
   (script, tries) = each(
     ("369r15 r5", List<Difficulty>()),
     ("369r15 r5 246r11", [:subtraction]),
@@ -87,15 +88,14 @@ test "work that an earlier release saved keeps the tries that it shows" {
     ("369r15 !368r6 !369r15", [:subtraction, :product, :subtraction]),
   )
 
-  saved = json.encode(worked(7459, 23, script)).cut_text(`,"tries"`).0 + "}"
-  var work = json.decode<Work>(saved)
+  var work = as_saved_by(:safe_storage, worked(7459, 23, script))
   expect work.tries.is_empty() and work.wrong_tries() == tries
   work = after_handing_in(after_strokes(work, strokes("!11r1")))
   expect work.wrong_tries() == tries + [:product]
 }
 
-test "a zero that an earlier release blamed on a guess is still missed, and isn't counted twice" {
-  saved = json.encode(worked(7028, 7, "17r0 0 321r7")).cut_text(`,"tries"`).0 + "}"
+test "a zero that was blamed on a guess before :tries is still missed, and isn't counted twice" {
+  saved = as_read_by(:safe_storage, json.encode(worked(7028, 7, "17r0 0 321r7")))
   var work = json.decode<Work>(saved.replace(`"difficulty":"zero"`, `"difficulty":"trial_guess"`))
   expect slips_of(work) == [(2, :trial_guess)] and work.has_stumbled_on(:zero)
   expect work.new_slip() is none and work.hand_in() == :slip(:zero)

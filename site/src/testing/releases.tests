@@ -1,30 +1,27 @@
-// Stands in for the earlier releases, each of which saves only the fields that it knows.
-import json
-import ../rules/classroom { Classroom }
+// Stands in for the earlier releases, by hiding the fields that each doesn't know.
+import json { Json }
+import ../rules/releases/release { Release }
 
-// Each is named for what came next. The first saved the class in another area.
-pub type Release = first | before_tries | before_files | before_ledger | before_put_back | last
+// One that saves less than today's page does.
+pub type Earlier = Release where it != :spare_copy
 
-// The fields that came straight after each release.
-table added_after(release: Release) -> List<Str> {
-  :first or :last  => []
-  :before_tries    => [`"tries"`, `"last_key"`]
-  :before_files    => [`"history"`, `"slips":{`, `"cleared"`, `"unsigned_slips"`, `"device"`, `"empty_files"`]
-  :before_ledger   => [`"ledger"`, `"set_aside"`, `"is_left_over"`]
-  :before_put_back => [`"explained`, `"clearings"`, `"cleared_otherwise"`, `"has_unsigned_put_back"`]
+pub fn earlier_releases() -> List<Earlier> {
+  Release.all.filter_map(release => Earlier.of(release))
 }
 
-// Hides the fields that the release doesn't know, in a class or a file.
+// `text` is a class, a file or a part of one.
 pub fn as_read_by(release: Release, take text: Text) -> Text {
-  for later in Release.all[Int(release)..] {
-    for field in added_after(later) { text = text.replace(field, "\"unknown_{field[1..]}") }
+  for later in Release.all[Int(release) + 1..] {
+    for field in later.new_fields.words() {
+      key = field.cut('.').1 else panic("each field has its type's name")
+      text = text.replace("\"{key}\":", "\"unknown_{key}\":")
+    }
   }
 
-  text
+  // Work has a list of `slips` too, which every release knows.
+  text.replace(`"unknown_slips":[`, `"slips":[`)
 }
 
-pub fn as_saved_by(release: Release, room: Classroom) -> Classroom {
-  Classroom { pupils, next_id, sample_ids, layout, direction, device, empty_files, explained, .. } =
-    json.decode<Classroom>(as_read_by(release, json.encode(room)))
-  Classroom { pupils, next_id, sample_ids, layout, direction, device, empty_files, explained }
+pub fn as_saved_by<T: Json + Owned>(release: Release, value: T) -> T {
+  json.decode<T>(as_read_by(release, json.encode(value)))
 }

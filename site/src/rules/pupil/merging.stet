@@ -68,7 +68,7 @@ pub fn Pupil.merge(edit self, filed: Pupil, seed: Size) {
 
   @history.ledger.merge(filed.history.ledger, @history.assignments.replaced)
 
-  // A file that an earlier release brought in is still nothing new, though more is read from it
+  // A file that was brought in before :ledger is still nothing new, though more is read from it
   // now.
   if @history == known { return }
   if filed.history.floor(filed.problems_left()) is some(floor) { @history.ledger.raise_to(floor) }

@@ -1,7 +1,7 @@
 // Enters what she has done here in her history, before a file is saved or brought in.
 part of pupil
 
-// An earlier release didn't note her marked steps, but they leave their traces.
+// A release before :files didn't note her marked steps, but they leave their traces.
 fn Pupil.has_unsigned_step(self) -> Bool {
   has_traces = @solved > 0
     or not @work.lines.is_empty()

@@ -64,7 +64,7 @@ pub fn Skill.signed(take self, source: Source) -> Skill {
   if @has_unsigned_put_back and edit @clearings is some(known) { known.take_back(source) }
   @has_unsigned_put_back = false
 
-  // An earlier release didn't count the slips that were cleared, but kept the latest.
+  // A release before :files didn't count the slips that were cleared, but kept the latest.
   is_uncounted = @latest_slip is not none and @slips.total() == 0
   made_since = if is_uncounted { max(1, @unsigned_slips) } else { @unsigned_slips }
 

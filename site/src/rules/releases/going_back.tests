@@ -2,14 +2,14 @@
 // problem.
 import json
 import random
-import ./assignment { Assignment }
-import ./builder { Level, Target }
-import ./class_file { read_file, save }
-import ./difficulty { Difficulty }
-import ./gathering { News, bring_in, news_in }
-import ./sample_class { add_sample_class }
-import ../testing/pencil { hand_in, solve, solve_step, strokes }
-import ../testing/releases { Release, as_read_by, as_saved_by }
+import ../assignment { Assignment }
+import ../builder { Level, Target }
+import ../class_file { read_file, save }
+import ../difficulty { Difficulty }
+import ../gathering { News, bring_in, news_in }
+import ../sample_class { add_sample_class }
+import ../../testing/pencil { hand_in, solve, solve_step, strokes }
+import ../../testing/releases { Earlier, as_read_by, as_saved_by, earlier_releases }
 
 type Child = sisa | inti
 type Few = Int where 1 <= it <= 3
@@ -28,7 +28,7 @@ type Move =
 type Moves = List<Move> where it.size <= 6
 
 // Some moves on today's page, and then some in an earlier release.
-type Term = List<(Moves, Release, Moves)> where it.size <= 4
+type Term = List<(Moves, Earlier, Moves)> where it.size <= 4
 
 data Device {
   saved: Classroom = Classroom {},
@@ -69,7 +69,7 @@ fn as_read(release: Release?, text: Text) -> Text {
 
 // `release` is none on today's page.
 fn World.play(edit self, edit room: Classroom, move: Move, release: Release?) {
-  has_files = release is not some(earlier) or Int(earlier) > Int(Release.before_files)
+  has_files = release is not some(earlier) or earlier.has(:files)
   name = "file-{@files.size}"
   match move {
     :work(child, count) => for _ in 0..count {
@@ -214,8 +214,9 @@ fn busy_moves(edit dice: random.Rng) -> Moves {
 test "nor in a term that's full of slips, explanations and files" (seed: Size) {
   set_time_limit(120s)
   var dice = random.new(seed)
+  releases = earlier_releases()
   play_term(Term(List.filled_by(4, _ => {
-    (busy_moves(edit dice), Release.all[dice.below(Release.all.size)], busy_moves(edit dice))
+    (busy_moves(edit dice), releases[dice.below(releases.size)], busy_moves(edit dice))
   })))
 }
 
@@ -239,7 +240,7 @@ fn Device.visit(edit self, release: Release, work: fn(edit Classroom)) {
 test "two earlier releases may open in a row" {
   (left, known) = device_with_a_note()
   var device = left, world = known
-  for release in [each(Release.all[1..]), each(Release.all[1..])] {
+  for release in [each(earlier_releases()[1..]), each(earlier_releases()[1..])] {
     device.visit(release, there => world.play(edit there, :work(:sisa, 1), release))
   }
 
@@ -251,7 +252,7 @@ test "two earlier releases may open in a row" {
 test "the note outlasts a file that's saved in an earlier release" {
   (left, known) = device_with_a_note()
   var device = left, world = known
-  release = each(Release.before_ledger, :before_put_back, :last)
+  release = each(Release.files, :ledger, :put_back)
   device.visit(
     release,
     there => for move in [Move.work(:sisa, 1), :stumble(:sisa, 1), :save_a_file] {
@@ -267,7 +268,7 @@ test "the note outlasts a file that's saved in an earlier release" {
 test "a child who's removed in an earlier release comes back, with her work if she joined again" {
   (left, known) = device_with_a_note()
   var device = left, world = known
-  (release, joins_again) = (each(Release.all[1..]), each(false, true))
+  (release, joins_again) = (each(earlier_releases()[1..]), each(false, true))
   device.visit(release, there => {
     there.remove([1])
     if joins_again { world.play(edit there, :work(:sisa, 2), release) }
@@ -280,7 +281,7 @@ test "a real child who joins in place of the sample class isn't taken for a made
   var device = Device {}, room = device.open()
   add_sample_class(edit room)
   device.keep(room)
-  device.visit(:before_files, there => {
+  device.visit(:tries, there => {
     there.remove(room.sample_ids)
     _ = there.enroll("Sisa", :valley, 1)
   })
@@ -295,7 +296,7 @@ test "a level, an assignment and a problem from before files travel like any oth
   bring_in(edit phone, save(edit device.saved, "unused"), "phone", 1)
   target = Target { level: :summit, difficulty: :zero, index: 1 }
   has_a_step = each(false, true)
-  device.visit(:before_files, there => {
+  device.visit(:tries, there => {
     there.layout = :roof
     there.pupils[1].change_level(:hillside, 1)
     there.pupils[1].assign(target, 1)

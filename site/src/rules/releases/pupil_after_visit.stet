@@ -1,10 +1,9 @@
 // What she did while an earlier release was open.
 part of pupil
 
-// An earlier release was left this pupil, and has saved her as `found`. She goes on from there,
-// with what it dropped put back. `signer` is the name that it would sign with, if it kept her
-// history.
-pub fn Pupil.take_in_visit(edit self, found: Pupil, signer: Source?) {
+// `visitor` was left this pupil, and has saved her as `found`. She goes on from there, with what it
+// dropped put back. `source` is the name that it signs with, if it has :files.
+pub fn Pupil.catch_up_with_visit(edit self, found: Pupil, visitor: Release, source: Source) {
   require found.solved >= @solved
   claim @solved == found.solved and @work.problem == found.work.problem
 
@@ -12,7 +11,7 @@ pub fn Pupil.take_in_visit(edit self, found: Pupil, signer: Source?) {
   for difficulty, skill in found.skills {
     // No release forgets a slip, unless it began again from an older class.
     if skill.latest_slip?.difficulty == difficulty or @skill(difficulty).latest_slip is none {
-      skills[difficulty] = @skill(difficulty).after_visit(skill, signer)
+      skills[difficulty] = @skill(difficulty).after_visit(skill, visitor, source)
     }
   }
 
@@ -25,9 +24,10 @@ pub fn Pupil.take_in_visit(edit self, found: Pupil, signer: Source?) {
     skills,
   }
 
-  if signer is none {
+  if not visitor.has(:files) {
     now.history = @history_leading_to(now)
   } else {
+    // It has kept her history, but it may be from before :ledger.
     now.history.ledger.merge(@history.ledger, now.history.assignments.replaced)
     if is_same_problem and now.history.set_aside is none and now.history.solved == @history.solved {
       now.history.set_aside = @history.set_aside
@@ -55,7 +55,7 @@ fn Pupil.history_leading_to(self, now: Pupil) -> History {
 }
 
 // She has solved `count` more in the first release, beginning with `first`.
-pub fn Pupil.add_solved(edit self, count: Size, first: Problem?) {
+pub fn Pupil.catch_up_with_first(edit self, count: Size, first: Problem?) {
   claim @solved == old @solved + count
 
   @solved += count

@@ -1,14 +1,14 @@
 // What she did about one difficulty while an earlier release was open.
 part of skill
 
-// An earlier release was left this skill, and has saved it as `found`. `signer` is the name that it
-// would sign with, if it kept her tallies.
-pub fn Skill.after_visit(self, found: Skill, signer: Source?) -> Skill {
+// `visitor` was left this skill, and has saved it as `found`. `source` is the name that it signs
+// with, if it has :files.
+pub fn Skill.after_visit(self, found: Skill, visitor: Release, source: Source) -> Skill {
   claim result.open_slips == found.open_slips
   claim result.clean_problems_needed == found.clean_problems_needed
 
   var skill = copy self
-  if signer is some(source) and (found.slips != @slips or found.cleared != @cleared) {
+  if visitor.has(:files) and (found.slips != @slips or found.cleared != @cleared) {
     skill = skill.signed(source).with_tallies_of(found)
   }
 
@@ -31,7 +31,7 @@ pub fn Skill.after_visit(self, found: Skill, signer: Source?) -> Skill {
   }
 }
 
-// A release before *Put back* calls this copy's explanation final, so only what it adds is.
+// A release before :put_back calls this copy's explanation final, so only what it adds is.
 fn Skill.with_tallies_of(self, found: Skill) -> Skill {
   if @clearings is none or found.clearings is not none { return @merged(found) }
   @merged(Skill { ..found, clearings: Clearings { settled: found.cleared.beyond(@cleared) } })

@@ -1,16 +1,16 @@
 // Classes and files pass between releases, so their form mustn't change by accident.
 import json
-import ./builder { Target }
-import ./class_file { ClassFile, read_file, save }
-import ./classroom { Classroom, Group }
-import ./difficulty { Difficulty }
-import ./gathering { bring_in }
+import ../builder { Target }
+import ../class_file { ClassFile, read_file, save }
+import ../classroom { Classroom, Group }
+import ../difficulty { Difficulty }
+import ../gathering { bring_in }
 import ./going_back { caught_up }
-import ../testing/children { saved_class, saved_inti, saved_sisa }
-import ../testing/pencil { hand_in, multiply_wrongly, solve, solve_step, subtract_wrongly }
-import ../testing/releases { as_read_by }
+import ../../testing/children { saved_class, saved_inti, saved_sisa }
+import ../../testing/pencil { hand_in, multiply_wrongly, solve, solve_step, subtract_wrongly }
+import ../../testing/releases { as_read_by }
 
-// The release 6223e22 wrote this from `class_and_file`. Don't write it again from later code.
+// The release :spare_copy wrote this from `class_and_file`. Don't write it again from later code.
 const every_field: [u8] = embed "every_field.json"
 
 const zeros = Target { level: :valley, difficulty: :zero, index: 1 }
@@ -23,7 +23,7 @@ fn class_with_every_field() -> Classroom {
   // The first problem of Inti's assignment comes in a file that has no ledger.
   for id in [1, 2] { tablet.pupils[id].assign(zeros, 1) }
   solve(edit tablet.pupils[2])
-  text = as_read_by(:before_ledger, json.encode(save(edit tablet, "tablet")))
+  text = as_read_by(:files, json.encode(save(edit tablet, "tablet")))
   bring_in(edit phone, read_file(text), "unused", 1)
   solve(edit phone.pupils[2])
 

@@ -1,7 +1,7 @@
-// A browser may open an earlier release at any time, and that saves only the fields that it knows.
-// So this release keeps a spare copy of the class, and takes in what was done there.
-import ./classroom { Classroom, Seen, source_of }
-import ./pupil { Pupil }
+// Adds what was done in an earlier release to the spare copy of the class.
+import ../classroom { Classroom, Seen, source_of }
+import ../pupil { Pupil }
+import ./release { Release }
 
 // The class as it stands. `first` is the first release's copy, and `new_name` is random.
 pub fn caught_up(
@@ -10,7 +10,7 @@ pub fn caught_up(
   first: Classroom?,
   new_name: Str,
 ) -> Classroom {
-  // Whatever an earlier release has saved, no child and no solved problem that this one had is
+  // Whatever an earlier release has saved, no child and no solved problem that today's page had is
   // lost.
   claim result.keeps_the_children_of(
     if not saved.is_whole and spare is some(kept) { kept } else { saved }
@@ -22,36 +22,42 @@ pub fn caught_up(
     saved
   }
 
-  take_in_first(edit room, first else Classroom {})
+  catch_up_with_first(edit room, first else Classroom {})
   room.is_whole = true
   room
+}
+
+// Today's page left the class as `left`, and earlier releases have saved it as `found`. No release
+// writes its name, so this goes by what's still there. It gives the oldest that could have kept it.
+fn oldest_visitor(left: Classroom, found: Classroom) -> Release {
+  // Once the device's name has been dropped, a later release may have given it another.
+  if left.device is not none and found.device != left.device { return :safe_storage }
+  if found.explained is not none { return :put_back }
+  if found.device is not none { :files } else { :safe_storage }
 }
 
 // An earlier release was left `room`, and has saved it as `visit`.
 fn after_visit(take room: Classroom, visit: Classroom, new_name: Str) -> Classroom {
   claim result.keeps_the_children_of(old room)
 
-  // One from before files drops the device's name, along with each child's history.
+  visitor = oldest_visitor(room, visit)
   if room.device is none { room.device = visit.device }
-  has_history = room.device == visit.device
-  signer = if has_history { visit.device } else { none }
-
-  // Only the last release keeps a note, and that drops nothing of a child's.
-  has_all = has_history and visit.explained is not none
-  if has_all { room.explained = visit.explained }
   room.layout = visit.layout
   room.direction = visit.direction
-  if signer is not none { room.empty_files = visit.empty_files }
+  if visitor.has(:files) { room.empty_files = visit.empty_files }
+  if visitor.has(:put_back) { room.explained = visit.explained }
 
   var newcomers = List<(Int, Pupil)>()
   for id, found in visit.pupils {
     if edit room.pupils.get(id) is some(pupil) and pupil.name == found.name {
       // This only happens if it couldn't read the class, and began again from an older one.
       if found.solved < pupil.solved or found.self_corrections < pupil.self_corrections { continue }
-      if has_all {
+
+      // From :put_back on, nothing of a child's is dropped.
+      if visitor.has(:put_back) {
         pupil = found
       } else {
-        pupil.take_in_visit(found, signer.map(name => source_of(name, id)))
+        pupil.catch_up_with_visit(found, visitor, source_of(visit.device else new_name, id))
       }
     } else if not visit.sample_ids.has(id) {
       newcomers.push((id, found))
@@ -83,9 +89,10 @@ fn seat_newcomers(edit room: Classroom, newcomers: [(Int, Pupil)], new_name: Str
   }
 }
 
-// The first release has a class of its own, which this one never adds to. So whatever it has gained
-// since it was last seen is new. When it's first seen, its work has already been carried over.
-fn take_in_first(edit room: Classroom, first: Classroom) {
+// The first release has a class of its own, which today's page never adds to. So whatever it has
+// gained since it was last seen is new. When it's first seen, its work has already been carried
+// over.
+fn catch_up_with_first(edit room: Classroom, first: Classroom) {
   claim room.keeps_the_children_of(old room)
 
   seen = Map.of(first.pupils.keys(), id => {
@@ -101,7 +108,7 @@ fn take_in_first(edit room: Classroom, first: Classroom) {
     (pupil, was) = (first.pupils[id], before.get(id))
     gained = max(0, pupil.solved - (was?.solved else 0))
     if namesakes[index] is some(here) {
-      room.pupils[here].add_solved(gained, was?.problem)
+      room.pupils[here].catch_up_with_first(gained, was?.problem)
     } else if was is none or gained > 0 {
       _ = room.seat(pupil)
     }
