@@ -29,11 +29,15 @@ pub live room = caught_up(@saved.value, @spare.found, @first_release.found, @nam
 pub live is_unreadable = @spare.found is none
   and (@saved.is_unreadable or (@saved.found is none and @first_release.is_unreadable))
 
-// An earlier release may open again before anything has been changed here.
+// An earlier release may open again before anything has been changed here, so the class that one
+// has just saved needs its spare at once.
 task catch_up {
-  if @saved.found is some(found) and not found.is_whole {
-    change(_ => {})
-  }
+  if @saved.found is some(found) and not found.is_whole { save_caught_up() }
+}
+
+// Any change catches the class up, and saves it and the spare. This one does nothing else.
+fn save_caught_up() {
+  change(_ => {})
 }
 
 // Every change to the class is made here, where the claims in app.stet can see it.
@@ -53,6 +57,9 @@ fn change<R: Owned, E>(make_change: pure fn(edit Classroom) -> R fails E) -> R f
   outcome
 }
 
+// A claim can't watch an assignment, only a call. The claims in app.stet that no change loses a
+// child are about this call's two arguments. So it's why `change` works on a copy, and if `change`
+// assigned that itself, they'd check nothing.
 fn replace_class(edit was: Classroom, take now: Classroom) { was = now }
 
 pub fn new_seed() -> Size { Random.below(1_000_000_000) }
