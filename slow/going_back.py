@@ -34,11 +34,12 @@ def scripts_of(device):
 
 
 def tablet_with_a_stuck_child(browser, address):
-    # The sample class shows where this release saves the class.
+    # The sample class shows where this release saves the class, and any spare.
     tablet = Device(browser, address)
     tablet.desk("Who needs what", "await press('Look around with a sample class'); await pause(200)")
     saved = json.dumps(json.dumps({"next_id": 2, "pupils": [[1, SISA]]}))
-    tablet.leave_by(f"localStorage[Object.keys(localStorage).find(it => it.endsWith('classroom'))] = {saved}; location.reload()")
+    tablet.run(f"for (const key in localStorage) if (key.endsWith('classroom')) localStorage[key] = {saved}")
+    tablet.reload()
     tablet.open("pupil-1")
     tablet.press_keys("369 15 !369 14 !369 16 ")
     return tablet
