@@ -1,4 +1,5 @@
 @import "stet/look";
+@import "./fit.css";
 
 /* Cochineal red, on the warm gray of undyed wool. */
 @palette { color: #b3254a; gray: warm }

@@ -1,10 +1,11 @@
+/* fit.css has the bar's height, and lowers it on a sideways phone. */
 .top {
   position: relative;
   display: flex;
   align-items: center;
   gap: 0.3rem;
   padding: 0.4rem max(1rem, 50% - 35rem) calc(0.4rem + 14px);
-  min-height: 4rem;
+  min-height: var(--bar);
   background: var(--card);
 }
 
@@ -36,11 +37,4 @@ nav { display: flex; }
   .title { font-size: 0.85rem; line-height: 1.1; }
   nav a { padding-inline: 0.6rem; }
   nav span { position: absolute; width: 1px; overflow: hidden; clip-path: inset(50%); }
-}
-
-/* On a phone that's held sideways, a child's screen needs the height. */
-@media (orientation: landscape) and (height < 30rem) {
-  .top { min-height: 2.6rem; padding-block: 0 6px; }
-  .top::after { height: 6px; border-block-width: 1px; background-size: 8px 4px; }
-  nav a { height: 2.2rem; min-height: 0; }
 }

@@ -1,4 +1,4 @@
-/* She takes the room that she's given, whatever she says. In a larger font, her words scroll. */
+/* She takes the room that fit.css gives her, whatever she says. In a larger font, her words scroll. */
 .coach {
   grid-area: coach;
   contain: size;
@@ -45,10 +45,3 @@
 
 .hopping { animation: hop 0.28s ease-out 6 alternate; }
 @keyframes hop { to { translate: 0 -0.7rem; rotate: -6deg; } }
-
-@media (width < 46rem), (orientation: landscape) and (height < 30rem) {
-  .coach { grid-template-columns: 2.6rem 1fr; }
-  .speech { gap: 0.2rem; padding: 0.5rem 0.7rem; }
-  .speech p { font-size: 0.82rem; }
-  .speech .lead { font-size: 1rem; }
-}

@@ -1,3 +1,4 @@
+/* fit.css changes these for a narrow or a sideways screen. */
 .keypad, .figures, .tools { display: grid; gap: 0.45rem; }
 .figures { grid-template-columns: repeat(5, 1fr); }
 .tools { grid-template-columns: 1fr 1.4fr 1fr; }
@@ -28,28 +29,3 @@ button:not(.primary):enabled:active { background: var(--selected); }
 }
 
 .hand-in { font-size: 1.15rem; font-weight: 700; }
-
-@media (width < 46rem) {
-  .keypad, .figures, .tools { gap: 0.3rem; }
-  button { min-height: 2.6rem; }
-  .figures button { font-size: 1.3rem; }
-}
-
-@media (orientation: landscape) and (width >= 35rem) and ((height < 40rem) or (width < 46rem)) {
-  .keypad, .figures, .tools { gap: 0.3rem; }
-  .keypad { grid-template: auto 3.4rem / minmax(0, 5fr) minmax(0, 2fr); }
-  .figures { grid-column: 1 / -1; }
-  button { min-height: clamp(2.5rem, 11.5dvh, 3.3rem); }
-  .figures button { font-size: 1.3rem; }
-  .tools button { font-size: 0.72rem; }
-
-  .hand-in {
-    flex-direction: column;
-    gap: 0.1rem;
-    font-size: 0.82rem;
-    line-height: 1.1;
-    white-space: normal;
-  }
-
-  small { display: none; }
-}
