@@ -11,7 +11,8 @@ h1 { font-size: 1.3rem; overflow-wrap: anywhere; }
   --square: min(4rem, 100cqw / (var(--columns) + 1), var(--sheet-height) / (var(--rows) + 1));
 }
 
-/* A browser scrolls to what gets the focus, unless that already spans the window. */
+/* A browser scrolls to what gets the focus, unless that already spans the window. This class is
+   on while `is_tapping` is, in practice.stet. */
 .held-still :global(.box) { scroll-margin: 1000vmax; }
 
 .desk :global(.writing-brought_down) { animation: come-down 0.5s ease-out; }

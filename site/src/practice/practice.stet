@@ -18,8 +18,11 @@ table Say           | text: Literal? {
 
 Say is translated
 
+type Input = keyboard(KeyEvent) | keypad_stroke(Stroke) | keypad_hand_in | next_problem
+
 pub view Practice(id: Int, pupil: Pupil) {
-  // While she's on the keypad, the page doesn't scroll to her box, which would move the keys.
+  // Her last input was on the keypad. `.held-still` in practice.css then keeps the page from
+  // scrolling to her box as it gets the focus, which would move the keys. Only `respond` sets this.
   var is_tapping = false
 
   // She may have scrolled down the first screen to her name.
@@ -54,7 +57,6 @@ pub view Practice(id: Int, pupil: Pupil) {
   }
 
   fn press(key: KeyEvent) {
-    @is_tapping = false
     if key.in_text_field or key.ctrl or key.alt or key.meta or key.repeat { return }
     match key.key {
       "Backspace" | "Delete" => write(:erase)
@@ -69,7 +71,17 @@ pub view Practice(id: Int, pupil: Pupil) {
     key.prevent_default()
   }
 
-  <main tabindex="-1" on.keydown={press(event)}>
+  fn respond(input: Input) {
+    @is_tapping = input is :keypad_stroke(_) | :keypad_hand_in
+    match input {
+      :keyboard(key) => press(key)
+      :keypad_stroke(stroke) => write(stroke)
+      :keypad_hand_in => hand_in()
+      :next_problem => if not settle.running { school.go_on(id) }
+    }
+  }
+
+  <main tabindex="-1" on.keydown={respond(:keyboard(event))}>
     <div class="practice">
       <header class="row">
         <Avatar name={pupil.name} aria-hidden="true"/>
@@ -99,24 +111,15 @@ pub view Practice(id: Int, pupil: Pupil) {
           <Finished
             pupil={pupil}
             answer={answer}
-            on.next={
-              @is_tapping = false
-              if not settle.running { school.go_on(id) }
-            }
+            on.next={respond(:next_problem)}
             on.level={school.pick_own_level(id, value)}
           />
         } else {
           <Keypad
             work={pupil.work}
             direction={school.room.direction}
-            on.stroke={
-              @is_tapping = true
-              write(value)
-            }
-            on.hand_in={
-              @is_tapping = true
-              hand_in()
-            }
+            on.stroke={respond(:keypad_stroke(value))}
+            on.hand_in={respond(:keypad_hand_in)}
           />
         }
       </div>
