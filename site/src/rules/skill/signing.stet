@@ -55,7 +55,8 @@ pub spec fn Skill.is_signing_of(self, before: Skill) -> Bool {
 
 // Enters what has happened here in the tallies, under this copy's name.
 pub fn Skill.signed(take self, source: Source) -> Skill {
-  claim result.is_signed() and result.is_signing_of(old self)
+  claim result.is_signed()
+  claim result.is_signing_of(old self)
   claim if (old self).is_signed() { identical(result, old self) }
   claim every other: Source {
     other == source or result.slips.share(other) == (old @slips).share(other)
