@@ -62,5 +62,6 @@ fn Pupil.shorten_assignment(edit self, seed: Size) {
   @is_left_over = left == 0 or not @is_on_assignment()
   count = if @is_left_over { left } else { left - 1 }
   @waiting = if count > 0 { Waiting { target: due.target, count } } else { none }
+  prove @problems_left() == left
   if @is_left_over and @work.is_untouched() { @start_next(seed) }
 }

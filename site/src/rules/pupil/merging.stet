@@ -58,6 +58,7 @@ pub fn Pupil.merge(edit self, filed: Pupil, seed: Size) {
   @solved = @history.solved.total()
   @self_corrections = @history.self_corrections.total()
 
+  prove if (old self).has_heard(filed) { identical(self, Pupil { ..old self, skills: @skills }) }
   if filed.history.carries_on_from(@history) {
     left_behind = copy self
     @go_on_from(filed)
@@ -67,6 +68,7 @@ pub fn Pupil.merge(edit self, filed: Pupil, seed: Size) {
   }
 
   @history.ledger.merge(filed.history.ledger, @history.assignments.replaced)
+  prove if (old self).has_heard(filed) { identical(@history, known) and @history == known }
 
   // A file that was brought in before :ledger is still nothing new, though more is read from it
   // now.

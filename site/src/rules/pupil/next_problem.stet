@@ -77,6 +77,9 @@ spec fn Pupil.has_the_counts_of(self, before: Pupil) -> Bool {
 }
 
 fn Pupil.start_next(edit self, seed: Size) {
+  // The problem that was in front of her goes, so what's left is what was waiting.
+  claim if (old self).has_a_fair_assignment() { @problems_left() == ((old @waiting)?.count else 0) }
+
   if @waiting.take() is some(assigned) {
     if assigned.count > 1 { @waiting = Waiting { ..assigned, count: assigned.count - 1 } }
 
